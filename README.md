@@ -1,0 +1,3 @@
+# Digging Up a Lost Town
+
+A full-screen terminal game about archaeology. SPEC.md has the brief.

@@ -1,0 +1,69 @@
+// The grid of squares that the town stood on. The river runs down its west side.
+
+pub const width = 18
+pub const height = 10
+
+pub type Easting = Int where 0 <= it < width
+pub type Southing = Int where 0 <= it < height
+
+pub data Square { x: Easting, y: Southing }
+
+// Returns none for a place that's off the site.
+pub fn square_at(x: Int, y: Int) -> Square? {
+  Square { x: try Easting.of(x), y: try Southing.of(y) }
+}
+
+// Returns the square's position in a list of all squares, row by row.
+pub fn Square.index(self) -> Size { @y * width + @x }
+
+pub fn Square.moved(self, east: Int, south: Int) -> Square? { square_at(@x + east, @y + south) }
+
+// A rectangle of squares, which includes both of its corners.
+pub data Area { first: Square, last: Square } where first.x <= last.x and first.y <= last.y
+
+pub const whole = Area {
+  first: Square { x: 0, y: 0 },
+  last: Square { x: width - 1, y: height - 1 },
+}
+
+pub fn Area.between(a: Square, b: Square) -> Area {
+  Area {
+    first: Square { x: min(a.x, b.x), y: min(a.y, b.y) },
+    last: Square { x: max(a.x, b.x), y: max(a.y, b.y) },
+  }
+}
+
+pub fn Area.columns(self) -> Size { @last.x - @first.x + 1 }
+
+pub fn Area.rows(self) -> Size { @last.y - @first.y + 1 }
+
+pub fn Area.has(self, square: Square) -> Bool {
+  @first.x <= square.x <= @last.x and @first.y <= square.y <= @last.y
+}
+
+pub fn Area.overlaps(self, other: Area) -> Bool {
+  @first.x <= other.last.x
+    and other.first.x <= @last.x
+    and @first.y <= other.last.y
+    and other.first.y <= @last.y
+}
+
+// Lists the squares row by row, from the north-west.
+pub fn Area.squares(self) -> List<Square> {
+  var squares = List<Square>()
+  for y in @first.y..=@last.y {
+    for x in @first.x..=@last.x { squares.push(Square { x, y }) }
+  }
+
+  squares
+}
+
+test "the whole site lists each square at its index" {
+  expect whole.squares().size == width * height
+  for index, square in whole.squares() { expect square.index() == index }
+}
+
+test "areas overlap when they share a square" (a: Square, b: Square, c: Square, d: Square) {
+  (one, other) = (Area.between(a, b), Area.between(c, d))
+  expect one.overlaps(other) == one.squares().any(square => other.has(square))
+}
