@@ -1,0 +1,80 @@
+// The earth under the site. Each square has a column of spits, which are slices one spade deep.
+// The only way to alter the ground is to apply a Change, so a list of changes rebuilds it exactly.
+import ./site { Square }
+
+// Positions in a history's lists of layers and finds. Layers are numbered as they're laid.
+pub type LayerId = Size
+pub type FindId = Size
+
+// A spit's position in its column, counted from the bottom.
+pub type Level = Size
+
+pub data Spit { layer: LayerId, finds: List<FindId> = [], is_burrowed: Bool = false }
+
+pub data Spot { square: Square, level: Level }
+
+// Why a find came to lie where it does.
+pub table Cause | phrase: Str {
+  dropped       | "dropped in the yards"
+  offered       | "buried under a new floor, for luck"
+  built_in      | "built into a wall"
+  left_behind   | "left in a building when it fell"
+}
+
+pub type Change =
+  | lay(Square, LayerId)  // adds a spit on top
+  | strip(Square)         // removes the top spit, and the finds in it
+  | put(Spot, FindId, Cause)
+  | lift(Spot, FindId)
+  | burrow(Spot)
+
+pub type Column { pub readonly spits: List<Spit> }
+  // A layer never lies beneath one that was laid before it.
+  claim every upper in 0..@spits.size {
+    every lower in 0..upper { @spits[lower].layer <= @spits[upper].layer }
+  }
+
+fn Column.lay(edit self, layer: LayerId) {
+  require @spits.is_empty() or @spits[@spits.size - 1].layer <= layer
+
+  @spits.push(Spit { layer })
+}
+
+fn Column.strip(edit self) {
+  require not @spits.is_empty()
+
+  _ = @spits.pop()
+}
+
+fn Column.put(edit self, level: Level, find: FindId) { @spits[level].finds.push(find) }
+
+fn Column.lift(edit self, level: Level, find: FindId) {
+  @spits[level].finds.retain(other => other != find)
+}
+
+fn Column.burrow(edit self, level: Level) { @spits[level].is_burrowed = true }
+
+pub type Ground { columns: List<Column> } where columns.size == site.width * site.height
+
+pub fn Ground.new() -> Ground {
+  Ground { columns: List.filled(site.width * site.height, Column { spits: [] }) }
+}
+
+// Returns a square's spits, from the bottom up.
+pub fn Ground.spits(self, square: Square) -> [Spit] { @columns[square.index()].spits }
+
+pub fn Ground.height(self, square: Square) -> Size { @spits(square).size }
+
+pub fn Ground.at(self, spot: Spot) -> read Spit { @spits(spot.square)[spot.level] }
+
+pub fn Ground.surface(self, square: Square) -> Spot { Spot { square, level: @height(square) - 1 } }
+
+pub fn Ground.apply(edit self, change: Change) {
+  match change {
+    :lay(square, layer) => @columns[square.index()].lay(layer)
+    :strip(square) => @columns[square.index()].strip()
+    :put(spot, find, _) => @columns[spot.square.index()].put(spot.level, find)
+    :lift(spot, find) => @columns[spot.square.index()].lift(spot.level, find)
+    :burrow(spot) => @columns[spot.square.index()].burrow(spot.level)
+  }
+}
