@@ -1,0 +1,55 @@
+import /src/town { Move }
+
+fn buried_finds(town: Town) -> List<(FindId, Spot)> {
+  var finds = List<(FindId, Spot)>()
+  for square in site.whole.squares() {
+    for level, spit in town.ground.spits(square) {
+      for find in spit.finds { finds.push((find, Spot { square, level })) }
+    }
+  }
+
+  finds
+}
+
+// The same as `Town.moves` gives for each find, but in one pass.
+fn last_moves(town: Town) -> Map<FindId, Move> {
+  var moves = Map<FindId, Move>()
+  for id, event in town.events {
+    for change in event.changes {
+      if change is :put(to, find, cause) { moves[find] = Move { event: id, cause, to } }
+    }
+  }
+
+  moves
+}
+
+test "a seed always gives the same town, and another seed a different one" {
+  expect run(7) == run(7) and run(7).ground != run(8).ground
+}
+
+test "replaying the events gives the very ground that's dug" {
+  town = run(each(0..40))
+  expect town.ground_after(town.current_event()) == town.ground
+  expect town.events.map(event => event.year).is_sorted()
+}
+
+test "every square runs from natural gravel up to topsoil" {
+  town = run(each(0..40))
+  for square in site.whole.squares() {
+    expect town.layer_at(Spot { square, level: 0 }).material == :gravel
+    expect town.layer_at(town.ground.surface(square)).material == :turf
+  }
+}
+
+test "each find lies in one place, where an event put it after it was made" {
+  town = run(each(0..40))
+  finds = buried_finds(town)
+  moves = last_moves(town)
+  expect finds.size > 200 and Set.of(finds.map(((find, _)) => find)).size == finds.size
+  for (find, spot) in finds {
+    expect moves[find].to == spot
+    expect town.finds[find].made <= town.events[moves[find].event].year
+  }
+
+  expect town.moves(finds[0].0).last() == moves[finds[0].0]
+}

@@ -1,0 +1,116 @@
+// What really happened, and the ground that it left. The ground changes only through `change`,
+// which writes each change into the current event, so nothing is there without a cause.
+import ./culture { Culture, Thing, Year }
+import ./ground { Cause, Change, FindId, Ground, LayerId, Spot }
+import ./site { Area }
+
+pub type EventId = Size
+
+// The kinds of event that a timeline can list.
+pub table Kind | label: Str {
+  house        | "House built"
+  shrine       | "Shrine built"
+  pottery      | "Pottery built"
+  flood        | "Flood"
+  fire         | "Fire"
+  pit          | "Rubbish pit dug"
+  robbing      | "Old stone robbed"
+  hoard        | "Hoard buried"
+  desertion    | "Town deserted"
+}
+
+// `kind` is none for the slow or small things that no timeline lists, such as soil building up.
+pub data Event { year: Year, kind: Kind?, story: Text, changes: List<Change> = [] }
+
+pub table Material | noun: Str        | texture: Str {
+  gravel           | "natural gravel" | "Clean river gravel. Nobody has ever disturbed it."
+  soil             | "yard soil"      | "Trodden and crumbly. It built up slowly."
+  stone            | "stone wall"     | "Squared blocks, laid in courses."
+  brick            | "mud-brick wall" | "Sun-dried bricks, tempered with straw."
+  clay             | "clay floor"     | "Beaten hard and level."
+  plaster          | "plaster floor"  | "Lime, smoothed over a packed bed."
+  rubble           | "rubble"         | "Tumbled walling and rotted thatch."
+  ash              | "ash"            | "Soft, and flecked with charcoal."
+  silt             | "silt"           | "Fine and banded, with river snails in it."
+  fill             | "mixed fill"     | "Jumbled earth, shoveled into a hole."
+  sand             | "blown sand"     | "Clean, with no sign of people."
+  turf             | "topsoil"        | "Modern roots and plow marks."
+}
+
+pub fn Material.is_wall(self) -> Bool { self is :stone | :brick }
+
+// Layers of one material differ in shade, which helps to follow one from trench to trench.
+pub type Shade = pale | dark | yellowish | reddish | greenish | gray
+
+pub data Layer {
+  material: Material,
+  shade: Shade,
+  laid_by: EventId,
+  // The event that this is evidence of. Rubble is evidence of the building that it fell from.
+  evidence_of: EventId?,
+  // When the seeds, straw or timber in it grew, if it has any that can be dated.
+  carbon_year: Year?,
+}
+
+pub data Building { kind: Kind, area: Area, walls: LayerId, built: EventId, fell: EventId? = none }
+
+pub type Town {
+  pub readonly culture: Culture,
+  pub readonly events: List<Event> = [],
+  pub readonly layers: List<Layer> = [],
+  pub readonly finds: List<Thing> = [],
+  pub readonly ground: Ground,
+  pub buildings: List<Building> = [],
+}
+
+pub fn Town.new(take culture: Culture) -> Town { Town { culture, ground: Ground.new() } }
+
+pub fn Town.begin(edit self, year: Year, kind: Kind?, story: Str) -> EventId {
+  @events.push(Event { year, kind, story })
+  @current_event()
+}
+
+pub fn Town.current_event(self) -> EventId { @events.size - 1 }
+
+pub fn Town.add_layer(edit self, layer: Layer) -> LayerId {
+  @layers.push(layer)
+  @layers.size - 1
+}
+
+pub fn Town.add_find(edit self, thing: Thing) -> FindId {
+  @finds.push(thing)
+  @finds.size - 1
+}
+
+pub fn Town.change(edit self, change: Change) {
+  @ground.apply(change)
+  @events[@events.size - 1].changes.push(change)
+}
+
+pub fn Town.layer_at(self, spot: Spot) -> Layer { @layers[@ground.at(spot).layer] }
+
+// Rebuilds the ground as it was just after that event.
+pub fn Town.ground_after(self, last: EventId) -> Ground {
+  var ground = Ground.new()
+  for event in @events[..last + 1] {
+    for change in event.changes { ground.apply(change) }
+  }
+
+  ground
+}
+
+pub data Move { event: EventId, cause: Cause, to: Spot }
+
+// Lists each time that a find was put into the ground, from the first.
+pub fn Town.moves(self, find: FindId) -> List<Move> {
+  var moves = List<Move>()
+  for id, event in @events {
+    for change in event.changes {
+      if change is :put(to, moved, cause) and moved == find {
+        moves.push(Move { event: id, cause, to })
+      }
+    }
+  }
+
+  moves
+}
