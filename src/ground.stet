@@ -17,6 +17,7 @@ pub data Spot { square: Square, level: Level }
 pub table Cause | phrase: Str {
   dropped       | "dropped in the yards"
   offered       | "buried under a new floor, for luck"
+  leveled       | "dug up by builders, and packed into their floor"
   built_in      | "built into a wall"
   left_behind   | "left in a building when it fell"
 }

@@ -41,6 +41,21 @@ pub fn Area.has(self, square: Square) -> Bool {
   @first.x <= square.x <= @last.x and @first.y <= square.y <= @last.y
 }
 
+pub fn Area.is_edge(self, square: Square) -> Bool {
+  @has(square)
+    and (square.x == @first.x or square.x == @last.x or square.y == @first.y or square.y == @last.y)
+}
+
+// Says roughly where it is, as in "in the north-east".
+pub fn Area.bearing(self) -> Str {
+  bearings = [
+    ["in the north-west", "in the north", "in the north-east"],
+    ["by the river", "in the middle of town", "in the east"],
+    ["in the south-west", "in the south", "in the south-east"],
+  ]
+  bearings[3 * (@first.y + @last.y + 1) / (2 * height)][3 * (@first.x + @last.x + 1) / (2 * width)]
+}
+
 pub fn Area.overlaps(self, other: Area) -> Bool {
   @first.x <= other.last.x
     and other.first.x <= @last.x

@@ -36,6 +36,17 @@ fn Simulation.fill_to(edit self, square: Square, height: Int, layer: LayerId) ->
   spots
 }
 
+// Digs down to that height, and returns the finds that come out. The lowest spit is never dug.
+fn Simulation.cut_to(edit self, square: Square, height: Int) -> List<FindId> {
+  var spoil = List<FindId>()
+  while @height(square) > max(height, 1) {
+    spoil.extend(@town.ground.at(@town.ground.surface(square)).finds)
+    @town.change(:strip(square))
+  }
+
+  spoil
+}
+
 // Spreads a layer that settles: none on what sticks up, and two spits in a hollow.
 fn Simulation.drift(edit self, squares: [Square], layer: LayerId) -> List<Spot> {
   depths = squares.map(square => @drift_depth(square))
@@ -75,4 +86,10 @@ fn Simulation.lose(edit self, spots: [Spot], count: Int, cause: Cause) {
     lost = @in_use.swap_remove(@rng.below(@in_use.size))
     @scatter([@town.add_find(lost.thing)], spots, cause)
   }
+}
+
+// Buries a thing that's made for the occasion.
+fn Simulation.bury_new(edit self, form: Form, spots: [Spot], cause: Cause) {
+  thing = @town.culture.make(edit @rng, form, @year)
+  @scatter([@town.add_find(thing)], spots, cause)
 }

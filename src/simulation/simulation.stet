@@ -1,12 +1,12 @@
 // Lives through a town's centuries, a year at a time. The people make things, keep them for a while
 // and throw them out, and each event can bury only what's in use or already in the ground.
-part earthworks
+part buildings, earthworks
 
 import random { Rng }
 import /src/culture { Culture, Form, Thing, Year }
 import /src/ground { Cause, FindId, LayerId, Spot }
-import /src/site { Square }
-import /src/town { EventId, Layer, Material, Shade, Town }
+import /src/site { Area, Square }
+import /src/town { Building, EventId, Kind, Layer, Material, Shade, Town }
 
 // The site lies under grass until about this year.
 const present_year = 1400
@@ -17,7 +17,17 @@ const heirloom_life = 150
 
 type Possession { thing: Thing, kept_until: Year }
 
-type Simulation { rng: Rng, town: Town, year: Year, in_use: List<Possession> = [], next_soil: Year }
+type Simulation {
+  rng: Rng,
+  town: Town,
+  year: Year,
+  in_use: List<Possession> = [],
+  standing: List<Standing> = [],
+  quiet_until: Year = 0,
+  // The years from which each of these is due.
+  next_soil: Year,
+  next_building: Year,
+}
 
 pub fn run(seed: Int) -> Town {
   var rng = random.new(seed)
@@ -26,9 +36,16 @@ pub fn run(seed: Int) -> Town {
   deserted = rng.between(490, 560)
 
   // The settlers bring older things with them.
-  var simulation = Simulation { rng, town, year: founded - 40, next_soil: founded + 25 }
+  var simulation = Simulation {
+    rng,
+    town,
+    year: founded - 40,
+    next_soil: founded + 25,
+    next_building: founded,
+  }
+
   simulation.lay_terrace()
-  while simulation.year < deserted {
+  while simulation.year < max(deserted, simulation.quiet_until) {
     simulation.make_and_wear_out()
     if simulation.year >= founded { simulation.live_a_year() }
     simulation.year += 1
@@ -40,7 +57,16 @@ pub fn run(seed: Int) -> Town {
 }
 
 fn Simulation.live_a_year(edit self) {
+  @let_old_buildings_fall()
   if @year >= @next_soil { @build_up_soil() }
+  if @year < @quiet_until { return }
+  if @year >= @next_building { @build() }
+}
+
+// Begins an event that a timeline can list. No two of those share a year, so they have one order.
+fn Simulation.begin_notable(edit self, kind: Kind, story: Str) -> EventId {
+  @quiet_until = @year + @rng.between(6, 10)
+  @town.begin(@year, kind, story)
 }
 
 fn Simulation.one_in(edit self, odds: Int) -> Bool { @rng.below(odds) == 0 }
@@ -75,13 +101,14 @@ fn Simulation.build_up_soil(edit self) {
   @next_soil = @year + @rng.between(55, 80)
   _ = @town.begin(@year, none, "Mud, dung and sweepings have built up in the lanes and yards.")
   soil = @new_layer(:soil, evidence_of: none, carbon_year: @year)
-  spots = @drift(site.whole.squares(), soil)
+  spots = @drift(@open_squares(), soil)
   @lose(spots, spots.size / 2, :dropped)
 }
 
 fn Simulation.desert(edit self) {
   story = "The river shifts its bed, and the last families leave. Sand blows over the town."
-  event = @town.begin(@year, :desertion, story)
+  event = @begin_notable(:desertion, story)
+  for building in copy @standing { @collapse(building.id) }
   sand = @new_layer(:sand, evidence_of: event, carbon_year: none)
   _ = @drift(site.whole.squares(), sand)
 }

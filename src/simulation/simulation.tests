@@ -53,3 +53,31 @@ test "each find lies in one place, where an event put it after it was made" {
 
   expect town.moves(finds[0].0).last() == moves[finds[0].0]
 }
+
+test "events that a timeline can list never share a year" {
+  town = run(each(0..40))
+  years = town.events.filter(event => event.kind is not none).map(event => event.year)
+  expect Set.of(years).size == years.size and years.all(year => 0 <= year <= culture.last_year)
+}
+
+test "buildings never stand on one another, and all of them fall" {
+  town = run(each(0..40))
+  expect town.buildings.size >= 5
+  for index, earlier in town.buildings {
+    fell = earlier.fell else panic("it's still standing")
+    for later in town.buildings[index + 1..] {
+      expect fell < later.built or not earlier.area.overlaps(later.area)
+    }
+  }
+}
+
+test "a new floor holds a token of what its building is for" {
+  town = run(each(0..10))
+  for building in town.buildings {
+    ground = town.ground_after(building.built)
+    for square in building.area.squares().filter(square => not building.area.is_edge(square)) {
+      finds = ground.at(ground.surface(square)).finds
+      expect finds.any(find => town.finds[find].form == token(building.kind))
+    }
+  }
+}
