@@ -20,6 +20,9 @@ pub table Cause | phrase: Str {
   leveled       | "dug up by builders, and packed into their floor"
   built_in      | "built into a wall"
   left_behind   | "left in a building when it fell"
+  swept         | "swept out of a home by a flood"
+  washed_out    | "scoured from older ground by a flood, and dropped in its silt"
+  burnt         | "lost in a fire"
 }
 
 pub type Change =

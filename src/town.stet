@@ -2,7 +2,7 @@
 // which writes each change into the current event, so nothing is there without a cause.
 import ./culture { Culture, Thing, Year }
 import ./ground { Cause, Change, FindId, Ground, LayerId, Spot }
-import ./site { Area }
+import ./site { Area, Square }
 
 pub type EventId = Size
 
@@ -19,8 +19,15 @@ pub table Kind | label: Str {
   desertion    | "Town deserted"
 }
 
-// `kind` is none for the slow or small things that no timeline lists, such as soil building up.
-pub data Event { year: Year, kind: Kind?, story: Text, changes: List<Change> = [] }
+pub data Event {
+  year: Year,
+  // This is none for the slow or small things that no timeline lists, such as soil building up.
+  kind: Kind?,
+  story: Text,
+  // Where an onlooker would have seen it, whether or not it left a mark there.
+  scene: List<Square>,
+  changes: List<Change> = [],
+}
 
 pub table Material | noun: Str        | texture: Str {
   gravel           | "natural gravel" | "Clean river gravel. Nobody has ever disturbed it."
@@ -65,8 +72,8 @@ pub type Town {
 
 pub fn Town.new(take culture: Culture) -> Town { Town { culture, ground: Ground.new() } }
 
-pub fn Town.begin(edit self, year: Year, kind: Kind?, story: Str) -> EventId {
-  @events.push(Event { year, kind, story })
+pub fn Town.begin(edit self, year: Year, kind: Kind?, story: Str, scene: [Square] = []) -> EventId {
+  @events.push(Event { year, kind, story, scene })
   @current_event()
 }
 
@@ -97,6 +104,18 @@ pub fn Town.ground_after(self, last: EventId) -> Ground {
   }
 
   ground
+}
+
+// Lists the events that still have a layer somewhere in the ground, in the order they happened.
+pub fn Town.events_with_evidence(self) -> List<EventId> {
+  var found = Set<EventId>()
+  for square in site.whole.squares() {
+    for spit in @ground.spits(square) {
+      if @layers[spit.layer].evidence_of is some(event) { _ = found.add(event) }
+    }
+  }
+
+  found.keys().sorted()
 }
 
 pub data Move { event: EventId, cause: Cause, to: Spot }

@@ -48,7 +48,8 @@ fn Simulation.build(edit self) {
   area = @find_plot(columns, 4) else return
   is_stone = kind == :shrine or @one_in(4)
   made_of = if is_stone { "stone" } else { "mud brick" }
-  event = @begin_notable(kind, "A {kind.name} of {made_of} goes up {area.bearing()}.")
+  story = "A {kind.name} of {made_of} goes up {area.bearing()}."
+  event = @begin_notable(kind, story, area.squares())
   @next_building = @year + @rng.between(25, 60)
 
   // The builders cut the plot down to its middle height, and sink the footings a spit deeper.

@@ -1,6 +1,6 @@
 // Lives through a town's centuries, a year at a time. The people make things, keep them for a while
 // and throw them out, and each event can bury only what's in use or already in the ground.
-part buildings, earthworks
+part buildings, disasters, earthworks
 
 import random { Rng }
 import /src/culture { Culture, Form, Thing, Year }
@@ -27,6 +27,8 @@ type Simulation {
   // The years from which each of these is due.
   next_soil: Year,
   next_building: Year,
+  next_flood: Year,
+  next_fire: Year,
 }
 
 pub fn run(seed: Int) -> Town {
@@ -34,6 +36,8 @@ pub fn run(seed: Int) -> Town {
   town = Town.new(Culture.new(edit rng))
   founded = rng.between(40, 90)
   deserted = rng.between(490, 560)
+  first_flood = rng.between(20, 110)
+  first_fire = rng.between(40, 140)
 
   // The settlers bring older things with them.
   var simulation = Simulation {
@@ -42,6 +46,8 @@ pub fn run(seed: Int) -> Town {
     year: founded - 40,
     next_soil: founded + 25,
     next_building: founded,
+    next_flood: founded + first_flood,
+    next_fire: founded + first_fire,
   }
 
   simulation.lay_terrace()
@@ -59,14 +65,17 @@ pub fn run(seed: Int) -> Town {
 fn Simulation.live_a_year(edit self) {
   @let_old_buildings_fall()
   if @year >= @next_soil { @build_up_soil() }
-  if @year < @quiet_until { return }
-  if @year >= @next_building { @build() }
+  if @is_due(@next_flood) { @flood() }
+  if @is_due(@next_fire) { @fire() }
+  if @is_due(@next_building) { @build() }
 }
 
+fn Simulation.is_due(self, from: Year) -> Bool { @year >= max(from, @quiet_until) }
+
 // Begins an event that a timeline can list. No two of those share a year, so they have one order.
-fn Simulation.begin_notable(edit self, kind: Kind, story: Str) -> EventId {
+fn Simulation.begin_notable(edit self, kind: Kind, story: Str, scene: [Square]) -> EventId {
   @quiet_until = @year + @rng.between(6, 10)
-  @town.begin(@year, kind, story)
+  @town.begin(@year, kind, story, scene)
 }
 
 fn Simulation.one_in(edit self, odds: Int) -> Bool { @rng.below(odds) == 0 }
@@ -107,7 +116,7 @@ fn Simulation.build_up_soil(edit self) {
 
 fn Simulation.desert(edit self) {
   story = "The river shifts its bed, and the last families leave. Sand blows over the town."
-  event = @begin_notable(:desertion, story)
+  event = @begin_notable(:desertion, story, [])
   for building in copy @standing { @collapse(building.id) }
   sand = @new_layer(:sand, evidence_of: event, carbon_year: none)
   _ = @drift(site.whole.squares(), sand)

@@ -81,3 +81,40 @@ test "a new floor holds a token of what its building is for" {
     }
   }
 }
+
+// The kinds of event that can leave each material. It's written from the player's handbook.
+table left_by(material: Material) -> List<Kind> {
+  :gravel or :soil or :turf            => []
+  :stone or :brick or :clay or :rubble => [:house, :shrine, :pottery]
+  :plaster                             => [:house, :shrine]
+  :ash                                 => [:fire]
+  :silt                                => [:flood]
+  :fill                                => [:pit, :robbing, :hoard]
+  :sand                                => [:desertion]
+}
+
+test "a layer is evidence of the kind of event that leaves such layers" {
+  town = run(each(0..40))
+  for layer in town.layers {
+    if layer.evidence_of is some(event) {
+      expect town.events[event].kind is some(kind) and left_by(layer.material).has(kind)
+    } else {
+      expect left_by(layer.material).is_empty()
+    }
+  }
+}
+
+test "some floods and fires leave evidence, and some leave none" {
+  kind = each(Kind.flood, Kind.fire)
+  var with_evidence = 0, without = 0
+  for seed in 0..20 {
+    town = run(seed)
+    evident = town.events_with_evidence()
+    for id, event in town.events {
+      if event.kind != kind { continue }
+      if evident.has(id) { with_evidence += 1 } else { without += 1 }
+    }
+  }
+
+  expect with_evidence >= 40 and without >= 3
+}
