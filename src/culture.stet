@@ -23,6 +23,7 @@ pub table Form | series: Series? | life: Int | noun: Str {
   figurine     | none            | 0         | "heron figurine"
   waster       | :wares          | 0         | "kiln waster"
   carving      | :rulers         | 0         | "carved stone"
+  chippings    | none            | 0         | "mason's chippings"
 }
 
 // `style` is the reign or fashion that the thing shows, which is all that a player can date it by.

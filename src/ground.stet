@@ -23,6 +23,11 @@ pub table Cause | phrase: Str {
   swept         | "swept out of a home by a flood"
   washed_out    | "scoured from older ground by a flood, and dropped in its silt"
   burnt         | "lost in a fire"
+  discarded     | "thrown away"
+  hoarded       | "hidden in a hoard"
+  dug_up        | "dug up by accident, and shoveled back with the fill"
+  reused        | "robbed from a ruin, and built into a newer wall"
+  burrowed      | "dragged down a badger's burrow"
 }
 
 pub type Change =

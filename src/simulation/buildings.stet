@@ -46,8 +46,15 @@ fn Simulation.build(edit self) {
   kind = @wanted_building()
   columns = @rng.between(4, 5)
   area = @find_plot(columns, 4) else return
-  is_stone = kind == :shrine or @one_in(4)
-  made_of = if is_stone { "stone" } else { "mud brick" }
+  is_stone = kind == :shrine or @salvage is not none or @one_in(4)
+  made_of = if @salvage is not none {
+    "robbed stone"
+  } else if is_stone {
+    "stone"
+  } else {
+    "mud brick"
+  }
+
   story = "A {kind.name} of {made_of} goes up {area.bearing()}."
   event = @begin_notable(kind, story, area.squares())
   @next_building = @year + @rng.between(25, 60)
@@ -80,6 +87,7 @@ fn Simulation.build(edit self) {
 
   @lose(floor_spots, floor_spots.size + 2, :offered)
   @scatter(spoil.first_items(3), floor_spots, :leveled)
+  if @salvage.take() is some(carvings) { @scatter(carvings, wall_spots, :reused) }
   if kind == :shrine {
     for _ in 0..8 { @bury_new(:carving, wall_spots, :built_in) }
   }

@@ -1,6 +1,6 @@
 // Lives through a town's centuries, a year at a time. The people make things, keep them for a while
 // and throw them out, and each event can bury only what's in use or already in the ground.
-part buildings, disasters, earthworks
+part buildings, disasters, disturbances, earthworks
 
 import random { Rng }
 import /src/culture { Culture, Form, Thing, Year }
@@ -23,12 +23,17 @@ type Simulation {
   year: Year,
   in_use: List<Possession> = [],
   standing: List<Standing> = [],
+  // The carvings among the robbed stone that's waiting to be used, if there is any such stone.
+  salvage: List<FindId>? = none,
   quiet_until: Year = 0,
   // The years from which each of these is due.
   next_soil: Year,
   next_building: Year,
   next_flood: Year,
   next_fire: Year,
+  next_pit: Year,
+  next_hoard: Year,
+  next_robbing: Year,
 }
 
 pub fn run(seed: Int) -> Town {
@@ -38,6 +43,8 @@ pub fn run(seed: Int) -> Town {
   deserted = rng.between(490, 560)
   first_flood = rng.between(20, 110)
   first_fire = rng.between(40, 140)
+  first_pit = rng.between(30, 120)
+  first_hoard = rng.between(150, 480)
 
   // The settlers bring older things with them.
   var simulation = Simulation {
@@ -48,16 +55,20 @@ pub fn run(seed: Int) -> Town {
     next_building: founded,
     next_flood: founded + first_flood,
     next_fire: founded + first_fire,
+    next_pit: founded + first_pit,
+    next_hoard: founded + first_hoard,
+    next_robbing: founded,
   }
 
   simulation.lay_terrace()
   while simulation.year < max(deserted, simulation.quiet_until) {
-    simulation.make_and_wear_out()
     if simulation.year >= founded { simulation.live_a_year() }
     simulation.year += 1
+    simulation.make_and_wear_out()
   }
 
   simulation.desert()
+  simulation.burrow()
   simulation.grow_turf()
   simulation.town
 }
@@ -68,6 +79,9 @@ fn Simulation.live_a_year(edit self) {
   if @is_due(@next_flood) { @flood() }
   if @is_due(@next_fire) { @fire() }
   if @is_due(@next_building) { @build() }
+  if @is_due(@next_robbing) and @salvage is none and @one_in(15) { @rob_stone() }
+  if @is_due(@next_pit) { @dig_pit() }
+  if @is_due(@next_hoard) { @bury_hoard() }
 }
 
 fn Simulation.is_due(self, from: Year) -> Bool { @year >= max(from, @quiet_until) }
@@ -112,6 +126,7 @@ fn Simulation.build_up_soil(edit self) {
   soil = @new_layer(:soil, evidence_of: none, carbon_year: @year)
   spots = @drift(@open_squares(), soil)
   @lose(spots, spots.size / 2, :dropped)
+  @dump_kiln_ash()
 }
 
 fn Simulation.desert(edit self) {

@@ -87,7 +87,7 @@ table left_by(material: Material) -> List<Kind> {
   :gravel or :soil or :turf            => []
   :stone or :brick or :clay or :rubble => [:house, :shrine, :pottery]
   :plaster                             => [:house, :shrine]
-  :ash                                 => [:fire]
+  :ash                                 => [:fire, :pottery]
   :silt                                => [:flood]
   :fill                                => [:pit, :robbing, :hoard]
   :sand                                => [:desertion]
@@ -117,4 +117,68 @@ test "some floods and fires leave evidence, and some leave none" {
   }
 
   expect with_evidence >= 40 and without >= 3
+}
+
+test "a find that's out of its time was brought there by something" {
+  town = run(each(0..40))
+  moves = last_moves(town)
+  for (find, spot) in buried_finds(town) {
+    thing = town.finds[find]
+    cause = moves[find].cause
+    age = town.events[town.layer_at(spot).laid_by].year - thing.made
+    if age < 0 {
+      expect cause == :burrowed and town.ground.at(spot).is_burrowed
+    }
+
+    if age > thing.form.life {
+      is_heirloom = thing.form is :coin | :brooch and age <= heirloom_life
+      expect is_heirloom or cause is :leveled | :washed_out | :dug_up | :reused | :burrowed
+    }
+
+    // Only a burrow puts a find into a layer that's already there.
+    expect (moves[find].event == town.layer_at(spot).laid_by) == (cause != :burrowed)
+  }
+}
+
+test "a find that's moved comes out of the ground first" {
+  town = run(each(0..40))
+  var ground = Town.new(town.culture).ground, buried = Set<FindId>(), ever_buried = Set<FindId>()
+  for event in town.events {
+    for change in event.changes {
+      match change {
+        :put(_, find, cause) => {
+          is_moved = cause is :leveled | :washed_out | :dug_up | :reused | :burrowed
+          expect not buried.has(find) and ever_buried.has(find) == is_moved
+          buried.extend([find])
+          ever_buried.extend([find])
+        }
+        :lift(spot, find) => {
+          expect ground.at(spot).finds.has(find)
+          _ = buried.swap_remove(find)
+        }
+        :strip(square) => for find in ground.at(ground.surface(square)).finds {
+          _ = buried.swap_remove(find)
+        }
+        :lay(_, _) | :burrow(_) => {}
+      }
+
+      ground.apply(change)
+    }
+  }
+}
+
+test "every kind of event and every cause turns up in some town" {
+  var kinds = Set<Kind>(), causes = Set<Cause>()
+  for seed in 0..10 {
+    town = run(seed)
+    kinds.extend(town.events_with_evidence().filter_map(id => town.events[id].kind))
+    causes.extend(last_moves(town).map((_, move) => move.cause))
+  }
+
+  expect kinds == Set.of(Kind.all) and causes == Set.of(Cause.all)
+}
+
+test "any seed gives a town that's worth digging" (seed: Int) {
+  town = run(seed)
+  expect town.events_with_evidence().size >= 12
 }
