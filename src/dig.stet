@@ -1,0 +1,157 @@
+// The excavation: its trenches, its seasons and its money. Digging never changes the town's ground.
+// It only records how far down the player has seen.
+import ./ground { FindId, LayerId, Spit, Spot }
+import ./site { Area, Square }
+import ./town { Layer, Town }
+
+pub const seasons = 4
+pub const grant = 150
+pub const trench_cost = 5
+pub const spit_cost = 1
+pub const max_trench_length = 8
+
+pub type Crowns = Int where 0 <= it <= grant
+
+// The one after the last is for writing up, and has no grant.
+pub type Season = Int where 1 <= it <= seasons + 1
+
+pub type TrenchId = Size
+
+// `layers` are the ones that have been uncovered here, in the order that they were met.
+pub data Trench { area: Area, layers: List<LayerId> = [] }
+
+// A layer as it's seen in one trench. Whether two contexts are one layer is for the player to say.
+pub data Context { trench: TrenchId, layer: LayerId }
+
+pub table Refusal | message: Str {
+  fieldwork_over  | "The last season is over. All that's left is the timeline."
+  no_money        | "This season's money won't cover that. Press e to end the season."
+  bad_shape       | "A trench is one square wide, and up to 8 long."
+  crosses_trench  | "That would cross another trench."
+  outside_trench  | "There's no trench here. Press t to lay one out."
+  at_bottom       | "That's natural gravel. There's nothing below it."
+}
+
+pub type Dig {
+  pub readonly town: Frozen<Town>,
+  pub readonly season: Season = 1,
+  pub readonly funds: Crowns = grant,
+  pub readonly trenches: List<Trench> = [],
+  // How many spits have been dug from each square.
+  depths: List<Size>,
+} where depths.size == site.width * site.height
+
+pub fn Dig.new(take town: Town) -> Dig {
+  Dig { town: Frozen.of(town), depths: List.filled(site.width * site.height, 0) }
+}
+
+pub fn Dig.is_over(self) -> Bool { @season > seasons }
+
+fn Dig.pay(edit self, cost: Crowns) {
+  if @is_over() { fail Refusal.fieldwork_over }
+  if @funds < cost { fail Refusal.no_money }
+  @funds -= cost
+}
+
+// What's left of a grant goes back to the sponsor.
+pub fn Dig.end_season(edit self) {
+  claim fails == (old @season > seasons)
+  claim if fails { identical(self, old self) }
+  claim if succeeds {
+    @season == old @season + 1 and @funds == if @is_over() { 0 } else { grant }
+  }
+
+  if @is_over() { fail Refusal.fieldwork_over }
+  @season += 1
+  @funds = if @is_over() { 0 } else { grant }
+}
+
+pub fn Dig.open_trench(edit self, area: Area) -> TrenchId {
+  claim if fails { identical(self, old self) } else { @funds == old @funds - trench_cost }
+
+  if min(area.columns(), area.rows()) > 1 or max(area.columns(), area.rows()) > max_trench_length {
+    fail Refusal.bad_shape
+  }
+
+  if @trenches.any(trench => trench.area.overlaps(area)) { fail Refusal.crosses_trench }
+  @pay(trench_cost)
+  @trenches.push(Trench { area })
+  @trenches.size - 1
+}
+
+pub fn Dig.trench_at(self, square: Square) -> TrenchId? {
+  @trenches.find_where(trench => trench.area.has(square))
+}
+
+pub fn Dig.depth(self, square: Square) -> Size { @depths[square.index()] }
+
+// Returns the lowest level that has been dug, or the level above the grass if none has.
+pub fn Dig.floor(self, square: Square) -> Size { @town.ground.height(square) - @depth(square) }
+
+pub fn Dig.is_dug(self, spot: Spot) -> Bool {
+  @floor(spot.square) <= spot.level < @town.ground.height(spot.square)
+}
+
+// This is how the screens look into the ground, so that they show only what has been dug.
+pub fn Dig.seen(self, spot: Spot) -> Spit? {
+  if @is_dug(spot) { @town.ground.at(spot) } else { none }
+}
+
+pub fn Dig.context_at(self, spot: Spot) -> Context? {
+  Context { trench: try @trench_at(spot.square), layer: (try @seen(spot)).layer }
+}
+
+pub fn Dig.layer(self, context: Context) -> Layer { @town.layers[context.layer] }
+
+pub fn Dig.is_bottomed(self, square: Square) -> Bool {
+  @depth(square) > 0 and @town.layer_at(Spot { square, level: @floor(square) }).material == :gravel
+}
+
+// Digs out the next spit of a square, and returns where that was.
+pub fn Dig.dig_spit(edit self, square: Square) -> Spot {
+  claim if fails { identical(self, old self) } else { @funds == old @funds - spit_cost }
+  claim identical(@town, old @town)
+
+  trench = @trench_at(square) else fail Refusal.outside_trench
+  if @is_bottomed(square) { fail Refusal.at_bottom }
+  spot = Spot { square, level: @floor(square) - 1 }
+  layer = @town.ground.at(spot).layer
+  @pay(spit_cost)
+  @depths[square.index()] += 1
+  @trenches[trench].layers.push_unique(layer)
+  spot
+}
+
+// Lists the squares that have to be dug next to keep a trench's floor level.
+pub fn Dig.highest_squares(self, trench: TrenchId) -> List<Square> {
+  open = @trenches[trench].area.squares().filter(square => not @is_bottomed(square))
+  highest = open.map(square => @floor(square)).max()
+  open.filter(square => @floor(square) == highest)
+}
+
+// Lists what has come out of a context so far, with where each thing lay.
+pub fn Dig.finds(self, context: Context) -> List<(FindId, Spot)> {
+  var finds = List<(FindId, Spot)>()
+  for square in @trenches[context.trench].area.squares() {
+    for level in reverse @floor(square)..@town.ground.height(square) {
+      spot = Spot { square, level }
+      spit = @town.ground.at(spot)
+      if spit.layer == context.layer { finds.append(spit.finds.map(find => (find, spot))) }
+    }
+  }
+
+  finds
+}
+
+// Trenches are named A to Z, and then AA, AB and so on.
+pub fn trench_name(trench: TrenchId) -> Text {
+  letter = "{Char(u8('A' + trench % 26))}"
+  if trench < 26 { letter } else { trench_name(trench / 26 - 1) + letter }
+}
+
+// Returns a name such as B4, for the fourth layer that was met in trench B.
+pub fn Dig.label(self, context: Context) -> Text {
+  index = @trenches[context.trench].layers.find(context.layer)
+    else panic("a context comes from a spit that was dug")
+  "{trench_name(context.trench)}{index + 1}"
+}
