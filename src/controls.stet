@@ -12,5 +12,34 @@ table direction(key: Key) -> (Int, Int)? {
 }
 
 pub fn press(edit app: App, key: Key) {
+  app.notice.clear()
+  match app.screen {
+    :site => on_site(edit app, key)
+    :staking(from) => {
+      if direction(key) is some((east, south)) { app.move_on_plan(east, south) }
+      if key is :enter | :char('t') { app.finish_trench(from) }
+      if key is :escape { app.screen = :site }
+    }
+    :confirming_season => if key == :char('y') { app.end_season() } else { app.screen = :site }
+  }
+}
+
+fn on_site(edit app: App, key: Key) {
   if direction(key) is some((east, south)) { app.move_on_plan(east, south) }
+  match key {
+    :char('t') => app.start_trench()
+    :char('d') => app.dig_here()
+    :char('D') | :char(' ') => app.dig_across()
+    :char('e') => app.ask_to_end_season()
+    else => {}
+  }
+}
+
+// Lists the keys for the bottom row, each with what it does.
+pub fn hints(app: App) -> List<(Str, Str)> {
+  match app.screen {
+    :site => [("t", "trench"), ("d/D", "dig"), ("e", "end season"), ("q", "quit")]
+    :staking(_) => [("arrows", "stretch the line"), ("Enter", "open it"), ("Esc", "cancel")]
+    :confirming_season => [("y", "yes"), ("n", "no")]
+  }
 }

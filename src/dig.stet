@@ -143,6 +143,18 @@ pub fn Dig.finds(self, context: Context) -> List<(FindId, Spot)> {
   finds
 }
 
+pub type CropMark = grass | parched | lush
+
+// Roots reach this many spits down.
+const root_depth = 9
+
+// The grass is lush over a filled hole, and parched over stone.
+pub fn Dig.crop_mark(self, square: Square) -> CropMark {
+  spits = @town.ground.spits(square).last_items(root_depth)
+  materials = spits.map(spit => @town.layers[spit.layer].material)
+  if materials.has(:fill) { :lush } else if materials.has(:stone) { :parched } else { :grass }
+}
+
 // Trenches are named A to Z, and then AA, AB and so on.
 pub fn trench_name(trench: TrenchId) -> Text {
   letter = "{Char(u8('A' + trench % 26))}"

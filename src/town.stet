@@ -46,6 +46,8 @@ pub table Material | noun: Str        | texture: Str {
 
 pub fn Material.is_wall(self) -> Bool { self is :stone | :brick }
 
+pub fn Material.has_shades(self) -> Bool { self is not :gravel | :sand | :turf }
+
 // Layers of one material differ in shade, which helps to follow one from trench to trench.
 pub type Shade = pale | dark | yellowish | reddish | greenish | gray
 
@@ -57,6 +59,10 @@ pub data Layer {
   evidence_of: EventId?,
   // When the seeds, straw or timber in it grew, if it has any that can be dated.
   carbon_year: Year?,
+}
+
+pub fn Layer.name(self) -> Text {
+  if @material.has_shades() { "{@shade.name} {@material.noun}" } else { @material.noun }
 }
 
 pub data Building { kind: Kind, area: Area, walls: LayerId, built: EventId, fell: EventId? = none }

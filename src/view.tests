@@ -1,16 +1,45 @@
 // A Session runs the view with no terminal.
 
 // Types the keys, and returns the text that's then on the screen.
-fn play(edit app: App, keys: Str) -> Text {
-  var session = ui.Session.new((80, 24))
+fn play(edit app: App, keys: Str, size: (Int, Int) = (80, 24)) -> Text {
+  var session = ui.Session.new(size)
   session.send_keys(keys, uses_alt: false)
   frame = session.render((edit provider) => with ui.View = edit provider { show(edit app) })
   frame.text()
 }
 
 test "the cursor moves over the plan, and stops at its edges" {
-  var app = App.new()
+  var app = App.new(1)
   screen = play(edit app, "h".repeat(30) + "\x1b[A".repeat(30))
-  expect app.cursor.x == 0 and app.cursor.y == 0
+  expect app.cursor.square.x == 0 and app.cursor.square.y == 0
   expect screen.lines()[2].starts_with("≈ []")
+}
+
+test "a trench is laid out, and dug a spit at a time" {
+  var app = App.new(1)
+  expect play(edit app, "d").contains("There's no trench here")
+  expect play(edit app, "tlllk").contains("A trench of 4 squares")
+  expect play(edit app, "\r").contains("Trench A is laid out")
+  expect play(edit app, "d").contains("New: A1, topsoil.") and app.dig.funds == 144
+}
+
+test "a trench that's canceled or refused costs nothing" {
+  var app = App.new(1)
+  expect play(edit app, "t" + "h".repeat(8) + "\r").contains("up to 8 long")
+  controls.press(edit app, :escape)
+  expect app.screen == :site and app.dig.funds == 150 and app.dig.trenches.is_empty()
+}
+
+test "a season ends only when that's confirmed" {
+  var app = App.new(1)
+  expect play(edit app, "e").contains("give back the 150 crowns")
+  expect play(edit app, "n").contains("Season 1 of 4")
+  expect play(edit app, "ey").contains("Season 2 of 4")
+  expect play(edit app, "eyeyeyt").contains("The last season is over")
+}
+
+test "a window that's too small says so, and keys do nothing unseen" {
+  var app = App.new(1)
+  expect play(edit app, "t\rd", size: (79, 24)).contains("at least 80 by 24")
+  expect app == App.new(1)
 }

@@ -1,17 +1,91 @@
-// The site from above.
+// The site from above, with its crop marks and trenches.
 import extra/tui { Frame, Style }
 import /src/app { App }
-import /src/site
+import /src/dig { CropMark }
+import /src/ground { Spot }
+import /src/site { Square }
+import ./look
 
-const grass = Style { color: :rgb(104, 132, 74), background: :rgb(58, 84, 44) }
-const water = Style { color: :rgb(150, 200, 235), background: :rgb(36, 84, 134) }
+const top = 2
+const river_width = 2
+
+// The first row that's free below the plan.
+pub const bottom = top + site.height
+
+fn square_width(frame: Frame) -> Size {
+  if frame.columns >= 110 { 3 } else { 2 }
+}
+
+pub fn width(frame: Frame) -> Size { river_width + site.width * square_width(frame) }
+
+table crop(mark: CropMark) -> (Str, Style) {
+  :grass   => ("   ", Style { background: :rgb(66, 98, 48) })
+  :parched => ("░░░", Style { color: :rgb(170, 165, 100), background: :rgb(92, 112, 58) })
+  :lush    => ("ψψψ", Style { color: :rgb(96, 170, 84), background: :rgb(40, 80, 38) })
+}
+
+const string_line = Style { color: :rgb(30, 24, 16), background: :rgb(236, 228, 208) }
+
+pub fn draw_river(edit frame: Frame) {
+  for y in 0..site.height {
+    frame.put(0, top + y, if y % 2 == 0 { "≈ " } else { " ≈" }, look.water)
+  }
+}
+
+// Fills a square with the text, cut or padded to fit.
+pub fn put_square(edit frame: Frame, square: Square, text: Str, style: Style) {
+  size = square_width(frame)
+  var cell = ""
+  for char in text.pad_end(size).char_list().first_items(size) { cell.push_char(char) }
+  frame.put(river_width + size * square.x, top + square.y, cell, style)
+}
 
 pub fn draw(edit frame: Frame, app: App) {
-  for y in 0..site.height {
-    frame.put(0, 2 + y, if y % 2 == 0 { "≈ " } else { " ≈" }, water)
+  frame.put(0, 1, "SITE PLAN", look.heading)
+  draw_river(edit frame)
+  for square in site.whole.squares() {
+    (text, style) = crop(app.dig.crop_mark(square))
+    put_square(edit frame, square, text, style)
   }
 
-  for square in site.whole.squares() {
-    frame.put(2 + 2 * square.x, 2 + square.y, if square == app.cursor { "[]" } else { ". " }, grass)
+  for id, trench in app.dig.trenches {
+    for square in trench.area.squares() { draw_trench_floor(edit frame, app, square) }
+    put_square(edit frame, trench.area.first, dig.trench_name(id), Style {
+      ..string_line,
+      bold: true,
+    })
   }
+
+  if app.screen is :staking(from) {
+    for square in app.staked_line(from).squares() {
+      put_square(edit frame, square, "+++", string_line)
+    }
+  }
+
+  put_square(
+    edit frame,
+    app.cursor.square,
+    if square_width(frame) == 2 { "[]" } else { "[ ]" },
+    look.pointer,
+  )
+  draw_key(edit frame)
+}
+
+fn draw_trench_floor(edit frame: Frame, app: App, square: Square) {
+  context = app.dig.context_at(Spot { square, level: app.dig.floor(square) })
+    else return put_square(edit frame, square, "···", string_line)
+  layer = app.dig.layer(context)
+  put_square(
+    edit frame,
+    square,
+    look.pattern(layer.material, 2 * square.x, square.y, 3),
+    look.earth(layer),
+  )
+}
+
+fn draw_key(edit frame: Frame) {
+  frame.put(2, bottom, "░░", crop(:parched).1)
+  frame.append(" stone below?  ", look.faint)
+  frame.append("ψψ", crop(:lush).1)
+  frame.append(" soft fill?", look.faint)
 }

@@ -1,0 +1,52 @@
+// Draws whichever screen is showing, between the title bar and the two rows at the bottom.
+import extra/tui { Frame, Style }
+import /src/app { App }
+import /src/controls
+import /src/dig
+import ./look
+import ./plan
+
+pub const min_columns = 80
+pub const min_rows = 24
+
+pub fn draw(edit frame: Frame, app: App) {
+  plan.draw(edit frame, app)
+  draw_title(edit frame, app)
+  frame.put(0, frame.rows - 2, tui.truncate(message(app), frame.columns), Style { bold: true })
+  frame.put(0, frame.rows - 1, "", look.plain)
+  for (key, action) in controls.hints(app) {
+    frame.append(key, look.heading)
+    frame.append(" {action}  ", look.faint)
+  }
+}
+
+fn draw_title(edit frame: Frame, app: App) {
+  status = if app.dig.is_over() {
+    "Writing up"
+  } else {
+    "Season {app.dig.season} of {dig.seasons}   {app.dig.funds.with_noun("crown", "crowns")}"
+  }
+
+  frame.put(
+    0,
+    0,
+    " The lost town of {app.dig.town.culture.town_name}".pad_end(frame.columns),
+    look.bar,
+  )
+  frame.put(frame.columns - status.size - 1, 0, status, look.bar)
+}
+
+fn message(app: App) -> Text {
+  if not app.notice.is_empty() { return app.notice }
+  match app.screen {
+    :staking(from) => {
+      length = app.staked_line(from).squares().size.with_noun("square", "squares")
+      "A trench of {length}. It costs {dig.trench_cost} crowns to open, and {dig.spit_cost} for each spit."
+    }
+    :confirming_season => {
+      lapsed = app.dig.funds.with_noun("crown", "crowns")
+      "End season {app.dig.season} of {dig.seasons}, and give back the {lapsed} that you have left?"
+    }
+    else => ""
+  }
+}
