@@ -1,15 +1,19 @@
 // A game in progress: the dig, and where the player is looking. This module knows nothing about
 // keys or drawing.
-import ./dig { Dig, Refusal, TrenchId }
-import ./ground { Level, Spot }
+import ./dig { Context, Dig, Refusal, TrenchId }
+import ./ground { Spot }
 import ./simulation/simulation
 import ./site { Area, Square }
 
 pub type Screen = site | staking(from: Square) | confirming_season
 
+// What the arrow keys move over.
+pub type Focus = plan | wall
+
 pub data App {
   dig: Dig,
   screen: Screen = :site,
+  focus: Focus = :plan,
   cursor: Spot,
   // The trench that the cursor was last in.
   trench: TrenchId? = none,
@@ -36,8 +40,37 @@ pub fn App.move_on_plan(edit self, east: Int, south: Int) {
   @go_to(@cursor.square.moved(east, south) else return, level: 0)
 }
 
+// Returns the layer under the cursor, if that spit has been dug.
+pub fn App.context(self) -> Context? { @dig.context_at(@cursor) }
+
+pub fn App.move_on_wall(edit self, along: Int, down: Int) {
+  trench = @dig.trench_at(@cursor.square) else return
+  squares = @dig.trenches[trench].area.squares()
+  index = squares.find(@cursor.square) else panic("the cursor is in this trench")
+  @go_to(squares.get(index + along) else return, @cursor.level - down)
+}
+
+// Going to the wall from outside a trench takes the cursor back to the current one.
+pub fn App.switch_focus(edit self) {
+  if @focus == :wall {
+    @focus = :plan
+    return
+  }
+
+  trench = @trench else return @refuse(:outside_trench)
+  area = @dig.trenches[trench].area
+  if not area.has(@cursor.square) { @go_to(area.first, level: 0) }
+  @focus = :wall
+}
+
+pub fn App.next_trench(edit self) {
+  trench = @trench else return @refuse(:outside_trench)
+  @go_to(@dig.trenches[(trench + 1) % @dig.trenches.size].area.first, level: 0)
+}
+
 pub fn App.start_trench(edit self) {
   if @dig.is_over() { return @refuse(:fieldwork_over) }
+  @focus = :plan
   @screen = :staking(@cursor.square)
 }
 
@@ -54,40 +87,43 @@ pub fn App.staked_line(self, from: Square) -> Area {
 pub fn App.finish_trench(edit self, from: Square) {
   trench = @dig.open_trench(@staked_line(from)) catch refusal { return @refuse(refusal) }
   @screen = :site
+  @focus = :wall
   @go_to(from, level: 0)
   @notice = "Trench {dig.trench_name(trench)} is laid out. Dig here with d, or all along it with D."
 }
 
 // Digs one spit under the cursor.
-pub fn App.dig_here(edit self) { @dig_squares([@cursor.square]) }
+pub fn App.dig_here(edit self) {
+  trench = @dig.trench_at(@cursor.square) else return @refuse(:outside_trench)
+  @dig_squares(trench, [@cursor.square])
+}
 
 // Takes a spit off the highest part of the trench's floor.
 pub fn App.dig_across(edit self) {
   trench = @dig.trench_at(@cursor.square) else return @refuse(:outside_trench)
   squares = @dig.highest_squares(trench)
   if squares.is_empty() { return @refuse(:at_bottom) }
-  @dig_squares(squares)
+  @dig_squares(trench, squares)
 }
 
-fn App.dig_squares(edit self, squares: [Square]) {
-  var news = List<Text>()
+fn App.dig_squares(edit self, trench: TrenchId, squares: [Square]) {
+  known = @dig.trenches[trench].layers.size
+  var found = List<Text>(), news = List<Text>()
   for square in squares {
-    known = @dig.trenches.sum(trench => trench.layers.size)
     spot = @dig.dig_spit(square) catch refusal {
-      news = [refusal.message]
+      news.push(refusal.message)
       break
     }
 
-    if @dig.trenches.sum(trench => trench.layers.size) > known
-        and @dig.context_at(spot) is some(context) {
-      news.insert(0, "New: {@dig.label(context)}, {@dig.layer(context).name()}.")
-    }
-
-    for find in @dig.town.ground.at(spot).finds {
-      news.push_unique("Found: {@dig.town.finds[find].name()}.")
-    }
+    for find in @dig.town.ground.at(spot).finds { found.push_unique(@dig.town.finds[find].name()) }
   }
 
+  for layer in @dig.trenches[trench].layers[known..] {
+    context = Context { trench, layer }
+    news.push("New: {@dig.label(context)}, {@dig.layer(context).material.noun}.")
+  }
+
+  if not found.is_empty() { news.push("Found: {found.join(", ")}.") }
   @notice = news.join(" ")
   @go_to(@cursor.square, level: 0)
 }

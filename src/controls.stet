@@ -25,8 +25,17 @@ pub fn press(edit app: App, key: Key) {
 }
 
 fn on_site(edit app: App, key: Key) {
-  if direction(key) is some((east, south)) { app.move_on_plan(east, south) }
+  if direction(key) is some((right, down)) {
+    match app.focus {
+      :plan => app.move_on_plan(right, down)
+      :wall => app.move_on_wall(right, down)
+    }
+  }
+
   match key {
+    :tab => app.switch_focus()
+    :escape => app.focus = :plan
+    :char('n') => app.next_trench()
     :char('t') => app.start_trench()
     :char('d') => app.dig_here()
     :char('D') | :char(' ') => app.dig_across()
@@ -38,7 +47,10 @@ fn on_site(edit app: App, key: Key) {
 // Lists the keys for the bottom row, each with what it does.
 pub fn hints(app: App) -> List<(Str, Str)> {
   match app.screen {
-    :site => [("t", "trench"), ("d/D", "dig"), ("e", "end season"), ("q", "quit")]
+    :site => match app.focus {
+      :plan => [("t", "trench"), ("n", "next"), ("Tab", "wall"), ("e", "end season"), ("q", "quit")]
+      :wall => [("d/D", "dig"), ("Tab", "plan")]
+    }
     :staking(_) => [("arrows", "stretch the line"), ("Enter", "open it"), ("Esc", "cancel")]
     :confirming_season => [("y", "yes"), ("n", "no")]
   }

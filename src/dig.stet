@@ -161,9 +161,14 @@ pub fn trench_name(trench: TrenchId) -> Text {
   if trench < 26 { letter } else { trench_name(trench / 26 - 1) + letter }
 }
 
-// Returns a name such as B4, for the fourth layer that was met in trench B.
-pub fn Dig.label(self, context: Context) -> Text {
+// A trench's layers are numbered from 1, in the order that they were met.
+pub fn Dig.number(self, context: Context) -> Int {
   index = @trenches[context.trench].layers.find(context.layer)
     else panic("a context comes from a spit that was dug")
-  "{trench_name(context.trench)}{index + 1}"
+  index + 1
+}
+
+// Returns a name such as B4.
+pub fn Dig.label(self, context: Context) -> Text {
+  "{trench_name(context.trench)}{@number(context)}"
 }

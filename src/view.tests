@@ -1,4 +1,8 @@
 // A Session runs the view with no terminal.
+import ./culture
+import ./dig
+import ./ground
+import ./site
 
 // Types the keys, and returns the text that's then on the screen.
 fn play(edit app: App, keys: Str, size: (Int, Int) = (80, 24)) -> Text {
@@ -42,4 +46,48 @@ test "a window that's too small says so, and keys do nothing unseen" {
   var app = App.new(1)
   expect play(edit app, "t\rd", size: (79, 24)).contains("at least 80 by 24")
   expect app == App.new(1)
+}
+
+test "the wall shows the layers that have been dug, and the cursor moves over them" {
+  var app = App.new(1)
+  screen = play(edit app, "tlll\r" + "D".repeat(30))
+  expect screen.contains("▶ TRENCH A  west → east") and screen.contains("natural gravel")
+  expect play(edit app, "k".repeat(30)).contains("A1 topsoil")
+
+  _ = play(edit app, "l".repeat(9))
+  expect app.cursor.square.x == 12 and app.context() is not none
+}
+
+test "Tab and n go back to the trenches" {
+  var app = App.new(1)
+  expect play(edit app, "\t").contains("no trench here") and app.focus == :plan
+  expect play(edit app, "tl\r\tkktk\r\thhh\t").contains("▶ TRENCH B  north → south")
+  expect play(edit app, "n").contains("▶ TRENCH A")
+}
+
+test "the wall scrolls to keep the cursor in view" {
+  var app = App.new(10)
+  tallest = site.whole.squares().max_by(square => app.dig.town.ground.height(square))
+  app.cursor = app.dig.town.ground.surface(tallest else panic("the site has squares"))
+  screen = play(edit app, "t\r" + "d".repeat(40))
+  expect app.dig.depth(app.cursor.square) > 20 and screen.lines()[21].contains("▶")
+}
+
+test "what lies in undug ground makes no difference to the screen" {
+  seed = each(0..5)
+  keys = "tlllll\rDDDDDD"
+  var app = App.new(seed)
+  before = play(edit app, keys)
+
+  var town = copy app.dig.town.value
+  coin = town.add_find(culture.Thing { form: :coin, made: 1, style: none })
+  for square in site.whole.squares() {
+    for level in 0..app.dig.floor(square) {
+      town.change(:put(ground.Spot { square, level }, coin, :dropped))
+      town.change(:burrow(ground.Spot { square, level }))
+    }
+  }
+
+  var salted = App { ..App.new(seed), dig: dig.Dig.new(town) }
+  expect play(edit salted, keys) == before
 }

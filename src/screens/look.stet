@@ -1,6 +1,7 @@
 // The colors and patterns that the screens share. Each material has a pattern as well as a color,
 // so the ground can be read on a terminal that has no colors.
 import extra/tui { Color, Frame, Run, Style }
+import /src/culture { Form }
 import /src/town { Layer, Material, Shade }
 
 pub const plain = Style {}
@@ -20,7 +21,7 @@ table appearance(material: Material) -> (Rgb, Str) {
   :clay    => ((194, 134, 84), "=")
   :plaster => ((222, 214, 196), "≡")
   :rubble  => ((132, 112, 100), "▞ ▖▚ ▗ ")
-  :ash     => ((44, 40, 42), "* ⁘ *  ")
+  :ash     => ((44, 40, 42), "*  · *  ")
   :silt    => ((88, 124, 138), "~~~ ~~ ")
   :fill    => ((84, 84, 44), "%;:%,;:")
   :sand    => ((212, 190, 128), "·˙ · ˙·")
@@ -34,6 +35,17 @@ table tint(shade: Shade) -> Rgb {
   :reddish   => (18, -4, -6)
   :greenish  => (-8, 10, -4)
   :gray      => (-4, 2, 12)
+}
+
+pub table find_mark(form: Form) -> Str {
+  :sherd or :waster => "▾"
+  :coin             => "●"
+  :brooch           => "♦"
+  :bone             => "¬"
+  :loom_weight      => "▲"
+  :figurine         => "§"
+  :carving          => "■"
+  :chippings        => "∴"
 }
 
 fn color(base: Rgb, brighter: Int) -> Color {

@@ -41,7 +41,7 @@ pub fn put_square(edit frame: Frame, square: Square, text: Str, style: Style) {
 }
 
 pub fn draw(edit frame: Frame, app: App) {
-  frame.put(0, 1, "SITE PLAN", look.heading)
+  frame.put(0, 1, if app.focus == :plan { "▶ SITE PLAN" } else { "SITE PLAN" }, look.heading)
   draw_river(edit frame)
   for square in site.whole.squares() {
     (text, style) = crop(app.dig.crop_mark(square))

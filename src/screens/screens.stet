@@ -4,13 +4,17 @@ import /src/app { App }
 import /src/controls
 import /src/dig
 import ./look
+import ./notebook
 import ./plan
+import ./wall
 
 pub const min_columns = 80
 pub const min_rows = 24
 
 pub fn draw(edit frame: Frame, app: App) {
   plan.draw(edit frame, app)
+  notebook.draw(edit frame, app)
+  wall.draw(edit frame, plan.width(frame) + 2, app)
   draw_title(edit frame, app)
   frame.put(0, frame.rows - 2, tui.truncate(message(app), frame.columns), Style { bold: true })
   frame.put(0, frame.rows - 1, "", look.plain)

@@ -1,0 +1,44 @@
+// The notes under the plan, about the layer that the cursor is on.
+import extra/tui { Frame, Style }
+import /src/app { App }
+import ./look
+import ./plan
+
+const top = plan.bottom + 2
+
+pub fn draw(edit frame: Frame, app: App) {
+  width = plan.width(frame)
+  context = app.context() else {
+    _ = look.paragraph(edit frame, 0, top, width, advice(app), look.faint)
+    return
+  }
+
+  layer = app.dig.layer(context)
+  frame.put(0, top, look.pattern(layer.material, 0, 0, 4), look.earth(layer))
+  frame.append(" {app.dig.label(context)} ", look.heading)
+  frame.append(layer.name(), Style { bold: true })
+  var row = look.paragraph(edit frame, 0, top + 1, width, layer.material.texture)
+  if app.dig.seen(app.cursor) is some(spit) and spit.is_burrowed {
+    row = look.paragraph(edit frame, 0, row, width, "A burrow runs through it here.")
+  }
+
+  _ = look.paragraph(
+    edit frame,
+    0,
+    row,
+    width,
+    "{app.dig.finds(context).size.with_noun("find", "finds")}.",
+  )
+}
+
+fn advice(app: App) -> Str {
+  if app.dig.trench_at(app.cursor.square) is not none {
+    return "Nothing is dug here yet. Press d to dig this square, or D for the whole trench."
+  }
+
+  match app.dig.crop_mark(app.cursor.square) {
+    :grass => "Plain grass. Press t to start a trench."
+    :parched => "The grass is parched, as it is over buried stone. Press t to start a trench."
+    :lush => "The grass is lush, as it is over a filled hole. Press t to start a trench."
+  }
+}
