@@ -1,5 +1,6 @@
 // A game in progress: the dig, and where the player is looking. This module knows nothing about
 // keys or drawing.
+import bytes { Bytes }
 import ./dig { Context, Dig, Refusal, TrenchId }
 import ./ground { Spot }
 import ./simulation/simulation
@@ -11,6 +12,7 @@ pub type Screen = site | staking(from: Square) | confirming_season
 pub type Focus = plan | wall
 
 pub data App {
+  seed: Int,
   dig: Dig,
   screen: Screen = :site,
   focus: Focus = :plan,
@@ -21,10 +23,12 @@ pub data App {
   notice: Text = "",
 }
 
+pub App is Bytes { is_saved = true }
+
 pub fn App.new(seed: Int) -> App {
   town = simulation.run(seed)
   cursor = town.ground.surface(Square { x: site.width / 2, y: site.height / 2 })
-  App { dig: Dig.new(town), cursor }
+  App { seed, dig: Dig.new(town), cursor }
 }
 
 fn App.refuse(edit self, refusal: Refusal) { @notice = refusal.message }

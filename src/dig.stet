@@ -1,5 +1,6 @@
 // The excavation: its trenches, its seasons and its money. Digging never changes the town's ground.
 // It only records how far down the player has seen.
+import bytes { Bytes }
 import ./ground { FindId, LayerId, Spit, Spot }
 import ./site { Area, Square }
 import ./town { Layer, Town }
@@ -40,6 +41,8 @@ pub type Dig {
   // How many spits have been dug from each square.
   depths: List<Size>,
 } where depths.size == site.width * site.height
+
+pub Dig is Bytes
 
 pub fn Dig.new(take town: Town) -> Dig {
   Dig { town: Frozen.of(town), depths: List.filled(site.width * site.height, 0) }

@@ -1,5 +1,6 @@
 // The earth under the site. Each square has a column of spits, which are slices one spade deep.
 // The only way to alter the ground is to apply a Change, so a list of changes rebuilds it exactly.
+import bytes { Bytes }
 import ./site { Square }
 
 // Positions in a history's lists of layers and finds. Layers are numbered as they're laid.
@@ -39,9 +40,9 @@ pub type Change =
 
 pub type Column { pub readonly spits: List<Spit> }
   // A layer never lies beneath one that was laid before it.
-  claim every upper in 0..@spits.size {
-    every lower in 0..upper { @spits[lower].layer <= @spits[upper].layer }
-  }
+  claim every level in 1..@spits.size { @spits[level - 1].layer <= @spits[level].layer }
+
+pub Column is Bytes
 
 fn Column.lay(edit self, layer: LayerId) {
   require @spits.is_empty() or @spits[@spits.size - 1].layer <= layer
@@ -64,6 +65,8 @@ fn Column.lift(edit self, level: Level, find: FindId) {
 fn Column.burrow(edit self, level: Level) { @spits[level].is_burrowed = true }
 
 pub type Ground { columns: List<Column> } where columns.size == site.width * site.height
+
+pub Ground is Bytes
 
 pub fn Ground.new() -> Ground {
   Ground { columns: List.filled(site.width * site.height, Column { spits: [] }) }

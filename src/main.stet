@@ -1,40 +1,115 @@
-// losttown
+// losttown [FOLDER] [--seed N]
 //
-// Runs the game on the terminal until the player quits.
+// Runs the game on the terminal, and keeps it saved in FOLDER as it changes.
 import cli
 import io
 import screen_io { ScreenIo }
 import terminal
 import extra/term_ui as ui
 import ./app { App }
+import ./save
 import ./view
 
-// Digs up a lost town.
-data Options is cli.Cli {}
+// Digs up a lost town. The dig is kept in FOLDER, which is ./lost-town unless you name another. To
+// dig a new town, name a new folder.
+data Options {
+  folder: cli.File?,
+  seed: Int?,  // start with town number N, and not a random one
+}
+
+Options is cli.Cli { folder as "FOLDER", seed as "--seed N" }
 
 // How long the program has to finish after a signal such as SIGTERM.
 const time_to_stop = 5s
+const save_interval = 250ms
+const random_seeds = 1_000_000
 
-// Takes over the terminal, runs the view until it ends, and then puts the terminal back.
-fn run_on_screen(edit app: App) -> ui.Ending {
-  (ending, received) = terminal.full_screen(time_to_stop, screen => with ScreenIo = screen.io() {
-    ui.run(edit app, (edit draft, edit provider) => with ui.View = edit provider {
-      view.show(edit draft)
+type Failure { message: LogLine }
+
+type State { app: App, is_saved: Bool = true, save_problem: Text? = none }
+
+fn dig_file(folder: Path) -> Path { "{folder}/dig" }
+
+fn save_game(folder: Path, app: App) { io.save(dig_file(folder), save.encode(app)) }
+
+// Opens the saved dig, or starts one if there's none.
+fn open_game(folder: Path, seed: Int?) -> App {
+  saved = io.read(dig_file(folder)) catch e {
+    if e.reason is not :missing { fail Failure { message: "can't read the dig: {e}" } }
+    app = App.new(seed else Random.below(random_seeds))
+    save_game(folder, app) catch problem {
+      fail Failure { message: "can't save the dig: {problem}" }
+    }
+
+    return app
+  }
+
+  app = save.decode(saved)
+    else fail Failure { message: "the dig in that folder is damaged, so it's been left alone" }
+  if seed is some(wanted) and wanted != app.seed {
+    fail Failure {
+      message: "that folder holds town {app.seed}, so name a new one for town {wanted}",
+    }
+  }
+
+  app
+}
+
+// Play goes on if a save fails, with a warning, and it's tried again.
+fn autosave(folder: Path, edit state: State) {
+  if not state.is_saved and ui.every("save", save_interval) {
+    save_game(folder, state.app) catch e {
+      state.save_problem = "Not saved: {e}"
+      return
+    }
+
+    (state.is_saved, state.save_problem) = (true, none)
+  }
+}
+
+fn play(folder: Path, seed: Int?) -> ui.Ending {
+  // Two copies of the game would each save over the other's work.
+  _lock = {
+    io.make_folders(folder)
+    io.lock("{folder}/", 0s)
+  } catch e {
+    if e.reason is :busy {
+      fail Failure { message: "that dig is already open in another window" }
+    }
+
+    fail Failure { message: "can't use the folder: {e}" }
+  }
+
+  var state = State { app: open_game(folder, seed) }
+  options = ui.Options { uses_mouse: false, uses_alt: false }
+  outcome = terminal.full_screen(time_to_stop, screen => with ScreenIo = screen.io() {
+    ui.run(edit state, options, (edit draft, edit provider) => with ui.View = edit provider {
+      if view.show(edit draft.app, draft.save_problem) { draft.is_saved = false }
+      autosave(folder, edit draft)
     })
-  })
+  }) catch e {
+    save_last_changes(folder, state)
+    fail Failure { message: "can't use the terminal: {e}" }
+  }
 
   // If a signal stopped the program, it exits by that signal once main has returned.
+  (ending, received) = outcome
   if received is some(signal) { Signals.exit_with_signal(signal) }
+  save_last_changes(folder, state)
   ending
 }
 
-fn main() -> u8 {
-  _ = cli.read<Options>("losttown") catch e { return cli.report(e) }
-  var app = App.new(Random.below(1_000_000))
-  ending = run_on_screen(edit app) catch e {
-    return io.report(1, "losttown: can't use the terminal: {e}")
+fn save_last_changes(folder: Path, state: State) {
+  if state.is_saved { return }
+  save_game(folder, state.app) catch e {
+    fail Failure { message: "your last moves aren't saved: {e}" }
   }
+}
 
+fn main() -> u8 {
+  options = cli.read<Options>("losttown") catch e { return cli.report(e) }
+  folder: Path = options.folder?.path() else "lost-town"
+  ending = play(folder, options.seed) catch e { return io.report(1, "losttown: {e.message}") }
   match ending {
     :quit => 0
     :interrupted => 130  // as a shell reports Ctrl-C

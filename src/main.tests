@@ -1,38 +1,102 @@
-// These tests run the real main on a fake terminal. Time is simulated, so waiting takes no time.
-import sockets { FakeSignals }
-import system { FakeEnv, FakeLog, FakeStdin, FakeStdout }
-import unix { FakeTerminal }
+// These tests run the real main on a simulated machine, where waiting takes no time.
+import tasks
+import extra/tui
+import server/scenarios { DiskFault, HostProcess, becomes_true, run_command, start_command }
 
-with Env = FakeEnv.new(),
-  Log = FakeLog.new(),
-  Signals = FakeSignals.new(),
-  Stdin = FakeStdin { input: [], stays_open: true },
-  Stdout, Console = FakeStdout.new(),
-  Terminal = FakeTerminal.new()
+fn on_a_machine(scene: fn()) { scenarios.run(main, autostart: false, scene) }
 
-test "q quits, and the terminal is put back" {
-  // If the q were lost, the program would rightly keep running.
-  run_as_written()
-  Stdin.after(1s, "l")
-  Stdin.after(2s, "q")
-  expect main() == 0 and Terminal.mode is :normal
-  expect Stdout.out.contains("SITE PLAN")
+fn screen(game: HostProcess) -> Text {
+  var pane = tui.Pane.new(80, 24, 0)
+  _ = pane.push(game.terminal_output().bytes)
+  pane.frame(0).text()
 }
 
-test "Ctrl-C isn't a success" {
-  run_as_written()
-  Stdin.after(1s, "\x03")
-  expect main() == 130
+fn wait_to_see(game: HostProcess, text: Str) {
+  expect becomes_true(5s, () => screen(game).contains(text))
 }
 
-test "the terminal is put back after SIGTERM" {
-  run_as_written()  // If the signal were lost, the program would rightly keep running.
-  Signals.after(1s, :term)
-  _ = main()
-  expect Terminal.mode is :normal and Signals.exit_signal == :term
+fn start_game(arguments: Str) -> HostProcess {
+  game = start_command(arguments, has_terminal: true)
+  wait_to_see(game, "The lost town of")
+  game
 }
 
-test "it says so if there's no terminal" {
-  Terminal.attached = false
-  expect main() == 1 and Log.lines.any(line => line.contains("can't use the terminal"))
+fn start_digging() -> HostProcess {
+  game = start_game("site --seed 5")
+  game.type_text("tlll\rDDDDeyd")
+  wait_to_see(game, "149 crowns")
+  game
+}
+
+type Exit = quit | control_c | terminated | killed | power_cut
+
+test "however the game ends, it reopens on the same screen" with scenarios {
+  exit = each(Exit.all)
+  on_a_machine(() => {
+    game = start_digging()
+    left = screen(game)
+    if exit is :killed | :power_cut { _ = tasks.sleep(1s) }
+    match exit {
+      :quit => game.type_text("q")
+      :control_c => game.type_text("\x03")
+      :terminated => game.signal(:term)
+      :killed => game.signal(:kill)
+      :power_cut => scenarios.power_loss()
+    }
+
+    code = game.wait_for_exit(10s)
+    if exit == :quit { expect code == 0 }
+    if exit == :control_c { expect code == 130 }
+    expect screen(start_game("site")) == left
+  })
+}
+
+test "a second copy is kept out of a dig that's open" with scenarios {
+  on_a_machine(() => {
+    first = start_digging()
+    second = run_command("site")
+    expect second.exit_code == 1 and second.stderr.contains("already open")
+    first.type_text("d")
+    wait_to_see(first, "148 crowns")
+  })
+}
+
+test "a file that isn't a dig is left alone" with scenarios {
+  scenarios.run(main, autostart: false, files: [("site/dig", "shopping list")], () => {
+    result = run_command("site")
+    expect result.exit_code == 1 and result.stderr.contains("damaged")
+    expect scenarios.read_file("site/dig") == "shopping list"
+  })
+}
+
+test "asking for another town doesn't replace the saved one" with scenarios {
+  on_a_machine(() => {
+    game = start_digging()
+    game.type_text("q")
+    expect game.wait_for_exit(10s) == 0
+    expect run_command("site --seed 6").stderr.contains("holds town 5")
+    wait_to_see(start_game("site --seed 5"), "149 crowns")
+  })
+}
+
+test "a full disk is reported, and the save is tried again" with scenarios {
+  on_a_machine(() => {
+    game = start_digging()
+    scenarios.set_disk_fault(:full)
+    game.type_text("d")
+    wait_to_see(game, "Not saved")
+
+    scenarios.set_disk_fault(:ok)
+    expect becomes_true(5s, () => not screen(game).contains("Not saved"))
+    game.signal(:kill)
+    _ = game.wait_for_exit(10s)
+    wait_to_see(start_game("site"), "148 crowns")
+  })
+}
+
+test "it says so if there's no terminal" with scenarios {
+  on_a_machine(() => {
+    result = run_command("")
+    expect result.exit_code == 1 and result.stderr.contains("can't use the terminal")
+  })
 }

@@ -1,5 +1,6 @@
 // What really happened, and the ground that it left. The ground changes only through `change`,
 // which writes each change into the current event, so nothing is there without a cause.
+import bytes { Bytes }
 import ./culture { Culture, Thing, Year }
 import ./ground { Cause, Change, FindId, Ground, LayerId, Spot }
 import ./site { Area, Square }
@@ -75,6 +76,8 @@ pub type Town {
   pub readonly ground: Ground,
   pub buildings: List<Building> = [],
 }
+
+pub Town is Bytes
 
 pub fn Town.new(take culture: Culture) -> Town { Town { culture, ground: Ground.new() } }
 

@@ -5,21 +5,31 @@ import ./controls
 import ./screens/screens
 
 // This runs several times for each key or timer, so it changes the state only inside a handler.
-pub fn show(edit app: App) {
+// Returns true if it may have changed it. A `warning` is shown in place of any other message.
+pub fn show(edit app: App, warning: Text? = none) -> Bool {
+  var has_changed = false
   ui.with_size((columns, rows) => {
     fits = columns >= screens.min_columns and rows >= screens.min_rows
     ui.intercept_keys(event => {
       :key(key, :plain | :shift) = event else return false
-      if key == :char('q') { ui.quit() } else if fits { controls.press(edit app, key) }
+      if key == :char('q') {
+        ui.quit()
+      } else if fits {
+        controls.press(edit app, key)
+        has_changed = true
+      }
+
       true
     })
 
     if fits {
-      ui.canvas((edit frame) => screens.draw(edit frame, app))
+      ui.canvas((edit frame) => screens.draw(edit frame, app, warning))
     } else {
       ui.text(
         "Make the window at least {screens.min_columns} by {screens.min_rows}, or press q to quit."
       )
     }
   })
+
+  has_changed
 }

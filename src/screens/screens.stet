@@ -11,12 +11,13 @@ import ./wall
 pub const min_columns = 80
 pub const min_rows = 24
 
-pub fn draw(edit frame: Frame, app: App) {
+pub fn draw(edit frame: Frame, app: App, warning: Text?) {
   plan.draw(edit frame, app)
   notebook.draw(edit frame, app)
   wall.draw(edit frame, plan.width(frame) + 2, app)
   draw_title(edit frame, app)
-  frame.put(0, frame.rows - 2, tui.truncate(message(app), frame.columns), Style { bold: true })
+  style = Style { color: if warning is none { :usual } else { :red }, bold: true }
+  frame.put(0, frame.rows - 2, tui.truncate(warning else message(app), frame.columns), style)
   frame.put(0, frame.rows - 1, "", look.plain)
   for (key, action) in controls.hints(app) {
     frame.append(key, look.heading)
