@@ -12,7 +12,6 @@ pub type Screen = site | staking(from: Square) | confirming_season
 pub type Focus = plan | wall
 
 pub data App {
-  seed: Int,
   dig: Dig,
   screen: Screen = :site,
   focus: Focus = :plan,
@@ -28,7 +27,7 @@ pub App is Bytes { is_saved = true }
 pub fn App.new(seed: Int) -> App {
   town = simulation.run(seed)
   cursor = town.ground.surface(Square { x: site.width / 2, y: site.height / 2 })
-  App { seed, dig: Dig.new(town), cursor }
+  App { dig: Dig.new(seed, town), cursor }
 }
 
 fn App.refuse(edit self, refusal: Refusal) { @notice = refusal.message }
@@ -132,6 +131,11 @@ fn App.dig_squares(edit self, trench: TrenchId, squares: [Square]) {
   @go_to(@cursor.square, level: 0)
 }
 
+pub fn App.send_sample(edit self) {
+  @dig.send_sample(@cursor) catch refusal { return @refuse(refusal) }
+  @notice = "A sample is off to the lab. Its date comes back when this season ends."
+}
+
 pub fn App.ask_to_end_season(edit self) {
   if @dig.is_over() { return @refuse(:fieldwork_over) }
   @screen = :confirming_season
@@ -141,4 +145,6 @@ pub fn App.end_season(edit self) {
   @screen = :site
   @dig.end_season() catch refusal { return @refuse(refusal) }
   @notice = if @dig.is_over() { "The digging is over." } else { "Season {@dig.season} begins." }
+  results = @dig.fresh_results().map(((context, year)) => "{@dig.label(context)} c. {year}")
+  if not results.is_empty() { @notice.add(" From the lab: {results.join(", ")}.") }
 }

@@ -39,6 +39,7 @@ fn on_site(edit app: App, key: Key) {
     :char('t') => app.start_trench()
     :char('d') => app.dig_here()
     :char('D') | :char(' ') => app.dig_across()
+    :char('s') => app.send_sample()
     :char('e') => app.ask_to_end_season()
     else => {}
   }
@@ -49,7 +50,7 @@ pub fn hints(app: App) -> List<(Str, Str)> {
   match app.screen {
     :site => match app.focus {
       :plan => [("t", "trench"), ("n", "next"), ("Tab", "wall"), ("e", "end season"), ("q", "quit")]
-      :wall => [("d/D", "dig"), ("Tab", "plan")]
+      :wall => [("d/D", "dig"), ("s", "sample"), ("Tab", "plan")]
     }
     :staking(_) => [("arrows", "stretch the line"), ("Enter", "open it"), ("Esc", "cancel")]
     :confirming_season => [("y", "yes"), ("n", "no")]

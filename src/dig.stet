@@ -1,6 +1,8 @@
 // The excavation: its trenches, its seasons and its money. Digging never changes the town's ground.
 // It only records how far down the player has seen.
 import bytes { Bytes }
+import random
+import ./culture { Year }
 import ./ground { FindId, LayerId, Spit, Spot }
 import ./site { Area, Square }
 import ./town { Layer, Town }
@@ -9,7 +11,11 @@ pub const seasons = 4
 pub const grant = 150
 pub const trench_cost = 5
 pub const spit_cost = 1
+pub const sample_cost = 8
 pub const max_trench_length = 8
+
+// A date from the lab is never out by more than this many years.
+pub const lab_margin = 30
 
 pub type Crowns = Int where 0 <= it <= grant
 
@@ -24,6 +30,8 @@ pub data Trench { area: Area, layers: List<LayerId> = [] }
 // A layer as it's seen in one trench. Whether two contexts are one layer is for the player to say.
 pub data Context { trench: TrenchId, layer: LayerId }
 
+data Sample { context: Context, sent: Season, reading: Year }
+
 pub table Refusal | message: Str {
   fieldwork_over  | "The last season is over. All that's left is the timeline."
   no_money        | "This season's money won't cover that. Press e to end the season."
@@ -31,21 +39,26 @@ pub table Refusal | message: Str {
   crosses_trench  | "That would cross another trench."
   outside_trench  | "There's no trench here. Press t to lay one out."
   at_bottom       | "That's natural gravel. There's nothing below it."
+  not_dug         | "Put the cursor on a layer that you've dug."
+  no_carbon       | "There's nothing in this layer that the lab can date."
+  already_sent    | "You've already sent a sample of this layer."
 }
 
 pub type Dig {
+  pub readonly seed: Int,
   pub readonly town: Frozen<Town>,
   pub readonly season: Season = 1,
   pub readonly funds: Crowns = grant,
   pub readonly trenches: List<Trench> = [],
   // How many spits have been dug from each square.
   depths: List<Size>,
+  samples: List<Sample> = [],
 } where depths.size == site.width * site.height
 
 pub Dig is Bytes
 
-pub fn Dig.new(take town: Town) -> Dig {
-  Dig { town: Frozen.of(town), depths: List.filled(site.width * site.height, 0) }
+pub fn Dig.new(seed: Int, take town: Town) -> Dig {
+  Dig { seed, town: Frozen.of(town), depths: List.filled(site.width * site.height, 0) }
 }
 
 pub fn Dig.is_over(self) -> Bool { @season > seasons }
@@ -144,6 +157,40 @@ pub fn Dig.finds(self, context: Context) -> List<(FindId, Spot)> {
   }
 
   finds
+}
+
+// The error depends only on the town and the context, so reopening an old save doesn't change it.
+fn lab_reading(seed: Int, context: Context, carbon_year: Year) -> Year {
+  claim carbon_year - lab_margin <= result <= carbon_year + lab_margin
+
+  var rng = random.stream(seed, context.layer * site.width * site.height + context.trench)
+  half = lab_margin / 2
+  carbon_year + rng.between(-half, half) + rng.between(-half, half)
+}
+
+pub fn Dig.send_sample(edit self, spot: Spot) {
+  claim if fails { identical(self, old self) } else { @funds == old @funds - sample_cost }
+
+  context = @context_at(spot) else fail Refusal.not_dug
+  carbon_year = @layer(context).carbon_year else fail Refusal.no_carbon
+  if @samples.any(sample => sample.context == context) { fail Refusal.already_sent }
+  reading = lab_reading(@seed, context, carbon_year)
+  @pay(sample_cost)
+  @samples.push(Sample { context, sent: @season, reading })
+}
+
+pub type LabReport = not_sent | waiting | dated(Year)
+
+// Results come back between seasons.
+pub fn Dig.lab_report(self, context: Context) -> LabReport {
+  sample = @samples.first_where(sample => sample.context == context) else return :not_sent
+  if sample.sent < @season { :dated(sample.reading) } else { :waiting }
+}
+
+// Lists the results that came back at the start of this season.
+pub fn Dig.fresh_results(self) -> List<(Context, Year)> {
+  fresh = @samples.filter(sample => sample.sent == @season - 1)
+  fresh.map(sample => (sample.context, sample.reading))
 }
 
 pub type CropMark = grass | parched | lush

@@ -5,7 +5,7 @@ fn row(y: site.Southing, from: site.Easting, to: site.Easting) -> Area {
 }
 
 fn dig_with_trench() -> Dig {
-  var dig = Dig.new(simulation.run(1))
+  var dig = Dig.new(1, simulation.run(1))
   _ = dig.open_trench(row(4, 2, 9)) catch _ { panic("the site is empty") }
   dig
 }
@@ -52,7 +52,7 @@ test "the finds of a trench's contexts are those of the spits that were dug" {
 }
 
 test "the money runs out, and so do the seasons" {
-  var dig = Dig.new(simulation.run(1))
+  var dig = Dig.new(1, simulation.run(1))
   for season in 0..4 {
     for index in 0..30 {
       square = site.whole.squares()[season * 30 + index]
@@ -65,6 +65,27 @@ test "the money runs out, and so do the seasons" {
 
   expect dig.is_over() and dig.dig_spit(Square { x: 0, y: 0 }) fails :fieldwork_over
   expect dig.end_season() fails :fieldwork_over
+}
+
+test "a layer is sampled once, and its rough date comes back next season" {
+  var dig = dig_with_trench()
+  grass = dig.town.ground.surface(in_trench)
+  expect dig.send_sample(grass) fails :not_dug
+
+  var spot = dig.dig_spit(in_trench)
+  expect dig.send_sample(spot) fails :no_carbon
+  while dig.town.layer_at(spot).material != :soil { spot = dig.dig_spit(in_trench) }
+  context = dig.context_at(spot) else panic("it was just dug")
+  expect dig.lab_report(context) == :not_sent
+
+  dig.send_sample(spot)
+  expect dig.send_sample(spot) fails :already_sent
+  expect dig.lab_report(context) == :waiting and dig.fresh_results().is_empty()
+
+  dig.end_season()
+  laid = dig.town.events[dig.layer(context).laid_by].year
+  expect dig.lab_report(context) is :dated(year) and (year - laid).abs() <= 30
+  expect dig.fresh_results().size == 1
 }
 
 expect [0, 25, 26, 27, 52].map(trench => trench_name(trench)) == ["A", "Z", "AA", "AB", "BA"]

@@ -46,9 +46,9 @@ fn open_game(folder: Path, seed: Int?) -> App {
 
   app = save.decode(saved)
     else fail Failure { message: "the dig in that folder is damaged, so it's been left alone" }
-  if seed is some(wanted) and wanted != app.seed {
+  if seed is some(wanted) and wanted != app.dig.seed {
     fail Failure {
-      message: "that folder holds town {app.seed}, so name a new one for town {wanted}",
+      message: "that folder holds town {app.dig.seed}, so name a new one for town {wanted}",
     }
   }
 

@@ -88,6 +88,21 @@ test "what lies in undug ground makes no difference to the screen" {
     }
   }
 
-  var salted = App { ..App.new(seed), dig: dig.Dig.new(town) }
+  var salted = App { ..App.new(seed), dig: dig.Dig.new(seed, town) }
   expect play(edit salted, keys) == before
+}
+
+// In town 1, this digs trench A to the gravel, and leaves the cursor on a layer of yard soil.
+fn app_on_soil() -> App {
+  var app = App.new(1)
+  _ = play(edit app, "tlll\r" + "D".repeat(30))
+  while app.dig.town.layer_at(app.cursor).material != :soil { controls.press(edit app, :up) }
+  app
+}
+
+test "a sample's date shows only once the season has ended" {
+  var app = app_on_soil()
+  expect play(edit app, "s").contains("Lab: due when the season ends")
+  screen = play(edit app, "ey")
+  expect screen.contains("From the lab: A") and screen.contains("Lab: year ")
 }

@@ -7,6 +7,7 @@ import /src/town { Layer, Material, Shade }
 pub const plain = Style {}
 pub const faint = Style { dim: true }
 pub const heading = Style { color: :yellow, bold: true }
+pub const evidence = Style { color: :cyan }
 pub const bar = Style { color: :rgb(250, 235, 200), background: :rgb(96, 56, 32), bold: true }
 pub const pointer = Style { color: :rgb(0, 0, 0), background: :rgb(255, 225, 70), bold: true }
 pub const water = Style { color: :rgb(150, 200, 235), background: :rgb(36, 84, 134) }

@@ -1,6 +1,7 @@
 // The notes under the plan, about the layer that the cursor is on.
 import extra/tui { Frame, Style }
 import /src/app { App }
+import /src/dig { Context, Dig, lab_margin, sample_cost }
 import ./look
 import ./plan
 
@@ -22,13 +23,23 @@ pub fn draw(edit frame: Frame, app: App) {
     row = look.paragraph(edit frame, 0, row, width, "A burrow runs through it here.")
   }
 
-  _ = look.paragraph(
+  row = look.paragraph(
     edit frame,
     0,
     row,
     width,
     "{app.dig.finds(context).size.with_noun("find", "finds")}.",
   )
+  _ = look.paragraph(edit frame, 0, row, width, lab_note(app.dig, context), look.evidence)
+}
+
+pub fn lab_note(dig: Dig, context: Context) -> Text {
+  match dig.lab_report(context) {
+    :dated(year) => "Lab: year {year} ± {lab_margin}."
+    :waiting => "Lab: due when the season ends."
+    :not_sent if dig.layer(context).carbon_year is none => "Lab: nothing here to sample."
+    :not_sent => "Lab: a sample costs {sample_cost} crowns."
+  }
 }
 
 fn advice(app: App) -> Str {
