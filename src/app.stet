@@ -6,7 +6,7 @@ import ./ground { Spot }
 import ./simulation/simulation
 import ./site { Area, Square }
 
-pub type Screen = site | staking(from: Square) | confirming_season
+pub type Screen = site | staking(from: Square) | confirming_season | finds(selected: Size)
 
 // What the arrow keys move over.
 pub type Focus = plan | wall
@@ -129,6 +129,20 @@ fn App.dig_squares(edit self, trench: TrenchId, squares: [Square]) {
   if not found.is_empty() { news.push("Found: {found.join(", ")}.") }
   @notice = news.join(" ")
   @go_to(@cursor.square, level: 0)
+}
+
+pub fn App.examine(edit self) {
+  context = @context() else return @refuse(:not_dug)
+  if @dig.finds(context).is_empty() {
+    @notice = "Nothing has come out of {@dig.label(context)} so far."
+  } else {
+    @screen = :finds(0)
+  }
+}
+
+pub fn App.select_find(edit self, index: Int) {
+  context = @context() else return
+  if 0 <= index < @dig.finds(context).size { @screen = :finds(index) }
 }
 
 pub fn App.send_sample(edit self) {

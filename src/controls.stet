@@ -21,6 +21,10 @@ pub fn press(edit app: App, key: Key) {
       if key is :escape { app.screen = :site }
     }
     :confirming_season => if key == :char('y') { app.end_season() } else { app.screen = :site }
+    :finds(selected) => {
+      if direction(key) is some((_, down)) { app.select_find(selected + down) }
+      if key is :escape | :char('x') { app.screen = :site }
+    }
   }
 }
 
@@ -39,6 +43,7 @@ fn on_site(edit app: App, key: Key) {
     :char('t') => app.start_trench()
     :char('d') => app.dig_here()
     :char('D') | :char(' ') => app.dig_across()
+    :char('x') => app.examine()
     :char('s') => app.send_sample()
     :char('e') => app.ask_to_end_season()
     else => {}
@@ -50,9 +55,10 @@ pub fn hints(app: App) -> List<(Str, Str)> {
   match app.screen {
     :site => match app.focus {
       :plan => [("t", "trench"), ("n", "next"), ("Tab", "wall"), ("e", "end season"), ("q", "quit")]
-      :wall => [("d/D", "dig"), ("s", "sample"), ("Tab", "plan")]
+      :wall => [("d/D", "dig"), ("x", "finds"), ("s", "sample"), ("Tab", "plan")]
     }
     :staking(_) => [("arrows", "stretch the line"), ("Enter", "open it"), ("Esc", "cancel")]
     :confirming_season => [("y", "yes"), ("n", "no")]
+    :finds(_) => [("↑↓", "choose a find"), ("Esc", "back")]
   }
 }

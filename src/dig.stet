@@ -2,7 +2,7 @@
 // It only records how far down the player has seen.
 import bytes { Bytes }
 import random
-import ./culture { Year }
+import ./culture { Period, Year }
 import ./ground { FindId, LayerId, Spit, Spot }
 import ./site { Area, Square }
 import ./town { Layer, Town }
@@ -157,6 +157,12 @@ pub fn Dig.finds(self, context: Context) -> List<(FindId, Spot)> {
   }
 
   finds
+}
+
+// Returns the reign or fashion that began last, of those that a context's finds show.
+pub fn Dig.newest_style(self, context: Context) -> Period? {
+  styles = @finds(context).filter_map(((find, _)) => @town.finds[find].style)
+  styles.max_by(style => style.from)
 }
 
 // The error depends only on the town and the context, so reopening an old save doesn't change it.

@@ -92,7 +92,7 @@ test "what lies in undug ground makes no difference to the screen" {
   expect play(edit salted, keys) == before
 }
 
-// In town 1, this digs trench A to the gravel, and leaves the cursor on a layer of yard soil.
+// Digs trench A to the gravel, and leaves the cursor on a layer of yard soil.
 fn app_on_soil() -> App {
   var app = App.new(1)
   _ = play(edit app, "tlll\r" + "D".repeat(30))
@@ -105,4 +105,19 @@ test "a sample's date shows only once the season has ended" {
   expect play(edit app, "s").contains("Lab: due when the season ends")
   screen = play(edit app, "ey")
   expect screen.contains("From the lab: A") and screen.contains("Lab: year ")
+}
+
+test "the tray lists a layer's finds, with the years that each could be from" {
+  var app = app_on_soil()
+  context = app.context() else panic("the cursor is on soil")
+  things = app.dig.finds(context).map(((find, _)) => app.dig.town.finds[find])
+  screen = play(edit app, "x")
+  expect things.size > 0 and screen.contains("1 of {things.size}")
+  for thing in things {
+    expect screen.contains(thing.name())
+    if thing.style is some(period) { expect screen.contains("{period.from}-{period.to}") }
+  }
+
+  expect play(edit app, "j".repeat(50)).contains("{things.size} of {things.size}")
+  expect play(edit app, "x" + "k".repeat(30) + "x").contains("Nothing has come out of A1")
 }

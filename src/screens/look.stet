@@ -1,12 +1,13 @@
 // The colors and patterns that the screens share. Each material has a pattern as well as a color,
 // so the ground can be read on a terminal that has no colors.
 import extra/tui { Color, Frame, Run, Style }
-import /src/culture { Form }
+import /src/culture { Form, Year }
 import /src/town { Layer, Material, Shade }
 
 pub const plain = Style {}
 pub const faint = Style { dim: true }
 pub const heading = Style { color: :yellow, bold: true }
+pub const selected = Style { reverse: true }
 pub const evidence = Style { color: :cyan }
 pub const bar = Style { color: :rgb(250, 235, 200), background: :rgb(96, 56, 32), bold: true }
 pub const pointer = Style { color: :rgb(0, 0, 0), background: :rgb(255, 225, 70), bold: true }
@@ -92,4 +93,32 @@ pub fn paragraph(
   rows = tui.wrap([Run { text, style }], width)
   for index, runs in rows { frame.put_row(column, row + index, runs) }
   row + rows.size
+}
+
+// Lists the positions to show of a list that may not fit, keeping the selected one near the middle.
+pub fn window(count: Size, chosen: Size, rows: Int) -> List<Size> {
+  first = max(min(chosen - rows / 2, count - rows), 0)
+  List.filled_by(min(rows, count), offset => first + offset)
+}
+
+// The scale of years runs from `left` to the edge of the screen. Years off the scale go at its
+// ends.
+pub fn year_column(frame: Frame, left: Size, year: Year) -> Int {
+  left + year.clamp(0, culture.last_year) * (frame.columns - left - 1) / culture.last_year
+}
+
+pub fn year_scale(edit frame: Frame, left: Size, row: Int) {
+  for year in 0..culture.last_year by 100 {
+    frame.put(year_column(frame, left, year), row, "╷{year}", faint)
+  }
+}
+
+pub fn year_bar(edit frame: Frame, left: Size, row: Int, from: Year, to: Year, style: Style) {
+  for year in 0..culture.last_year by 100 {
+    frame.put(year_column(frame, left, year), row, "·", faint)
+  }
+
+  for column in year_column(frame, left, from)..=year_column(frame, left, to) {
+    frame.put(column, row, "━", style)
+  }
 }

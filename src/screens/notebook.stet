@@ -23,14 +23,17 @@ pub fn draw(edit frame: Frame, app: App) {
     row = look.paragraph(edit frame, 0, row, width, "A burrow runs through it here.")
   }
 
-  row = look.paragraph(
-    edit frame,
-    0,
-    row,
-    width,
-    "{app.dig.finds(context).size.with_noun("find", "finds")}.",
-  )
+  row = look.paragraph(edit frame, 0, row, width, finds_note(app.dig, context), look.evidence)
   _ = look.paragraph(edit frame, 0, row, width, lab_note(app.dig, context), look.evidence)
+}
+
+// A layer can't be older than the newest thing in it.
+fn finds_note(dig: Dig, context: Context) -> Text {
+  finds = dig.finds(context)
+  if finds.is_empty() { return "No finds." }
+  count = finds.size.with_noun("find", "finds")
+  newest = dig.newest_style(context) else return "{count}, with no date."
+  "{count}, the newest from {newest.from}-{newest.to}."
 }
 
 pub fn lab_note(dig: Dig, context: Context) -> Text {

@@ -3,6 +3,7 @@ import extra/tui { Frame, Style }
 import /src/app { App }
 import /src/controls
 import /src/dig
+import ./finds
 import ./look
 import ./notebook
 import ./plan
@@ -12,9 +13,15 @@ pub const min_columns = 80
 pub const min_rows = 24
 
 pub fn draw(edit frame: Frame, app: App, warning: Text?) {
-  plan.draw(edit frame, app)
-  notebook.draw(edit frame, app)
-  wall.draw(edit frame, plan.width(frame) + 2, app)
+  match app.screen {
+    :site | :staking(_) | :confirming_season => {
+      plan.draw(edit frame, app)
+      notebook.draw(edit frame, app)
+      wall.draw(edit frame, plan.width(frame) + 2, app)
+    }
+    :finds(selected) => finds.draw(edit frame, app, selected)
+  }
+
   draw_title(edit frame, app)
   style = Style { color: if warning is none { :usual } else { :red }, bold: true }
   frame.put(0, frame.rows - 2, tui.truncate(warning else message(app), frame.columns), style)

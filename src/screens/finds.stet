@@ -1,0 +1,81 @@
+// The finds tray for one layer: each find's possible years on one scale, and a close look at one.
+import extra/tui { Frame, Style }
+import /src/app { App }
+import /src/culture { Form, Thing }
+import /src/dig { lab_margin }
+import ./look
+import ./notebook
+
+const list_top = 4
+const detail_rows = 7
+const scale_left = 39
+
+table portrait(form: Form) -> [Str; 5] {
+  :sherd       => [`   ______    `, `  /\/\/\/\_  `, ` /  . . .  \ `, ` \__     __/ `, `    \___/    `]
+  :coin        => [`    .---.    `, `  / \^^^/ \  `, ` |  (o o)  | `, `  \  \-/  /  `, `    '---'    `]
+  :brooch      => [`    .-o-.    `, `   o  *  o   `, ` --|--+--|-> `, `   o  *  o   `, `    '-o-'    `]
+  :bone        => [`             `, `  .-.   .-.  `, ` (   '-'   ) `, ` (   /-/   ) `, `  '-'   '-'  `]
+  :loom_weight => [`     ___     `, `    / O \    `, `   /     \   `, `  /       \  `, `  '-------'  `]
+  :figurine    => [`   <--o      `, `      )__    `, `     (___\   `, `       |     `, `     __|__   `]
+  :waster      => [`   __.--,    `, `   \  o (    `, `   / O   \_  `, `  (  o  O  ) `, `   '-._.--'  `]
+  :carving     => [`  _________  `, ` | <-o  == | `, ` |   )\ == | `, ` |   |  == | `, ` |_________| `]
+  :chippings   => [`             `, `    /\   _   `, `   /_/  /_\  `, `  _   /\   . `, ` /_| |__\ /\ `]
+}
+
+table meaning(form: Form) -> Str {
+  :sherd       => "A piece of an everyday pot. Pots broke within about 15 years of being made."
+  :coin        => "A bronze penny with the ruler's head. Coins passed from hand to hand for up to 40 years, and a few were kept far longer."
+  :brooch      => "A cloak pin, worn for up to 30 years unless it became an heirloom."
+  :bone        => "Kitchen waste. There's a little everywhere, and a great deal in a rubbish pit."
+  :loom_weight => "Every household wove. The Orrun put these under the floor of a new house."
+  :figurine    => "The heron was the river's messenger. These went under the floor of a new shrine."
+  :waster      => "A pot that slumped in the kiln. These went under a pottery's floor, and out with its ash."
+  :carving     => "A dedication from a shrine's wall, naming the ruler of the day. Good stone was often used again."
+  :chippings   => "Flakes knocked off old blocks, by masons who were robbing a wall."
+}
+
+pub fn draw(edit frame: Frame, app: App, selected: Size) {
+  context = app.context() else panic("the tray opens only on a layer that has been dug")
+  finds = app.dig.finds(context)
+  frame.put(0, 1, "FINDS FROM {app.dig.label(context)}  ", look.heading)
+  frame.append(app.dig.layer(context).name(), look.plain)
+  look.year_scale(edit frame, scale_left, 2)
+
+  frame.put(2, 3, notebook.lab_note(app.dig, context), look.evidence)
+  if app.dig.lab_report(context) is :dated(year) {
+    look.year_bar(edit frame, scale_left, 3, year - lab_margin, year + lab_margin, look.evidence)
+  }
+
+  detail_top = frame.rows - 2 - detail_rows
+  for row, index in look.window(finds.size, selected, detail_top - list_top) {
+    thing = app.dig.town.finds[finds[index].0]
+    style = if index == selected { look.selected } else { look.plain }
+    frame.put(
+      0,
+      list_top + row,
+      "{look.find_mark(thing.form)} {thing.name().pad_end(27)}{years(thing).pad_start(8)} ",
+      style,
+    )
+    if thing.style is some(period) {
+      look.year_bar(edit frame, scale_left, list_top + row, period.from, period.to, look.heading)
+    }
+  }
+
+  (find, spot) = finds[selected]
+  thing = app.dig.town.finds[find]
+  frame.put(0, detail_top, "─".repeat(frame.columns), look.faint)
+  frame.put(2, detail_top, " {selected + 1} of {finds.size} ", look.faint)
+  for row, line in portrait(thing.form) { frame.put(0, detail_top + 1 + row, line, look.heading) }
+  frame.put(15, detail_top + 1, thing.name(), Style { bold: true })
+
+  var notes: Text = meaning(thing.form)
+  if app.dig.seen(spot) is some(spit) and spit.is_burrowed {
+    notes.add(" This one lay by a burrow, so it may have come down from a later layer.")
+  }
+
+  _ = look.paragraph(edit frame, 15, detail_top + 2, frame.columns - 15, notes)
+}
+
+fn years(thing: Thing) -> Text {
+  if thing.style is some(period) { "{period.from}-{period.to}" } else { "no date" }
+}
