@@ -1,18 +1,30 @@
 // A game in progress: the dig, and where the player is looking. This module knows nothing about
 // keys or drawing.
+part editor
+
 import bytes { Bytes }
+import ./culture
 import ./dig { Context, Dig, Refusal, TrenchId }
 import ./ground { Spot }
 import ./simulation/simulation
 import ./site { Area, Square }
+import ./timeline { Date, GuessedYear, Margin, Timeline }
+import ./town { Kind }
 
-pub type Screen = site | staking(from: Square) | confirming_season | finds(selected: Size)
+pub type Screen =
+  | site
+  | staking(from: Square)
+  | confirming_season
+  | finds(selected: Size)
+  | naming(Context)
+  | timeline(selected: Size)
 
 // What the arrow keys move over.
 pub type Focus = plan | wall
 
 pub data App {
   dig: Dig,
+  timeline: Timeline = Timeline.new(),
   screen: Screen = :site,
   focus: Focus = :plan,
   cursor: Spot,

@@ -1,6 +1,7 @@
 // What each key does.
 import extra/tui { Key }
 import ./app { App }
+import ./town { Kind }
 
 // Returns the step east and south for an arrow key, or for h, j, k or l.
 table direction(key: Key) -> (Int, Int)? {
@@ -25,6 +26,39 @@ pub fn press(edit app: App, key: Key) {
       if direction(key) is some((_, down)) { app.select_find(selected + down) }
       if key is :escape | :char('x') { app.screen = :site }
     }
+    :naming(context) => {
+      if key is :char(digit)
+          and digit.to_digit(10) is some(number)
+          and Kind.all.get(Int(number) - 1) is some(kind) {
+        app.name_event(context, kind)
+      }
+
+      if key is :escape { app.cancel_naming(context) }
+    }
+    :timeline(selected) => on_timeline(edit app, key, selected)
+  }
+}
+
+fn on_timeline(edit app: App, key: Key, selected: Size) {
+  if key is :escape | :char('v') { app.screen = :site }
+  entry = app.timeline.entries.get(selected) else return
+  match key {
+    :up | :char('k') => app.select_entry(selected - 1)
+    :down | :char('j') => app.select_entry(selected + 1)
+    :char('K') => app.move_entry(selected, selected - 1)
+    :char('J') => app.move_entry(selected, selected + 1)
+    :left | :char('h') => app.shift_date(selected, -5)
+    :right | :char('l') => app.shift_date(selected, 5)
+    :char('H') => app.shift_date(selected, -50)
+    :char('L') => app.shift_date(selected, 50)
+    :char('-') => app.widen_date(selected, -1)
+    :char('+') | :char('=') => app.widen_date(selected, 1)
+    :char('u') => app.timeline.set_date(selected, none)
+    :char('o') => app.sort_timeline(selected)
+    :char('c') => app.screen = :naming(entry.context)
+    :char('r') | :delete => app.remove_entry(selected)
+    :enter => app.visit_entry(selected)
+    else => {}
   }
 }
 
@@ -44,6 +78,8 @@ fn on_site(edit app: App, key: Key) {
     :char('d') => app.dig_here()
     :char('D') | :char(' ') => app.dig_across()
     :char('x') => app.examine()
+    :char('a') => app.add_to_timeline()
+    :char('v') => app.open_timeline()
     :char('s') => app.send_sample()
     :char('e') => app.ask_to_end_season()
     else => {}
@@ -54,11 +90,34 @@ fn on_site(edit app: App, key: Key) {
 pub fn hints(app: App) -> List<(Str, Str)> {
   match app.screen {
     :site => match app.focus {
-      :plan => [("t", "trench"), ("n", "next"), ("Tab", "wall"), ("e", "end season"), ("q", "quit")]
-      :wall => [("d/D", "dig"), ("x", "finds"), ("s", "sample"), ("Tab", "plan")]
+      :plan => [
+        ("t", "trench"),
+        ("n", "next"),
+        ("Tab", "wall"),
+        ("v", "timeline"),
+        ("e", "end season"),
+        ("q", "quit"),
+      ]
+      :wall => [
+        ("d/D", "dig"),
+        ("x", "finds"),
+        ("s", "sample"),
+        ("a", "add event"),
+        ("v", "timeline"),
+        ("Tab", "plan"),
+      ]
     }
     :staking(_) => [("arrows", "stretch the line"), ("Enter", "open it"), ("Esc", "cancel")]
     :confirming_season => [("y", "yes"), ("n", "no")]
     :finds(_) => [("↑↓", "choose a find"), ("Esc", "back")]
+    :naming(_) => [("1-9", "choose"), ("Esc", "cancel")]
+    :timeline(_) => [
+      ("+/-", "margin"),
+      ("u", "undate"),
+      ("o", "sort"),
+      ("c", "change"),
+      ("r", "remove"),
+      ("Esc", "back"),
+    ]
   }
 }

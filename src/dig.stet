@@ -145,18 +145,34 @@ pub fn Dig.highest_squares(self, trench: TrenchId) -> List<Square> {
   open.filter(square => @floor(square) == highest)
 }
 
-// Lists what has come out of a context so far, with where each thing lay.
-pub fn Dig.finds(self, context: Context) -> List<(FindId, Spot)> {
-  var finds = List<(FindId, Spot)>()
+// Lists the spits of a context that have been dug so far.
+pub fn Dig.spots(self, context: Context) -> List<Spot> {
+  var spots = List<Spot>()
   for square in @trenches[context.trench].area.squares() {
     for level in reverse @floor(square)..@town.ground.height(square) {
       spot = Spot { square, level }
-      spit = @town.ground.at(spot)
-      if spit.layer == context.layer { finds.append(spit.finds.map(find => (find, spot))) }
+      if @town.ground.at(spot).layer == context.layer { spots.push(spot) }
     }
   }
 
-  finds
+  spots
+}
+
+// Lists what has come out of a context so far, with where each thing lay.
+pub fn Dig.finds(self, context: Context) -> List<(FindId, Spot)> {
+  @spots(context).flat_map(spot => @town.ground.at(spot).finds.map(find => (find, spot)))
+}
+
+// Lists the contexts that have been seen just above this one, or with -1 just below it.
+pub fn Dig.neighbors(self, context: Context, up: Int) -> List<Context> {
+  var neighbors = List<Context>()
+  for spot in @spots(context) {
+    level = Size.of(spot.level + up) else continue
+    other = @context_at(Spot { ..spot, level }) else continue
+    if other != context { neighbors.push_unique(other) }
+  }
+
+  neighbors
 }
 
 // Returns the reign or fashion that began last, of those that a context's finds show.

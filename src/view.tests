@@ -121,3 +121,20 @@ test "the tray lists a layer's finds, with the years that each could be from" {
   expect play(edit app, "j".repeat(50)).contains("{things.size} of {things.size}")
   expect play(edit app, "x" + "k".repeat(30) + "x").contains("Nothing has come out of A1")
 }
+
+test "an entry is added from the wall, and then dated, moved, changed and removed" {
+  var app = app_on_soil()
+  expect play(edit app, "v").contains("It's empty")
+  expect play(edit app, "va").contains("EVIDENCE OF?")
+  expect play(edit app, "4").contains(" 1 Flood            undated")
+  expect play(edit app, "l" + "H".repeat(20) + "Lll-").contains(" 1 Flood            60 ±25")
+  expect play(edit app, "\r").contains("Timeline: Flood, 60 ±25")
+
+  expect play(edit app, "k".repeat(30) + "a5l" + "L".repeat(20))
+    .contains(" 2 Fire             600 ±50")
+  expect play(edit app, "K").contains(" 1 Fire")
+  expect play(edit app, "o").contains(" 2 Fire")
+  expect play(edit app, "c9u").contains(" 2 Town deserted    undated")
+  expect play(edit app, "r").contains("1 of 1")
+  expect play(edit app, "rr").contains("It's empty")
+}

@@ -2,6 +2,7 @@
 import extra/tui { Frame, Style }
 import /src/app { App }
 import /src/dig { Context, Dig, lab_margin, sample_cost }
+import /src/timeline
 import ./look
 import ./plan
 
@@ -15,20 +16,43 @@ pub fn draw(edit frame: Frame, app: App) {
   }
 
   layer = app.dig.layer(context)
-  frame.put(0, top, look.pattern(layer.material, 0, 0, 4), look.earth(layer))
-  frame.append(" {app.dig.label(context)} ", look.heading)
-  frame.append(layer.name(), Style { bold: true })
+  draw_name(edit frame, top, app.dig, context)
   var row = look.paragraph(edit frame, 0, top + 1, width, layer.material.texture)
   if app.dig.seen(app.cursor) is some(spit) and spit.is_burrowed {
     row = look.paragraph(edit frame, 0, row, width, "A burrow runs through it here.")
   }
 
   row = look.paragraph(edit frame, 0, row, width, finds_note(app.dig, context), look.evidence)
-  _ = look.paragraph(edit frame, 0, row, width, lab_note(app.dig, context), look.evidence)
+  row = look.paragraph(edit frame, 0, row, width, lab_note(app.dig, context), look.evidence)
+  if app.timeline.position(context) is some(index) {
+    entry = app.timeline.entries[index]
+    frame.put(
+      0,
+      row,
+      "Timeline: {entry.kind.label}, {timeline.date_text(entry.date)}",
+      look.heading,
+    )
+  }
+}
+
+pub fn draw_name(edit frame: Frame, row: Int, dig: Dig, context: Context) {
+  layer = dig.layer(context)
+  frame.put(0, row, look.pattern(layer.material, 0, 0, 4), look.earth(layer))
+  frame.append(" {dig.label(context)} ", look.heading)
+  frame.append(layer.name(), Style { bold: true })
+}
+
+pub fn neighbors_note(dig: Dig, context: Context) -> Text {
+  above = dig.neighbors(context, 1).map(other => dig.label(other))
+  below = dig.neighbors(context, -1).map(other => dig.label(other))
+  var note = ""
+  if not above.is_empty() { note.add("Older than {above.join(", ")}. ") }
+  if not below.is_empty() { note.add("Younger than {below.join(", ")}.") }
+  note
 }
 
 // A layer can't be older than the newest thing in it.
-fn finds_note(dig: Dig, context: Context) -> Text {
+pub fn finds_note(dig: Dig, context: Context) -> Text {
   finds = dig.finds(context)
   if finds.is_empty() { return "No finds." }
   count = finds.size.with_noun("find", "finds")

@@ -3,6 +3,7 @@ import extra/tui { Frame, Style }
 import /src/app { App }
 import /src/controls
 import /src/dig
+import ./chronicle
 import ./finds
 import ./look
 import ./notebook
@@ -20,6 +21,8 @@ pub fn draw(edit frame: Frame, app: App, warning: Text?) {
       wall.draw(edit frame, plan.width(frame) + 2, app)
     }
     :finds(selected) => finds.draw(edit frame, app, selected)
+    :naming(context) => chronicle.draw_naming(edit frame, app, context)
+    :timeline(selected) => chronicle.draw(edit frame, app, selected)
   }
 
   draw_title(edit frame, app)
@@ -58,6 +61,9 @@ fn message(app: App) -> Text {
     :confirming_season => {
       lapsed = app.dig.funds.with_noun("crown", "crowns")
       "End season {app.dig.season} of {dig.seasons}, and give back the {lapsed} that you have left?"
+    }
+    :timeline(_) if not app.timeline.entries.is_empty() => {
+      "K/J moves it up or down. ←/→ shifts its date by 5 years, and H/L by 50."
     }
     else => ""
   }

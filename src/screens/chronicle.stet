@@ -1,0 +1,86 @@
+// The timeline editor, and the menu that names an event.
+import extra/tui { Frame, Style }
+import /src/app { App }
+import /src/dig { Context }
+import /src/timeline { date_text }
+import /src/town { Kind }
+import ./look
+import ./notebook
+
+const list_top = 3
+const detail_rows = 4
+const scale_left = 44
+
+pub table sign_of(kind: Kind) -> Str {
+  :house     => "walls, a floor or rubble, with loom weights"
+  :shrine    => "stone walls and plaster, with heron figurines"
+  :pottery   => "walls, a floor, rubble or kiln ash, with wasters"
+  :flood     => "silt"
+  :fire      => "ash, with household things in it"
+  :pit       => "mixed fill, full of bone"
+  :robbing   => "mixed fill where a wall was, with chippings"
+  :hoard     => "a small hole, with coins at the bottom"
+  :desertion => "blown sand"
+}
+
+pub fn draw_naming(edit frame: Frame, app: App, context: Context) {
+  frame.put(0, 1, "WHAT IS {app.dig.label(context)} EVIDENCE OF?", look.heading)
+  draw_evidence(edit frame, 3, app, context)
+  for index, kind in Kind.all {
+    frame.put(2, 7 + index, "{index + 1}  ", look.heading)
+    frame.append(kind.label.pad_end(19), Style { bold: true })
+    frame.append(sign_of(kind), look.faint)
+  }
+
+  advice = "List each event once, however many layers show it. Yard soil, topsoil and gravel aren't events. For rubble, date the building and not its fall."
+  _ = look.paragraph(edit frame, 2, 8 + Kind.all.size, frame.columns - 4, advice)
+}
+
+fn draw_evidence(edit frame: Frame, row: Int, app: App, context: Context) {
+  notebook.draw_name(edit frame, row, app.dig, context)
+  frame.append("  {notebook.finds_note(app.dig, context)}", look.evidence)
+  frame.put(5, row + 1, notebook.lab_note(app.dig, context), look.evidence)
+  frame.put(
+    5,
+    row + 2,
+    tui.truncate(notebook.neighbors_note(app.dig, context), frame.columns - 5),
+    look.plain,
+  )
+}
+
+pub fn draw(edit frame: Frame, app: App, selected: Size) {
+  frame.put(0, 1, "YOUR TIMELINE", look.heading)
+  frame.append("  oldest first", look.faint)
+  entries = app.timeline.entries
+  if entries.is_empty() {
+    advice = "It's empty. Put the cursor on a layer in a trench wall, and press a to say what happened there."
+    _ = look.paragraph(edit frame, 0, list_top, frame.columns, advice)
+    return
+  }
+
+  look.year_scale(edit frame, scale_left, 2)
+  detail_top = frame.rows - 2 - detail_rows
+  for row, index in look.window(entries.size, selected, detail_top - list_top) {
+    entry = entries[index]
+    layer = app.dig.layer(entry.context)
+    number = "{index + 1}".pad_start(2)
+    label = app.dig.label(entry.context).pad_end(5)
+    style = if index == selected { look.selected } else { look.plain }
+    frame.put(
+      0,
+      list_top + row,
+      "{number} {entry.kind.label.pad_end(17)}{date_text(entry.date).pad_end(10)}{label}",
+      style,
+    )
+    frame.append(" ", look.plain)
+    frame.append(look.pattern(layer.material, 0, 0, 6), look.earth(layer))
+    if entry.date is some(date) {
+      (from, to) = (date.year - date.margin.years, date.year + date.margin.years)
+      look.year_bar(edit frame, scale_left, list_top + row, from, to, look.heading)
+    }
+  }
+
+  frame.put(0, detail_top, "─".repeat(frame.columns), look.faint)
+  frame.put(2, detail_top, " {selected + 1} of {entries.size} ", look.faint)
+  draw_evidence(edit frame, detail_top + 1, app, entries[selected].context)
+}
