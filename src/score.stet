@@ -1,0 +1,126 @@
+// Marks a timeline against what really happened.
+import ./culture { Year }
+import ./dig { Context }
+import ./timeline { Date, Entry }
+import ./town { EventId, Kind, Town }
+
+pub const event_points = 10
+pub const order_points = 10
+pub const wrong_penalty = 15
+pub const repeat_penalty = 5
+pub const missed_date_penalty = 3
+
+// For an event that's named, in order and closely dated.
+pub const full_points = 30
+
+// Something that really happened.
+pub data Fact { event: EventId, kind: Kind, year: Year }
+
+pub type Mark =
+  | right(Fact, date_points: Int)
+  | repeated(Fact)
+  | wrong(Fact?)  // with what the layer really shows, if anything
+
+pub type Tally {
+  // The events that have been rightly named, in the player's order.
+  pub readonly found: List<Fact> = [],
+  pub readonly dating: Int = 0,
+  pub readonly penalties: Int = 0,
+}
+
+// Scores an entry, where `shown` is the event that its layer is really evidence of.
+pub fn Tally.add(edit self, shown: Fact?, kind: Kind, date: Date?) -> Mark {
+  spec is_right = shown is some(fact) and fact.kind == kind
+  spec is_new = shown is some(fact) and not (old @found).has(fact)
+
+  // A wrong guess or a repeat loses points, however it's dated.
+  claim if not is_right { @total() == (old self).total() - 15 }
+  claim if is_right and not is_new { @total() == (old self).total() - 5 }
+
+  // The order is judged from `found`, and the date has no say in what goes there.
+  claim if shown is some(fact) and is_right and is_new {
+    @found == old @found + [fact] and @penalties == old @penalties
+  } else {
+    @found == old @found
+  }
+
+  // Even with the wrong date, naming an event earns more than the date loses.
+  claim if is_right and is_new { @naming() + @dating > (old self).naming() + old @dating }
+
+  if shown is not some(fact) or fact.kind != kind {
+    @penalties += wrong_penalty
+    return :wrong(shown)
+  }
+
+  if @found.has(fact) {
+    @penalties += repeat_penalty
+    return :repeated(fact)
+  }
+
+  points = date_points(date, fact.year)
+  @found.push(fact)
+  @dating += points
+  :right(fact, points)
+}
+
+fn date_points(date: Date?, year: Year) -> Int {
+  guess = date else return 0
+  if guess.covers(year) { guess.margin.points } else { -missed_date_penalty }
+}
+
+pub fn Tally.naming(self) -> Int { event_points * @found.size }
+
+// Each pair of events in the right order counts for the player, and each other pair against, so an
+// order that's no better than chance earns nothing.
+pub fn Tally.order(self) -> Int {
+  claim 0 <= result <= 10 * @found.size
+  claim if @found.size >= 2 and is_in_order(@found) { result == 10 * @found.size }
+
+  var agreeing = 0, pairs = 0
+  for later in 0..@found.size {
+    invariant 0 <= agreeing <= pairs and (later < 2 or pairs > 0)
+    invariant if is_in_order(@found) { agreeing == pairs }
+
+    for earlier in 0..later {
+      invariant 0 <= agreeing <= pairs and (earlier == 0 or pairs > 0)
+      invariant if is_in_order(@found) { agreeing == pairs }
+
+      pairs += 1
+      if @found[earlier].year < @found[later].year { agreeing += 1 }
+    }
+  }
+
+  lead = agreeing - (pairs - agreeing)
+  if lead <= 0 { 0 } else { order_points * @found.size * lead / pairs }
+}
+
+spec fn is_in_order(facts: [Fact]) -> Bool {
+  every later in 0..facts.size {
+    every earlier in 0..later { facts[earlier].year < facts[later].year }
+  }
+}
+
+pub fn Tally.total(self) -> Int { @naming() + @order() + @dating - @penalties }
+
+// `marks` has one for each entry. `missed` are the events that left evidence and weren't named.
+pub data Score { tally: Tally, marks: List<Mark>, missed: List<Fact>, possible: Int }
+
+fn fact_of(town: Town, event: EventId) -> Fact {
+  kind = town.events[event].kind else panic("a layer is evidence only of an event with a kind")
+  Fact { event, kind, year: town.events[event].year }
+}
+
+pub fn shown_by(town: Town, context: Context) -> Fact? {
+  town.layers[context.layer].evidence_of.map(event => fact_of(town, event))
+}
+
+pub fn judge(town: Town, entries: [Entry]) -> Score {
+  var tally = Tally {}, marks = List<Mark>()
+  for entry in entries {
+    marks.push(tally.add(shown_by(town, entry.context), entry.kind, entry.date))
+  }
+
+  evident = town.events_with_evidence().map(event => fact_of(town, event))
+  missed = evident.filter(fact => not tally.found.has(fact))
+  Score { tally, marks, missed, possible: full_points * evident.size }
+}

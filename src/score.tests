@@ -1,0 +1,129 @@
+import random
+import ./simulation/simulation
+import ./site
+import ./timeline { Margin }
+import ./town { Layer }
+
+// Every layer that a player could find, by digging the whole site.
+fn surviving_layers(town: Town) -> List<Context> {
+  layers =
+    site.whole.squares().flat_map(square => town.ground.spits(square).map(spit => spit.layer))
+  Set.of(layers).keys().sorted().map(layer => Context { trench: 0, layer })
+}
+
+// One right entry for each event that can be found, in order. With no margin, they're undated.
+fn true_timeline(town: Town, margin: Margin?) -> List<Entry> {
+  layers = surviving_layers(town)
+  var entries = List<Entry>()
+  for id, event in town.events {
+    context = layers.first_where(found => town.layers[found.layer].evidence_of == id) else continue
+    kind = event.kind else panic("it has a kind")
+    entries.push(Entry {
+      context,
+      kind,
+      date: margin.map(size => Date { year: event.year, margin: size }),
+    })
+  }
+
+  entries
+}
+
+test "full marks can be had from what's in the ground, even if some events left nothing" {
+  town = simulation.run(each(0..20))
+  score = judge(town, true_timeline(town, :close))
+  expect score.tally.total() == score.possible and score.missed.is_empty()
+}
+
+test "an event that left no evidence changes nobody's score" {
+  var town = simulation.run(2)
+  entries = true_timeline(town, :loose)[3..9]
+  before = judge(town, entries)
+
+  _ = town.begin(1500, :flood, "It leaves no silt.")
+  fire = town.begin(1501, :fire, "Its ash is dug away again.")
+  ash = town.add_layer(Layer {
+    material: :ash,
+    shade: :dark,
+    laid_by: fire,
+    evidence_of: fire,
+    carbon_year: none,
+  })
+
+  town.change(:lay(site.whole.first, ash))
+  expect judge(town, entries).possible == before.possible + 30
+  town.change(:strip(site.whole.first))
+  expect judge(town, entries) == before
+}
+
+test "the right order earns in full with loose dates, wrong ones or none" {
+  town = simulation.run(each(0..5))
+  date: Date? = each(none, Date { year: 300, margin: :vague }, Date { year: 0, margin: :close })
+  entries = true_timeline(town, none).map(entry => Entry { ..entry, date })
+  expect judge(town, entries).tally.order() == 10 * entries.size
+  expect judge(town, entries.reversed()).tally.order() == 0
+}
+
+fn tally_of(years: [Int]) -> Tally {
+  Tally { found: years.map(year => Fact { event: year, kind: :flood, year }) }
+}
+
+test "a small slip in the order costs less than a large one" {
+  expect tally_of([1, 2, 3, 4, 5]).order() == 50
+  expect tally_of([2, 1, 3, 4, 5]).order() == 40
+  expect tally_of([2, 3, 4, 5, 1]).order() == 10
+  expect tally_of([1]).order() == 0 and tally_of([]).total() == 0
+}
+
+test "a date earns by how bold it is, up to the very edge of its margin" {
+  (margin, years, points) = each(
+    (Margin.close, 10, 10),
+    (Margin.fair, 25, 7),
+    (Margin.loose, 50, 4),
+    (Margin.vague, 100, 2),
+  )
+  date = Date { year: 300, margin }
+  expect date_points(date, 300 - years) == points and date_points(date, 300 + years) == points
+  expect date_points(date, 299 - years) == -3 and date_points(date, 301 + years) == -3
+  expect date_points(none, 300) == 0
+}
+
+test "a wrong or repeated entry costs the same wherever it's put" {
+  town = simulation.run(3)
+  entries = true_timeline(town, :fair)
+  total = judge(town, entries).tally.total()
+  at = each(1..entries.size)
+  gravel = Context { trench: 0, layer: 0 }
+  for (extra, cost) in [
+    (Entry { context: gravel, kind: :flood }, 15),
+    (Entry { ..entries[0], kind: :desertion }, 15),
+    (Entry { ..entries[0], context: Context { ..entries[0].context, trench: 1 } }, 5),
+  ] {
+    expect judge(town, entries[..at] + [extra] + entries[at..]).tally.total() == total - cost
+  }
+}
+
+test "naming every layer at random, or all the same, scores below an empty timeline" {
+  seed = each(0..10)
+  town = simulation.run(seed)
+  var rng = random.new(seed)
+  layers = surviving_layers(town)
+  wild = layers.map(context => {
+    date = Date { year: rng.below(600), margin: Margin.all[rng.below(4)] }
+    Entry { context, kind: Kind.all[rng.below(9)], date }
+  })
+
+  expect judge(town, wild).tally.total() < 0 and judge(town, []).tally.total() == 0
+  for kind in Kind.all {
+    expect judge(town, layers.map(context => Entry { context, kind })).tally.total() < 0
+  }
+}
+
+test "no one date pays if it's put on every event" {
+  towns = List.filled_by(10, seed => simulation.run(seed))
+  years = towns.flat_map(town => town.events_with_evidence().map(id => town.events[id].year))
+  for margin in Margin.all {
+    for year in 0..=600 by 5 {
+      expect years.sum(real => date_points(Date { year, margin }, real)) < 0
+    }
+  }
+}
