@@ -1,11 +1,12 @@
 // A game in progress: the dig, and where the player is looking. This module knows nothing about
 // keys or drawing.
-part editor
+part editor, review
 
 import bytes { Bytes }
 import ./culture
 import ./dig { Context, Dig, Refusal, TrenchId }
 import ./ground { Spot }
+import ./score { Score }
 import ./simulation/simulation
 import ./site { Area, Square }
 import ./timeline { Date, GuessedYear, Margin, Timeline }
@@ -18,6 +19,8 @@ pub type Screen =
   | finds(selected: Size)
   | naming(Context)
   | timeline(selected: Size)
+  | confirming_submission(selected: Size)
+  | results(selected: Size)
 
 // What the arrow keys move over.
 pub type Focus = plan | wall
@@ -25,6 +28,7 @@ pub type Focus = plan | wall
 pub data App {
   dig: Dig,
   timeline: Timeline = Timeline.new(),
+  is_submitted: Bool = false,
   screen: Screen = :site,
   focus: Focus = :plan,
   cursor: Spot,

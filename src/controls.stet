@@ -36,11 +36,19 @@ pub fn press(edit app: App, key: Key) {
       if key is :escape { app.cancel_naming(context) }
     }
     :timeline(selected) => on_timeline(edit app, key, selected)
+    :confirming_submission(selected) => {
+      if key == :char('y') { app.submit() } else { app.screen = :timeline(selected) }
+    }
+    :results(selected) => {
+      if direction(key) is some((_, down)) { app.select_result(selected + down) }
+      if key is :escape | :char('v') { app.screen = :site }
+    }
   }
 }
 
 fn on_timeline(edit app: App, key: Key, selected: Size) {
   if key is :escape | :char('v') { app.screen = :site }
+  if key is :char('S') { app.screen = :confirming_submission(selected) }
   entry = app.timeline.entries.get(selected) else return
   match key {
     :up | :char('k') => app.select_entry(selected - 1)
@@ -108,8 +116,9 @@ pub fn hints(app: App) -> List<(Str, Str)> {
       ]
     }
     :staking(_) => [("arrows", "stretch the line"), ("Enter", "open it"), ("Esc", "cancel")]
-    :confirming_season => [("y", "yes"), ("n", "no")]
+    :confirming_season | :confirming_submission(_) => [("y", "yes"), ("n", "no")]
     :finds(_) => [("↑↓", "choose a find"), ("Esc", "back")]
+    :results(_) => [("↑↓", "choose"), ("Esc", "the site"), ("q", "quit")]
     :naming(_) => [("1-9", "choose"), ("Esc", "cancel")]
     :timeline(_) => [
       ("+/-", "margin"),
@@ -117,6 +126,7 @@ pub fn hints(app: App) -> List<(Str, Str)> {
       ("o", "sort"),
       ("c", "change"),
       ("r", "remove"),
+      ("S", "submit"),
       ("Esc", "back"),
     ]
   }

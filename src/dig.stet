@@ -33,7 +33,7 @@ pub data Context { trench: TrenchId, layer: LayerId }
 data Sample { context: Context, sent: Season, reading: Year }
 
 pub table Refusal | message: Str {
-  fieldwork_over  | "The last season is over. All that's left is the timeline."
+  fieldwork_over  | "The last season is over. Press v for your timeline."
   no_money        | "This season's money won't cover that. Press e to end the season."
   bad_shape       | "A trench is one square wide, and up to 8 long."
   crosses_trench  | "That would cross another trench."
@@ -81,6 +81,9 @@ pub fn Dig.end_season(edit self) {
   @season += 1
   @funds = if @is_over() { 0 } else { grant }
 }
+
+// Gives up any seasons that are left.
+pub fn Dig.close(edit self) { (@season, @funds) = (seasons + 1, 0) }
 
 pub fn Dig.open_trench(edit self, area: Area) -> TrenchId {
   claim if fails { identical(self, old self) } else { @funds == old @funds - trench_cost }

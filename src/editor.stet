@@ -4,6 +4,10 @@ part of app
 const first_guess = 300
 
 pub fn App.add_to_timeline(edit self) {
+  if @is_submitted {
+    return @notice.add("Your timeline is in. Press v to see how it was marked.")
+  }
+
   @screen = :naming(@context() else return @refuse(:not_dug))
 }
 
@@ -16,8 +20,8 @@ pub fn App.cancel_naming(edit self, context: Context) {
 }
 
 pub fn App.open_timeline(edit self) {
-  @screen =
-    :timeline(if @context() is some(context) { @timeline.position(context) else 0 } else { 0 })
+  index = if @context() is some(context) { @timeline.position(context) else 0 } else { 0 }
+  @screen = if @is_submitted { :results(index) } else { :timeline(index) }
 }
 
 pub fn App.select_entry(edit self, index: Int) {

@@ -21,6 +21,15 @@ pub type Mark =
   | repeated(Fact)
   | wrong(Fact?)  // with what the layer really shows, if anything
 
+// What the entry earned or lost, apart from its share of the points for order.
+pub fn Mark.points(self) -> Int {
+  match self {
+    :right(_, for_date) => event_points + for_date
+    :repeated(_) => -repeat_penalty
+    :wrong(_) => -wrong_penalty
+  }
+}
+
 pub type Tally {
   // The events that have been rightly named, in the player's order.
   pub readonly found: List<Fact> = [],
@@ -104,6 +113,15 @@ pub fn Tally.total(self) -> Int { @naming() + @order() + @dating - @penalties }
 
 // `marks` has one for each entry. `missed` are the events that left evidence and weren't named.
 pub data Score { tally: Tally, marks: List<Mark>, missed: List<Fact>, possible: Int }
+
+// Returns the event behind a line of the results, which list the marks and then what was missed.
+pub fn Score.fact_at(self, line: Size) -> Fact? {
+  mark = @marks.get(line) else return @missed[line - @marks.size]
+  match mark {
+    :right(fact, _) | :repeated(fact) => fact
+    :wrong(shown) => shown
+  }
+}
 
 fn fact_of(town: Town, event: EventId) -> Fact {
   kind = town.events[event].kind else panic("a layer is evidence only of an event with a kind")

@@ -112,7 +112,9 @@ test "naming every layer at random, or all the same, scores below an empty timel
     Entry { context, kind: Kind.all[rng.below(9)], date }
   })
 
-  expect judge(town, wild).tally.total() < 0 and judge(town, []).tally.total() == 0
+  marked = judge(town, wild)
+  expect marked.marks.sum(mark => mark.points()) + marked.tally.order() == marked.tally.total()
+  expect marked.tally.total() < 0 and judge(town, []).tally.total() == 0
   for kind in Kind.all {
     expect judge(town, layers.map(context => Entry { context, kind })).tally.total() < 0
   }

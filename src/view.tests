@@ -138,3 +138,17 @@ test "an entry is added from the wall, and then dated, moved, changed and remove
   expect play(edit app, "r").contains("1 of 1")
   expect play(edit app, "rr").contains("It's empty")
 }
+
+test "submitting shows the score, and ends both the digging and the editing" {
+  var app = app_on_soil()
+  expect play(edit app, "a4S").contains("Submit this timeline?")
+  expect play(edit app, "n").contains("YOUR TIMELINE") and not app.is_submitted
+
+  screen = play(edit app, "Sy")
+  expect screen.contains("-15 POINTS OUT OF") and screen.contains("No event left that layer")
+  expect screen.contains("Missed") and screen.contains("fiction")
+
+  expect play(edit app, "va").contains("Your timeline is in")
+  expect play(edit app, "t").contains("The last season is over")
+  expect play(edit app, "v").contains("POINTS OUT OF")
+}

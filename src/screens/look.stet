@@ -8,6 +8,8 @@ pub const plain = Style {}
 pub const faint = Style { dim: true }
 pub const heading = Style { color: :yellow, bold: true }
 pub const selected = Style { reverse: true }
+pub const good = Style { color: :green }
+pub const bad = Style { color: :red }
 pub const evidence = Style { color: :cyan }
 pub const bar = Style { color: :rgb(250, 235, 200), background: :rgb(96, 56, 32), bold: true }
 pub const pointer = Style { color: :rgb(0, 0, 0), background: :rgb(255, 225, 70), bold: true }

@@ -8,6 +8,7 @@ import ./finds
 import ./look
 import ./notebook
 import ./plan
+import ./results
 import ./wall
 
 pub const min_columns = 80
@@ -22,7 +23,9 @@ pub fn draw(edit frame: Frame, app: App, warning: Text?) {
     }
     :finds(selected) => finds.draw(edit frame, app, selected)
     :naming(context) => chronicle.draw_naming(edit frame, app, context)
-    :timeline(selected) => chronicle.draw(edit frame, app, selected)
+    :timeline(selected) | :confirming_submission(selected) =>
+      chronicle.draw(edit frame, app, selected)
+    :results(selected) => results.draw(edit frame, app, selected)
   }
 
   draw_title(edit frame, app)
@@ -36,7 +39,9 @@ pub fn draw(edit frame: Frame, app: App, warning: Text?) {
 }
 
 fn draw_title(edit frame: Frame, app: App) {
-  status = if app.dig.is_over() {
+  status = if app.is_submitted {
+    "Town {app.dig.seed}, submitted"
+  } else if app.dig.is_over() {
     "Writing up"
   } else {
     "Season {app.dig.season} of {dig.seasons}   {app.dig.funds.with_noun("crown", "crowns")}"
@@ -65,6 +70,7 @@ fn message(app: App) -> Text {
     :timeline(_) if not app.timeline.entries.is_empty() => {
       "K/J moves it up or down. ←/→ shifts its date by 5 years, and H/L by 50."
     }
+    :confirming_submission(_) => "Submit this timeline? That ends the dig, and can't be undone."
     else => ""
   }
 }

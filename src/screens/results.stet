@@ -1,0 +1,88 @@
+// The score, with a line for each entry and for each event that was missed.
+import extra/tui { Frame, Style }
+import /src/app { App }
+import /src/score { Mark, Score }
+import /src/timeline { date_text }
+import /src/town { Town }
+import ./look
+
+const list_top = 6
+const detail_rows = 3
+
+table verdict(percent: Int) -> Str {
+  70..=100 => "The Academy gives you its gold medal."
+  50..=69  => "Yours will be the standard work for years."
+  30..=49  => "A sound report, and the sponsor is pleased."
+  10..=29  => "A useful start, for others to build on."
+  0..=9    => "The town keeps its secrets."
+  else     => "The Academy files it under fiction."
+}
+
+// Returns the mark's sign, its style, and what really happened.
+fn describe(mark: Mark) -> (Str, Style, Text) {
+  match mark {
+    :right(fact, _) => ("✓", look.good, "Right. It was in {fact.year}.")
+    :repeated(fact) => ("=", look.heading, "Listed already. It was in {fact.year}.")
+    :wrong(some(fact)) => ("✗", look.bad, "No: {fact.kind.label.lower_ascii()} in {fact.year}.")
+    :wrong(none) => ("✗", look.bad, "No event left that layer.")
+  }
+}
+
+fn signed(points: Int) -> Text {
+  if points > 0 { "+{points}" } else { "{points}" }
+}
+
+fn draw_totals(edit frame: Frame, town: Town, result: Score) {
+  tally = result.tally
+  frame.put(0, 1, "{tally.total()} POINTS OUT OF {result.possible}  ", look.heading)
+  frame.append(verdict((100 * tally.total()).floor_div(result.possible)), Style { bold: true })
+  parts = "Events {signed(tally.naming())}   Order {signed(tally.order())}   Dates {signed(tally.dating)}   Mistakes {-tally.penalties}"
+  frame.put(0, 3, parts, look.evidence)
+
+  evident = tally.found.size + result.missed.size
+  traceless = town.events.count(event => event.kind is not none) - evident
+  frame.put(
+    0,
+    4,
+    "You named {tally.found.size} of the {evident} events that left evidence.",
+    look.plain,
+  )
+  if traceless > 0 {
+    frame.append(" Not counted: {traceless} that left none.", look.faint)
+  }
+}
+
+pub fn draw(edit frame: Frame, app: App, selected: Size) {
+  result = app.score()
+  draw_totals(edit frame, app.dig.town, result)
+
+  count = result.marks.size + result.missed.size
+  detail_top = frame.rows - 2 - detail_rows
+  for row, index in look.window(count, selected, detail_top - list_top) {
+    style = if index == selected { look.selected } else { look.plain }
+    if result.marks.get(index) is some(mark) {
+      entry = app.timeline.entries[index]
+      (sign, color, truth) = describe(mark)
+      frame.put(0, list_top + row, "{sign} ", color)
+      frame.append(
+        "{entry.kind.label.pad_end(17)}{date_text(entry.date).pad_end(10)}{app.dig.label(entry.context).pad_end(5)}",
+        style,
+      )
+      frame.append("{signed(mark.points()).pad_start(5)}  {truth}", color)
+    } else {
+      fact = result.missed[index - result.marks.size]
+      frame.put(2, list_top + row, fact.kind.label.pad_end(32), Style { ..style, dim: true })
+      frame.append("       Missed. It was in {fact.year}.", look.faint)
+    }
+  }
+
+  frame.put(0, detail_top, "─".repeat(frame.columns), look.faint)
+  frame.put(2, detail_top, " {selected + 1} of {count} ", look.faint)
+  story = if result.fact_at(selected) is some(fact) {
+    app.dig.town.events[fact.event].story
+  } else {
+    app.dig.town.events[app.dig.layer(app.timeline.entries[selected].context).laid_by].story
+  }
+
+  _ = look.paragraph(edit frame, 0, detail_top + 1, frame.columns, story)
+}
