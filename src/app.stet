@@ -10,7 +10,7 @@ import ./score { Score }
 import ./simulation/simulation
 import ./site { Area, Square }
 import ./timeline { Date, GuessedYear, Margin, Timeline }
-import ./town { Kind }
+import ./town { EventId, Kind }
 
 pub type Screen =
   | site
@@ -21,6 +21,7 @@ pub type Screen =
   | timeline(selected: Size)
   | confirming_submission(selected: Size)
   | results(selected: Size)
+  | replay(event: EventId, is_playing: Bool)
 
 // What the arrow keys move over.
 pub type Focus = plan | wall

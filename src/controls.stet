@@ -41,7 +41,19 @@ pub fn press(edit app: App, key: Key) {
     }
     :results(selected) => {
       if direction(key) is some((_, down)) { app.select_result(selected + down) }
+      if key is :char('r') { app.show_event(0, is_playing: true) }
+      if key is :enter {
+        app.show_event(app.result_event(selected), is_playing: false)
+      }
+
       if key is :escape | :char('v') { app.screen = :site }
+    }
+    :replay(event, is_playing) => {
+      if direction(key) is some((right, _)) { app.show_event(event + right, is_playing: false) }
+      if key is :char(' ') { app.show_event(event, not is_playing) }
+      if key is :char('r') { app.show_event(0, is_playing: true) }
+      if key is :char('n') { app.next_trench() }
+      if key is :escape | :char('v') { app.screen = :results(0) }
     }
   }
 }
@@ -118,7 +130,20 @@ pub fn hints(app: App) -> List<(Str, Str)> {
     :staking(_) => [("arrows", "stretch the line"), ("Enter", "open it"), ("Esc", "cancel")]
     :confirming_season | :confirming_submission(_) => [("y", "yes"), ("n", "no")]
     :finds(_) => [("↑↓", "choose a find"), ("Esc", "back")]
-    :results(_) => [("↑↓", "choose"), ("Esc", "the site"), ("q", "quit")]
+    :results(_) => [
+      ("r", "watch the replay"),
+      ("↑↓", "choose"),
+      ("Enter", "see it happen"),
+      ("Esc", "the site"),
+      ("q", "quit"),
+    ]
+    :replay(_, is_playing) => [
+      ("Space", if is_playing { "pause" } else { "play" }),
+      ("←→", "step"),
+      ("r", "restart"),
+      ("n", "next trench"),
+      ("Esc", "the score"),
+    ]
     :naming(_) => [("1-9", "choose"), ("Esc", "cancel")]
     :timeline(_) => [
       ("+/-", "margin"),

@@ -166,6 +166,19 @@ pub fn Dig.finds(self, context: Context) -> List<(FindId, Spot)> {
   @spots(context).flat_map(spot => @town.ground.at(spot).finds.map(find => (find, spot)))
 }
 
+// Returns everything that has been found, with the context that it came from.
+pub fn Dig.all_finds(self) -> Map<FindId, Context> {
+  var found = Map<FindId, Context>()
+  for id, trench in @trenches {
+    for layer in trench.layers {
+      context = Context { trench: id, layer }
+      for (find, _) in @finds(context) { found[find] = context }
+    }
+  }
+
+  found
+}
+
 // Lists the contexts that have been seen just above this one, or with -1 just below it.
 pub fn Dig.neighbors(self, context: Context, up: Int) -> List<Context> {
   var neighbors = List<Context>()

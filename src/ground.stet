@@ -31,6 +31,11 @@ pub table Cause | phrase: Str {
   burrowed      | "dragged down a badger's burrow"
 }
 
+// Whether it moves a find that was already in the ground.
+pub fn Cause.is_disturbance(self) -> Bool {
+  self is :leveled | :washed_out | :dug_up | :reused | :burrowed
+}
+
 pub type Change =
   | lay(Square, LayerId)  // adds a spit on top
   | strip(Square)         // removes the top spit, and the finds in it

@@ -26,6 +26,8 @@ pub const whole = Area {
   last: Square { x: width - 1, y: height - 1 },
 }
 
+pub const middle_line = Area { first: Square { x: 5, y: 5 }, last: Square { x: 12, y: 5 } }
+
 pub fn Area.between(a: Square, b: Square) -> Area {
   Area {
     first: Square { x: min(a.x, b.x), y: min(a.y, b.y) },

@@ -4,6 +4,8 @@ import ./app { App }
 import ./controls
 import ./screens/screens
 
+const replay_step = 2500ms
+
 // This runs several times for each key or timer, so it changes the state only inside a handler.
 // Returns true if it may have changed it. A `warning` is shown in place of any other message.
 pub fn show(edit app: App, warning: Text? = none) -> Bool {
@@ -21,6 +23,11 @@ pub fn show(edit app: App, warning: Text? = none) -> Bool {
 
       true
     })
+
+    if fits and app.screen is :replay(event, true) and ui.every("replay", replay_step) {
+      app.show_event(event + 1, is_playing: true)
+      has_changed = true
+    }
 
     if fits {
       ui.canvas((edit frame) => screens.draw(edit frame, app, warning))

@@ -152,3 +152,42 @@ test "submitting shows the score, and ends both the digging and the editing" {
   expect play(edit app, "t").contains("The last season is over")
   expect play(edit app, "v").contains("POINTS OUT OF")
 }
+
+test "the replay tells every event in turn, and what the player made of it" {
+  var app = App.new(1)
+  _ = play(edit app, "tlllllll\r" + "D".repeat(30))
+  sand = app.dig.town.layers.find_where(layer => layer.material == :sand) else panic("it's there")
+  _ = app.timeline.name(dig.Context { trench: 0, layer: sand }, :desertion)
+  _ = play(edit app, "vSyr ")
+
+  town = app.dig.town
+  var has_moved_a_find = false
+  for id, event in town.events {
+    screen = play(edit app, if id == 0 { "" } else { "l" })
+    expect screen.contains("Year {event.year}")
+    is_evident = town.events_with_evidence().has(id)
+    expect screen.contains("You found this in A") == (event.kind == :desertion)
+    expect screen.contains("you missed it") == (is_evident and event.kind != :desertion)
+    expect screen.contains("doesn't count") == (event.kind is not none and not is_evident)
+    if screen.contains("Your ") { has_moved_a_find = true }
+  }
+
+  expect has_moved_a_find
+}
+
+test "the replay plays by itself to the end, even for a player who dug nothing" {
+  var app = App.new(1), session = ui.Session.new((80, 24))
+  session.send_keys("vSyr")
+  for _ in 0..app.dig.town.events.size + 2 {
+    _ = session.render((edit provider) => with ui.View = edit provider { _ = show(edit app) })
+    session.advance(replay_step)
+  }
+
+  expect app.screen == :replay(app.dig.town.events.size - 1, false)
+}
+
+test "a find's true story is told only once the timeline is in" {
+  var app = app_on_soil()
+  expect not play(edit app, "x").contains("Made in")
+  expect play(edit app, "xvSyvx").contains("it was dropped in the yards")
+}

@@ -2,7 +2,9 @@
 import extra/tui { Frame, Style }
 import /src/app { App }
 import /src/culture { Form, Thing }
-import /src/dig { lab_margin }
+import /src/dig { Dig, lab_margin }
+import /src/ground { FindId, Spot }
+import /src/town { Town }
 import ./look
 import ./notebook
 
@@ -68,12 +70,35 @@ pub fn draw(edit frame: Frame, app: App, selected: Size) {
   for row, line in portrait(thing.form) { frame.put(0, detail_top + 1 + row, line, look.heading) }
   frame.put(15, detail_top + 1, thing.name(), Style { bold: true })
 
-  var notes: Text = meaning(thing.form)
-  if app.dig.seen(spot) is some(spit) and spit.is_burrowed {
-    notes.add(" This one lay by a burrow, so it may have come down from a later layer.")
+  notes = if app.is_submitted {
+    true_story(app.dig.town, find)
+  } else {
+    field_notes(app.dig, thing, spot)
   }
 
   _ = look.paragraph(edit frame, 15, detail_top + 2, frame.columns - 15, notes)
+}
+
+fn field_notes(dig: Dig, thing: Thing, spot: Spot) -> Text {
+  var notes: Text = meaning(thing.form)
+  if dig.seen(spot) is some(spit) and spit.is_burrowed {
+    notes.add(" This one lay by a burrow, so it may have come down from a later layer.")
+  }
+
+  notes
+}
+
+fn true_story(town: Town, find: FindId) -> Text {
+  thing = town.finds[find]
+  moves = town.moves(find)
+  is_heirloom = town.events[moves[0].event].year - thing.made > thing.form.life
+  var story =
+    "Made in {thing.made}{if is_heirloom { ", and handed down as an heirloom" } else { "" }}."
+  for move in moves {
+    story.add(" In {town.events[move.event].year} it was {move.cause.phrase}.")
+  }
+
+  story
 }
 
 fn years(thing: Thing) -> Text {

@@ -3,7 +3,8 @@ import extra/tui { Frame, Style }
 import /src/app { App }
 import /src/dig { CropMark }
 import /src/ground { Spot }
-import /src/site { Square }
+import /src/site { Area, Square }
+import /src/town { Layer }
 import ./look
 
 const top = 2
@@ -74,13 +75,24 @@ pub fn draw(edit frame: Frame, app: App) {
 fn draw_trench_floor(edit frame: Frame, app: App, square: Square) {
   context = app.dig.context_at(Spot { square, level: app.dig.floor(square) })
     else return put_square(edit frame, square, "···", string_line)
-  layer = app.dig.layer(context)
+  put_earth(edit frame, square, app.dig.layer(context))
+}
+
+pub fn put_earth(edit frame: Frame, square: Square, layer: Layer) {
+  size = square_width(frame)
   put_square(
     edit frame,
     square,
-    look.pattern(layer.material, 2 * square.x, square.y, 3),
+    look.pattern(layer.material, size * square.x, square.y, size),
     look.earth(layer),
   )
+}
+
+// Centers a word on an area's second row.
+pub fn put_label(edit frame: Frame, area: Area, word: Str, style: Style) {
+  size = square_width(frame)
+  left = river_width + size * area.first.x + (size * area.columns() - word.size) / 2
+  frame.put(left, top + area.first.y + 1, word, style)
 }
 
 fn draw_key(edit frame: Frame) {

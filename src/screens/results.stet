@@ -78,11 +78,6 @@ pub fn draw(edit frame: Frame, app: App, selected: Size) {
 
   frame.put(0, detail_top, "─".repeat(frame.columns), look.faint)
   frame.put(2, detail_top, " {selected + 1} of {count} ", look.faint)
-  story = if result.fact_at(selected) is some(fact) {
-    app.dig.town.events[fact.event].story
-  } else {
-    app.dig.town.events[app.dig.layer(app.timeline.entries[selected].context).laid_by].story
-  }
-
+  story = app.dig.town.events[app.result_event(selected)].story
   _ = look.paragraph(edit frame, 0, detail_top + 1, frame.columns, story)
 }

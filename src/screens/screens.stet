@@ -8,6 +8,7 @@ import ./finds
 import ./look
 import ./notebook
 import ./plan
+import ./replay
 import ./results
 import ./wall
 
@@ -26,6 +27,7 @@ pub fn draw(edit frame: Frame, app: App, warning: Text?) {
     :timeline(selected) | :confirming_submission(selected) =>
       chronicle.draw(edit frame, app, selected)
     :results(selected) => results.draw(edit frame, app, selected)
+    :replay(event, _) => replay.draw(edit frame, app, event)
   }
 
   draw_title(edit frame, app)
@@ -71,6 +73,7 @@ fn message(app: App) -> Text {
       "K/J moves it up or down. ←/→ shifts its date by 5 years, and H/L by 50."
     }
     :confirming_submission(_) => "Submit this timeline? That ends the dig, and can't be undone."
+    :replay(event, _) => replay.verdict(app, event)
     else => ""
   }
 }

@@ -1,9 +1,9 @@
 // The side of the current trench, with a column for each square and a row for each spit.
 import extra/tui { Frame, Style }
 import /src/app { App }
-import /src/dig { Context, Dig, Trench }
+import /src/dig { Context, Dig }
 import /src/ground { Spit, Spot }
-import /src/site { Square }
+import /src/site { Area, Square }
 import /src/town { Town }
 import ./look
 
@@ -18,8 +18,8 @@ const undug = Style { color: :rgb(58, 50, 44), background: :rgb(24, 20, 18) }
 pub data Layout { left: Size, cell_width: Size, rows: Size, top_level: Int, squares: List<Square> }
 
 // Starts at the grass, unless the wall has to scroll to show the level `showing`.
-pub fn Layout.new(frame: Frame, left: Size, town: Town, trench: Trench, showing: Int) -> Layout {
-  squares = trench.area.squares()
+pub fn Layout.new(frame: Frame, left: Size, town: Town, line: Area, showing: Int) -> Layout {
+  squares = line.squares()
   rows = frame.rows - top - 2
   Layout {
     left: left + scale_width,
@@ -91,7 +91,7 @@ pub fn draw(edit frame: Frame, left: Size, app: App) {
     Int(town.ground.height(trench.area.first))
   }
 
-  layout = Layout.new(frame, left, town, trench, showing)
+  layout = Layout.new(frame, left, town, trench.area, showing)
   draw_heading(
     edit frame,
     layout,
