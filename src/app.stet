@@ -12,6 +12,14 @@ import ./site { Area, Square }
 import ./timeline { Date, GuessedYear, Margin, Timeline }
 import ./town { EventId, Kind }
 
+pub table Page | title: Str {
+  keys         | "Keys"
+  layers       | "Layers"
+  dating       | "Dating"
+  styles       | "Rulers and styles"
+  scoring      | "Scoring"
+}
+
 pub type Screen =
   | site
   | staking(from: Square)
@@ -31,6 +39,8 @@ pub data App {
   timeline: Timeline = Timeline.new(),
   is_submitted: Bool = false,
   screen: Screen = :site,
+  // The handbook opens over any screen.
+  handbook: Page? = none,
   focus: Focus = :plan,
   cursor: Spot,
   // The trench that the cursor was last in.

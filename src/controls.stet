@@ -1,6 +1,6 @@
 // What each key does.
 import extra/tui { Key }
-import ./app { App }
+import ./app { App, Page }
 import ./town { Kind }
 
 // Returns the step east and south for an arrow key, or for h, j, k or l.
@@ -14,6 +14,12 @@ table direction(key: Key) -> (Int, Int)? {
 
 pub fn press(edit app: App, key: Key) {
   app.notice.clear()
+  if app.handbook is some(page) { return in_handbook(edit app, key, page) }
+  if key is :char('?') {
+    app.handbook = :keys
+    return
+  }
+
   match app.screen {
     :site => on_site(edit app, key)
     :staking(from) => {
@@ -56,6 +62,14 @@ pub fn press(edit app: App, key: Key) {
       if key is :escape | :char('v') { app.screen = :results(0) }
     }
   }
+}
+
+fn in_handbook(edit app: App, key: Key, page: Page) {
+  if direction(key) is some((right, _)) {
+    app.handbook = Page.all[(Int(page) + right).floor_mod(Page.all.size)]
+  }
+
+  if key is :escape | :char('?') { app.handbook = none }
 }
 
 fn on_timeline(edit app: App, key: Key, selected: Size) {
@@ -108,6 +122,7 @@ fn on_site(edit app: App, key: Key) {
 
 // Lists the keys for the bottom row, each with what it does.
 pub fn hints(app: App) -> List<(Str, Str)> {
+  if app.handbook is not none { return [("←→", "turn the page"), ("Esc", "close")] }
   match app.screen {
     :site => match app.focus {
       :plan => [
@@ -116,6 +131,7 @@ pub fn hints(app: App) -> List<(Str, Str)> {
         ("Tab", "wall"),
         ("v", "timeline"),
         ("e", "end season"),
+        ("?", "help"),
         ("q", "quit"),
       ]
       :wall => [
@@ -125,6 +141,7 @@ pub fn hints(app: App) -> List<(Str, Str)> {
         ("a", "add event"),
         ("v", "timeline"),
         ("Tab", "plan"),
+        ("?", "help"),
       ]
     }
     :staking(_) => [("arrows", "stretch the line"), ("Enter", "open it"), ("Esc", "cancel")]
@@ -152,6 +169,7 @@ pub fn hints(app: App) -> List<(Str, Str)> {
       ("c", "change"),
       ("r", "remove"),
       ("S", "submit"),
+      ("?", "help"),
       ("Esc", "back"),
     ]
   }

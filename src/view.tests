@@ -191,3 +191,17 @@ test "a find's true story is told only once the timeline is in" {
   expect not play(edit app, "x").contains("Made in")
   expect play(edit app, "xvSyvx").contains("it was dropped in the yards")
 }
+
+test "the handbook opens over any screen, and lists this town's rulers" {
+  var app = App.new(4)
+  expect play(edit app, "").contains("A LETTER FROM YOUR SPONSOR")
+  before = play(edit app, "v")
+  expect play(edit app, "?").contains("Lay out a trench")
+  expect play(edit app, "l").contains("blown sand")
+  expect play(edit app, "l").contains("The lab is within 30 years")
+
+  screen = play(edit app, "l")
+  for ruler in app.dig.town.culture.rulers { expect screen.contains(ruler.name) }
+  expect play(edit app, "l").contains("-15 for an entry")
+  expect play(edit app, "l?") == before
+}

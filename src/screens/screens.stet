@@ -5,6 +5,7 @@ import /src/controls
 import /src/dig
 import ./chronicle
 import ./finds
+import ./handbook
 import ./look
 import ./notebook
 import ./plan
@@ -16,18 +17,10 @@ pub const min_columns = 80
 pub const min_rows = 24
 
 pub fn draw(edit frame: Frame, app: App, warning: Text?) {
-  match app.screen {
-    :site | :staking(_) | :confirming_season => {
-      plan.draw(edit frame, app)
-      notebook.draw(edit frame, app)
-      wall.draw(edit frame, plan.width(frame) + 2, app)
-    }
-    :finds(selected) => finds.draw(edit frame, app, selected)
-    :naming(context) => chronicle.draw_naming(edit frame, app, context)
-    :timeline(selected) | :confirming_submission(selected) =>
-      chronicle.draw(edit frame, app, selected)
-    :results(selected) => results.draw(edit frame, app, selected)
-    :replay(event, _) => replay.draw(edit frame, app, event)
+  if app.handbook is some(page) {
+    handbook.draw(edit frame, app, page)
+  } else {
+    draw_screen(edit frame, app)
   }
 
   draw_title(edit frame, app)
@@ -37,6 +30,27 @@ pub fn draw(edit frame: Frame, app: App, warning: Text?) {
   for (key, action) in controls.hints(app) {
     frame.append(key, look.heading)
     frame.append(" {action}  ", look.faint)
+  }
+}
+
+fn draw_screen(edit frame: Frame, app: App) {
+  match app.screen {
+    :site | :staking(_) | :confirming_season => {
+      plan.draw(edit frame, app)
+      notebook.draw(edit frame, app)
+      left = plan.width(frame) + 2
+      if app.trench is some(trench) {
+        wall.draw(edit frame, left, app, trench)
+      } else {
+        handbook.draw_letter(edit frame, left, app)
+      }
+    }
+    :finds(selected) => finds.draw(edit frame, app, selected)
+    :naming(context) => chronicle.draw_naming(edit frame, app, context)
+    :timeline(selected) | :confirming_submission(selected) =>
+      chronicle.draw(edit frame, app, selected)
+    :results(selected) => results.draw(edit frame, app, selected)
+    :replay(event, _) => replay.draw(edit frame, app, event)
   }
 }
 
@@ -59,6 +73,7 @@ fn draw_title(edit frame: Frame, app: App) {
 }
 
 fn message(app: App) -> Text {
+  if app.handbook is not none { return "" }
   if not app.notice.is_empty() { return app.notice }
   match app.screen {
     :staking(from) => {

@@ -1,7 +1,7 @@
 // The side of the current trench, with a column for each square and a row for each spit.
 import extra/tui { Frame, Style }
 import /src/app { App }
-import /src/dig { Context, Dig }
+import /src/dig { Context, Dig, TrenchId }
 import /src/ground { Spit, Spot }
 import /src/site { Area, Square }
 import /src/town { Town }
@@ -80,8 +80,7 @@ pub fn draw_spit(
   }
 }
 
-pub fn draw(edit frame: Frame, left: Size, app: App) {
-  id = app.trench else return
+pub fn draw(edit frame: Frame, left: Size, app: App, id: TrenchId) {
   town = app.dig.town
   trench = app.dig.trenches[id]
   is_cursor_here = trench.area.has(app.cursor.square)
