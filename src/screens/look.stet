@@ -27,18 +27,18 @@ table appearance(material: Material) -> (Rgb, Str) {
   :rubble  => ((132, 112, 100), "▞ ▖▚ ▗ ")
   :ash     => ((44, 40, 42), "*  · *  ")
   :silt    => ((88, 124, 138), "~~~ ~~ ")
-  :fill    => ((84, 84, 44), "%;:%,;:")
+  :fill    => ((92, 66, 88), "%;:%,;:")
   :sand    => ((212, 190, 128), "·˙ · ˙·")
   :turf    => ((66, 98, 48), "\"',\"'")
 }
 
 table tint(shade: Shade) -> Rgb {
-  :pale      => (16, 16, 16)
-  :dark      => (-16, -16, -16)
-  :yellowish => (14, 12, -10)
-  :reddish   => (18, -4, -6)
-  :greenish  => (-8, 10, -4)
-  :gray      => (-4, 2, 12)
+  :pale      => (14, 14, 14)
+  :dark      => (-14, -14, -14)
+  :yellowish => (10, 8, -6)
+  :reddish   => (12, -3, -3)
+  :greenish  => (-6, 5, -2)
+  :gray      => (-4, 1, 8)
 }
 
 pub table find_mark(form: Form) -> Str {
