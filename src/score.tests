@@ -1,6 +1,7 @@
 import random
+import ./dig { Dig }
 import ./simulation/simulation
-import ./site
+import ./site { Area, Square }
 import ./timeline { Margin }
 import ./town { Layer }
 
@@ -128,4 +129,29 @@ test "no one date pays if it's put on every event" {
       expect years.sum(real => date_points(Date { year, margin }, real)) < 0
     }
   }
+}
+
+// Digs six short trenches to the bottom, with no regard for the crop marks.
+fn plain_dig(seed: Int) -> Dig {
+  var dig = Dig.new(seed, simulation.run(seed))
+  for (x, y) in [(1, 2), (7, 1), (12, 2), (1, 7), (7, 6), (12, 7)] {
+    if dig.funds < 5 { dig.end_season() }
+    area = Area.between(Square { x, y }, Square { x: x + 4, y })
+    _ = dig.open_trench(area)
+    for square in area.squares() {
+      while not dig.is_bottomed(square) {
+        if dig.funds == 0 { dig.end_season() }
+        _ = dig.dig_spit(square)
+      }
+    }
+  }
+
+  dig
+}
+
+test "the grants pay for enough digging to see most of what happened" {
+  dig = plain_dig(each(0..10))
+  layers = dig.trenches.flat_map(trench => trench.layers)
+  seen = Set.of(layers.filter_map(layer => dig.town.layers[layer].evidence_of))
+  expect 2 * seen.size > dig.town.events_with_evidence().size
 }

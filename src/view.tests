@@ -1,7 +1,9 @@
 // A Session runs the view with no terminal.
+import random
 import ./culture
 import ./dig
 import ./ground
+import ./save
 import ./site
 
 // Types the keys, and returns the text that's then on the screen.
@@ -82,6 +84,21 @@ test "what lies in undug ground makes no difference to the screen" {
   var town = copy app.dig.town.value
   coin = town.add_find(culture.Thing { form: :coin, made: 1, style: none })
   for square in site.whole.squares() {
+    // Below the reach of both the spade and the grass's roots, every layer becomes gravel.
+    spits = app.dig.town.ground.spits(square)
+    for _ in spits { town.change(:strip(square)) }
+    for level, spit in spits {
+      spot = ground.Spot { square, level }
+      town.change(
+        :lay(
+          square,
+          if level < min(app.dig.floor(square), spits.size - 9) { 0 } else { spit.layer },
+        )
+      )
+      for find in spit.finds { town.change(:put(spot, find, :dropped)) }
+      if spit.is_burrowed { town.change(:burrow(spot)) }
+    }
+
     for level in 0..app.dig.floor(square) {
       town.change(:put(ground.Spot { square, level }, coin, :dropped))
       town.change(:burrow(ground.Spot { square, level }))
@@ -204,4 +221,36 @@ test "the handbook opens over any screen, and lists this town's rulers" {
   for ruler in app.dig.town.culture.rulers { expect screen.contains(ruler.name) }
   expect play(edit app, "l").contains("-15 for an entry")
   expect play(edit app, "l?") == before
+}
+
+// Single keys, and runs of them that get random play as far as the deeper screens.
+const moves: List<Text> = [
+  "h", "j", "k", "l", "hhhhh", "kkkkk", "lllll", "jjjjj", "\t", "\r", "\x1b[3~", "t", "tlll\r",
+  "tjjj\r", "d", "DDDDDD", " ", "n", "x", "s", "ey", "a", "a1", "a4v", "a5lv", "a0", "v", "K", "J",
+  "H", "L", "+", "-", "u", "o", "c", "r", "S", "?", "é",
+]
+
+test "whatever is pressed, the screen draws, and a save reopens on that same screen" {
+  set_time_limit(120s)
+  seed = each(0..12)
+  size = [(80, 24), (109, 30), (200, 60)][seed % 3]
+  var rng = random.new(seed), app = App.new(seed)
+  var submitted = app.timeline
+  for step in 0..400 {
+    if rng.below(5) == 0 { controls.press(edit app, :escape) }
+    if step == 300 {
+      for _ in 0..3 { controls.press(edit app, :escape) }
+      _ = play(edit app, "vSy")
+      expect app.is_submitted
+      submitted = app.timeline
+    }
+
+    screen = play(edit app, moves[rng.below(moves.size)], size)
+    if step % 20 == 0 {
+      var reopened = save.decode(save.encode(app)) else panic("it was just saved")
+      expect reopened == app and play(edit reopened, "", size) == screen
+    }
+  }
+
+  expect app.timeline == submitted
 }

@@ -40,4 +40,10 @@ fn sitting(keys: Str, expected: Str) {
 fn main() {
   sitting("tlll\rDDDDeyd", "149 crowns")
   sitting("d", "148 crowns")
+
+  // This spends all the other grants on trenches of one square, to have as many as there can be.
+  row = "t\r\x1bl".repeat(18) + "h".repeat(18) + "j"
+  sitting("\t" + "hk".repeat(18) + (row + row + "ey").repeat(3), "Writing up")
+  sitting("vSy", "POINTS OUT OF")
+  sitting("r" + "l".repeat(150), "Year 1400")
 }
