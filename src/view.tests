@@ -254,3 +254,10 @@ test "whatever is pressed, the screen draws, and a save reopens on that same scr
 
   expect app.timeline == submitted
 }
+
+test "in a tall window, the plan and the wall grow to fill it" {
+  var app = App.new(1)
+  lines = play(edit app, "tlll\r" + "D".repeat(30), size: (120, 44)).lines().map(line => "{line}")
+  expect lines[21].contains("≈") and lines[22].contains("stone below?")
+  expect lines[31].contains("3m")
+}

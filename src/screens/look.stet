@@ -15,6 +15,11 @@ pub const bar = Style { color: :rgb(250, 235, 200), background: :rgb(96, 56, 32)
 pub const pointer = Style { color: :rgb(0, 0, 0), background: :rgb(255, 225, 70), bold: true }
 pub const water = Style { color: :rgb(150, 200, 235), background: :rgb(36, 84, 134) }
 
+// How many rows a square of the plan or a spit of the wall takes up.
+pub fn zoom(frame: Frame) -> Size {
+  if frame.rows >= 40 { 2 } else { 1 }
+}
+
 type Rgb = (Int, Int, Int)
 
 table appearance(material: Material) -> (Rgb, Str) {

@@ -6,10 +6,8 @@ import /src/timeline
 import ./look
 import ./plan
 
-const top = plan.bottom + 2
-
 pub fn draw(edit frame: Frame, app: App) {
-  width = plan.width(frame)
+  (top, width) = (plan.bottom(frame) + 2, plan.width(frame))
   context = app.context() else {
     _ = look.paragraph(edit frame, 0, top, width, advice(app), look.faint)
     return

@@ -11,7 +11,7 @@ const top = 2
 const river_width = 2
 
 // The first row that's free below the plan.
-pub const bottom = top + site.height
+pub fn bottom(frame: Frame) -> Size { top + site.height * look.zoom(frame) }
 
 fn square_width(frame: Frame) -> Size {
   if frame.columns >= 110 { 3 } else { 2 }
@@ -28,7 +28,7 @@ table crop(mark: CropMark) -> (Str, Style) {
 const string_line = Style { color: :rgb(30, 24, 16), background: :rgb(236, 228, 208) }
 
 pub fn draw_river(edit frame: Frame) {
-  for y in 0..site.height {
+  for y in 0..site.height * look.zoom(frame) {
     frame.put(0, top + y, if y % 2 == 0 { "≈ " } else { " ≈" }, look.water)
   }
 }
@@ -38,7 +38,10 @@ pub fn put_square(edit frame: Frame, square: Square, text: Str, style: Style) {
   size = square_width(frame)
   var cell = ""
   for char in text.pad_end(size).char_list().first_items(size) { cell.push_char(char) }
-  frame.put(river_width + size * square.x, top + square.y, cell, style)
+  zoom = look.zoom(frame)
+  for row in 0..zoom {
+    frame.put(river_width + size * square.x, top + zoom * square.y + row, cell, style)
+  }
 }
 
 pub fn draw(edit frame: Frame, app: App) {
@@ -92,11 +95,11 @@ pub fn put_earth(edit frame: Frame, square: Square, layer: Layer) {
 pub fn put_label(edit frame: Frame, area: Area, word: Str, style: Style) {
   size = square_width(frame)
   left = river_width + size * area.first.x + (size * area.columns() - word.size) / 2
-  frame.put(left, top + area.first.y + 1, word, style)
+  frame.put(left, top + look.zoom(frame) * (area.first.y + 1), word, style)
 }
 
 fn draw_key(edit frame: Frame) {
-  frame.put(2, bottom, "░░", crop(:parched).1)
+  frame.put(2, bottom(frame), "░░", crop(:parched).1)
   frame.append(" stone below?  ", look.faint)
   frame.append("ψψ", crop(:lush).1)
   frame.append(" soft fill?", look.faint)

@@ -10,8 +10,6 @@ import ./look
 import ./plan
 import ./wall
 
-const notes_top = plan.bottom + 1
-
 const thatch = Style { color: :rgb(60, 36, 10), background: :rgb(226, 186, 96), bold: true }
 const flames = Style { color: :rgb(255, 225, 80), background: :rgb(196, 52, 20) }
 
@@ -22,12 +20,12 @@ pub fn draw(edit frame: Frame, app: App, event: EventId) {
   draw_town(edit frame, town, ground, event)
   draw_section(edit frame, app, ground)
 
-  width = plan.width(frame)
+  (top, width) = (plan.bottom(frame), plan.width(frame))
   done = width * (event + 1) / town.events.size
-  frame.put(0, plan.bottom, "━".repeat(done), look.heading)
+  frame.put(0, top, "━".repeat(done), look.heading)
   frame.append("─".repeat(width - done), look.faint)
-  frame.put(0, notes_top, "Year {town.events[event].year}", look.heading)
-  row = look.paragraph(edit frame, 0, notes_top + 1, width, town.events[event].story)
+  frame.put(0, top + 1, "Year {town.events[event].year}", look.heading)
+  row = look.paragraph(edit frame, 0, top + 2, width, town.events[event].story)
   if disturbance_note(app, event) is some(note) {
     _ = look.paragraph(edit frame, 0, row, width, note, look.evidence)
   }
@@ -80,7 +78,7 @@ fn draw_section(edit frame: Frame, app: App, ground: Ground) {
   wall.draw_heading(edit frame, layout, town, title)
   for (spot, column, row) in layout.cells() {
     if spot.level < ground.height(spot.square) {
-      wall.draw_spit(edit frame, column, row, layout.cell_width, town, ground.at(spot))
+      wall.draw_spit(edit frame, column, row, layout, town, ground.at(spot))
     }
   }
 

@@ -1,4 +1,4 @@
-// The side of the current trench, with a column for each square and a row for each spit.
+// The side of the current trench, with a cell for each spit.
 import extra/tui { Frame, Style }
 import /src/app { App }
 import /src/dig { Context, Dig, TrenchId }
@@ -14,18 +14,26 @@ const spit_centimeters = 20
 const hatching = "\u{2571}"
 const undug = Style { color: :rgb(58, 50, 44), background: :rgb(24, 20, 18) }
 
-// Where a trench's spits go on the screen. `top_level` is the level in the first row.
-pub data Layout { left: Size, cell_width: Size, rows: Size, top_level: Int, squares: List<Square> }
+// Where a trench's spits go on the screen. `levels` of them fit, from `top_level` down.
+pub data Layout {
+  left: Size,
+  cell_width: Size,
+  cell_height: Size,
+  levels: Size,
+  top_level: Int,
+  squares: List<Square>,
+}
 
 // Starts at the grass, unless the wall has to scroll to show the level `showing`.
 pub fn Layout.new(frame: Frame, left: Size, town: Town, line: Area, showing: Int) -> Layout {
   squares = line.squares()
-  rows = frame.rows - top - 2
+  levels = (frame.rows - top - 2) / look.zoom(frame)
   Layout {
     left: left + scale_width,
     cell_width: min((frame.columns - left - scale_width) / squares.size, 12),
-    rows,
-    top_level: min(grass_level(town, squares), showing + rows - 1),
+    cell_height: look.zoom(frame),
+    levels,
+    top_level: min(grass_level(town, squares), showing + levels - 1),
     squares,
   }
 }
@@ -38,8 +46,9 @@ fn grass_level(town: Town, squares: [Square]) -> Int {
 pub fn Layout.cells(self) -> List<(Spot, Int, Int)> {
   var cells = List<(Spot, Int, Int)>()
   for index, square in @squares {
-    for row in 0..min(@rows, @top_level + 1) {
-      cells.push((Spot { square, level: @top_level - row }, @left + index * @cell_width, top + row))
+    for down in 0..min(@levels, @top_level + 1) {
+      spot = Spot { square, level: @top_level - down }
+      cells.push((spot, @left + index * @cell_width, top + down * @cell_height))
     }
   }
 
@@ -52,8 +61,9 @@ pub fn draw_heading(edit frame: Frame, layout: Layout, town: Town, title: Str) {
   frame.append(if is_east_west { "  west → east" } else { "  north → south" }, look.faint)
 
   grass = grass_level(town, layout.squares)
-  for row in 0..min(layout.rows, layout.top_level + 1) {
-    depth = (grass - layout.top_level + row + 1) * spit_centimeters
+  for down in 0..min(layout.levels, layout.top_level + 1) {
+    row = (down + 1) * layout.cell_height - 1
+    depth = (grass - layout.top_level + down + 1) * spit_centimeters
     if depth % 100 == 0 {
       frame.put(layout.left - scale_width, top + row, "{depth / 100}m ╴", look.faint)
     }
@@ -65,15 +75,19 @@ pub fn draw_spit(
   edit frame: Frame,
   column: Int,
   row: Int,
-  width: Size,
+  layout: Layout,
   town: Town,
   spit: Spit,
   contrast: Int = 45,
 ) {
   layer = town.layers[spit.layer]
   style = look.earth(layer, contrast)
-  frame.put(column, row, look.pattern(layer.material, column, row, width), style)
-  if spit.is_burrowed { frame.put(column + width / 2 - 1, row, "()", undug) }
+  width = layout.cell_width
+  for line in row..row + layout.cell_height {
+    frame.put(column, line, look.pattern(layer.material, column, line, width), style)
+    if spit.is_burrowed { frame.put(column + width / 2 - 1, line, "()", undug) }
+  }
+
   for index, find in spit.finds.first_items(max((width - 2) / 2, 1)) {
     mark = look.find_mark(town.finds[find].form)
     frame.put(column + width - 1 - index, row, mark, Style { ..look.earth(layer, 200), bold: true })
@@ -103,13 +117,15 @@ pub fn draw(edit frame: Frame, left: Size, app: App, id: TrenchId) {
     if app.dig.seen(spot) is some(spit) {
       context = Context { trench: id, layer: spit.layer }
       contrast = if context == selected { 130 } else { 45 }
-      draw_spit(edit frame, column, row, layout.cell_width, town, spit, contrast)
+      draw_spit(edit frame, column, row, layout, town, spit, contrast)
       if needs_label(app.dig, layout, spot, context) {
         style = Style { ..look.earth(app.dig.layer(context), 200), bold: true }
         frame.put(column + 1, row, "{app.dig.number(context)}", style)
       }
     } else if spot.level < town.ground.height(spot.square) {
-      frame.put(column, row, hatching.repeat(layout.cell_width), undug)
+      for line in row..row + layout.cell_height {
+        frame.put(column, line, hatching.repeat(layout.cell_width), undug)
+      }
     }
 
     if spot == app.cursor { frame.put(column, row, "▶", look.pointer) }
