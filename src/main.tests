@@ -28,6 +28,9 @@ fn start_digging() -> HostProcess {
   game
 }
 
+// This puts the terminal back as it was before the game.
+const leave_screen = "\x1b[?1049l"
+
 type Exit = quit | control_c | terminated | killed | power_cut
 
 test "however the game ends, it reopens on the same screen" with scenarios {
@@ -47,6 +50,7 @@ test "however the game ends, it reopens on the same screen" with scenarios {
     code = game.wait_for_exit(10s)
     if exit == :quit { expect code == 0 }
     if exit == :control_c { expect code == 130 }
+    if exit is not :killed | :power_cut { expect game.terminal_output().contains(leave_screen) }
     expect screen(start_game("site")) == left
   })
 }
@@ -91,6 +95,19 @@ test "a full disk is reported, and the save is tried again" with scenarios {
     game.signal(:kill)
     _ = game.wait_for_exit(10s)
     wait_to_see(start_game("site"), "148 crowns")
+  })
+}
+
+test "quitting on a full disk is a failure, and the last save is still whole" with scenarios {
+  on_a_machine(() => {
+    game = start_digging()
+    _ = tasks.sleep(1s)
+    scenarios.set_disk_fault(:full)
+    game.type_text("dq")
+    expect game.wait_for_exit(10s) == 1
+
+    scenarios.set_disk_fault(:ok)
+    wait_to_see(start_game("site"), "149 crowns")
   })
 }
 
