@@ -16,3 +16,19 @@
 5. A saved dig reopens exactly as I left it, and a file that can't be read is never overwritten.
 6. I can't spend money that I don't have, and I'm never charged for something that's refused.
 7. Until I submit, the screen shows only what I've dug up, or could see from the surface.
+
+## Other rules
+The handbook in the game gives the prices and the points.
+- A building's walls, floor and rubble, and a pottery's kiln ash, are all evidence of its being
+  built. Its fall isn't an event to list. Nor are yard soil, burrows, topsoil or gravel.
+- A layer has at most one entry in each trench. If an event is listed twice, the earlier entry counts.
+- Order is judged among the rightly named events, so it takes two to earn anything. An entry that's
+  on the wrong side of most of the others can cost more in order than it earns.
+- The total can be negative.
+- A layer can be sampled once in each trench, and reopening a save doesn't change the result.
+- Samples from the last season come back when it's ended. The timeline can be edited after that.
+- A timeline can be submitted in any season. That gives up the rest, and can't be undone.
+- A change is saved within a quarter of a second, so a kill or a power cut can lose that much. If a
+  save fails, play goes on with a warning. If the last one fails, the program exits with 1.
+- A dig can be open in only one window, and `--seed` is refused if the folder holds another town.
+- In a window under 80 by 24, the keys do nothing but quit.
