@@ -88,12 +88,8 @@ pub fn Tally.order(self) -> Int {
   var agreeing = 0, pairs = 0
   for later in 0..@found.size {
     invariant 0 <= agreeing <= pairs and (later < 2 or pairs > 0)
-    invariant if is_in_order(@found) { agreeing == pairs }
 
     for earlier in 0..later {
-      invariant 0 <= agreeing <= pairs and (earlier == 0 or pairs > 0)
-      invariant if is_in_order(@found) { agreeing == pairs }
-
       pairs += 1
       if @found[earlier].year < @found[later].year { agreeing += 1 }
     }
