@@ -54,6 +54,21 @@ pub type Dig {
   depths: List<Size>,
   samples: List<Sample> = [],
 } where depths.size == site.width * site.height
+  // Nothing that the player does alters the buried town.
+  claim every method { identical(@town, old @town) }
+  // Within a season, each crown that's gone has bought its worth of work.
+  claim every method {
+    if @season == old @season <= seasons {
+      @funds + @work_done() == old @funds + (old self).work_done()
+    }
+  }
+
+// What all the trenches, spits and samples so far are worth.
+spec fn Dig.work_done(self) -> Int {
+  trench_cost * @trenches.size + spit_cost * @depths.sum() + sample_cost * @samples.size
+}
+
+spec fn Dig.can_afford(self, cost: Int) -> Bool { @season <= seasons and @funds >= cost }
 
 pub Dig is Bytes
 
@@ -63,10 +78,10 @@ pub fn Dig.new(seed: Int, take town: Town) -> Dig {
 
 pub fn Dig.is_over(self) -> Bool { @season > seasons }
 
-fn Dig.pay(edit self, cost: Crowns) {
+fn Dig.funds_after(self, cost: Crowns) -> Crowns {
   if @is_over() { fail Refusal.fieldwork_over }
   if @funds < cost { fail Refusal.no_money }
-  @funds -= cost
+  @funds - cost
 }
 
 // What's left of a grant goes back to the sponsor.
@@ -74,8 +89,10 @@ pub fn Dig.end_season(edit self) {
   claim fails == (old @season > seasons)
   claim if fails { identical(self, old self) }
   claim if succeeds {
-    @season == old @season + 1 and @funds == if @is_over() { 0 } else { grant }
+    @season == old @season + 1 and @funds == if @season > seasons { 0 } else { grant }
   }
+
+  claim identical(self, Dig { ..old self, season: @season, funds: @funds })
 
   if @is_over() { fail Refusal.fieldwork_over }
   @season += 1
@@ -83,17 +100,33 @@ pub fn Dig.end_season(edit self) {
 }
 
 // Gives up any seasons that are left.
-pub fn Dig.close(edit self) { (@season, @funds) = (seasons + 1, 0) }
+pub fn Dig.close(edit self) {
+  claim identical(self, Dig { ..old self, season: seasons + 1, funds: 0 })
+
+  (@season, @funds) = (seasons + 1, 0)
+}
 
 pub fn Dig.open_trench(edit self, area: Area) -> TrenchId {
+  spec east = area.last.x - area.first.x
+  spec south = area.last.y - area.first.y
+  spec is_short_line = (east == 0 or south == 0) and east + south < max_trench_length
+  spec is_clear = every trench in old @trenches { not trench.area.overlaps(area) }
+  claim succeeds == (is_short_line and is_clear and (old self).can_afford(trench_cost))
   claim if fails { identical(self, old self) } else { @funds == old @funds - trench_cost }
+
+  // The player gets the trench that was asked for, and nothing else changes.
+  claim if succeeds {
+    @trenches == old @trenches + [Trench { area }] and result == old @trenches.size
+  }
+
+  claim identical(self, Dig { ..old self, funds: @funds, trenches: @trenches })
 
   if min(area.columns(), area.rows()) > 1 or max(area.columns(), area.rows()) > max_trench_length {
     fail Refusal.bad_shape
   }
 
   if @trenches.any(trench => trench.area.overlaps(area)) { fail Refusal.crosses_trench }
-  @pay(trench_cost)
+  @funds = @funds_after(trench_cost)
   @trenches.push(Trench { area })
   @trenches.size - 1
 }
@@ -111,12 +144,30 @@ pub fn Dig.is_dug(self, spot: Spot) -> Bool {
   @floor(spot.square) <= spot.level < @town.ground.height(spot.square)
 }
 
+// Whether it's among the spits that have been taken off the top of its square.
+spec fn Dig.is_uncovered(self, spot: Spot) -> Bool {
+  0 < @town.ground.spits(spot.square).size - spot.level <= @depths[spot.square.index()]
+}
+
+spec fn Dig.is_in_trench(self, square: Square) -> Bool {
+  any trench in @trenches { trench.area.has(square) }
+}
+
 // This is how the screens look into the ground, so that they show only what has been dug.
 pub fn Dig.seen(self, spot: Spot) -> Spit? {
+  claim (result is not none) == @is_uncovered(spot)
+  claim if result is some(spit) { spit == @town.ground.spits(spot.square)[spot.level] }
+
   if @is_dug(spot) { @town.ground.at(spot) } else { none }
 }
 
 pub fn Dig.context_at(self, spot: Spot) -> Context? {
+  claim (result is not none) == (@is_in_trench(spot.square) and @is_uncovered(spot))
+  claim if result is some(context) {
+    @trenches[context.trench].area.has(spot.square)
+      and context.layer == @town.ground.spits(spot.square)[spot.level].layer
+  }
+
   Context { trench: try @trench_at(spot.square), layer: (try @seen(spot)).layer }
 }
 
@@ -128,14 +179,45 @@ pub fn Dig.is_bottomed(self, square: Square) -> Bool {
 
 // Digs out the next spit of a square, and returns where that was.
 pub fn Dig.dig_spit(edit self, square: Square) -> Spot {
+  spec spits = (old @town).ground.spits(square)
+  spec depth = old @depths[square.index()]
+  spec has_struck_gravel =
+    depth > 0 and (old @town).layers[spits[spits.size - depth].layer].material == :gravel
+  claim succeeds
+    == ((old self).is_in_trench(square)
+      and not has_struck_gravel
+      and (old self).can_afford(spit_cost))
   claim if fails { identical(self, old self) } else { @funds == old @funds - spit_cost }
-  claim identical(@town, old @town)
+
+  // The player gets to see the highest spit that was still hidden there, and no other.
+  claim if succeeds {
+    result.square == square and result.level == spits.size - depth - 1
+  }
+
+  claim if succeeds {
+    every spot: Spot {
+      @is_uncovered(spot) == ((old self).is_uncovered(spot) or spot == result)
+    }
+  }
+
+  // If its layer is new to that trench, it gets the next number there.
+  claim @trenches.size == old @trenches.size
+  claim if succeeds {
+    every id, was in old @trenches {
+      met = spits[result.level].layer
+      is_new = (old self).trench_at(square) == id and not was.layers.has(met)
+      @trenches[id].area == was.area
+        and @trenches[id].layers == if is_new { was.layers + [met] } else { was.layers }
+    }
+  }
+
+  claim identical(self, Dig { ..old self, funds: @funds, depths: @depths, trenches: @trenches })
 
   trench = @trench_at(square) else fail Refusal.outside_trench
   if @is_bottomed(square) { fail Refusal.at_bottom }
   spot = Spot { square, level: @floor(square) - 1 }
   layer = @town.ground.at(spot).layer
-  @pay(spit_cost)
+  @funds = @funds_after(spit_cost)
   @depths[square.index()] += 1
   @trenches[trench].layers.push_unique(layer)
   spot
@@ -207,13 +289,30 @@ fn lab_reading(seed: Int, context: Context, carbon_year: Year) -> Year {
 }
 
 pub fn Dig.send_sample(edit self, spot: Spot) {
+  spec is_new_and_datable = (old self).context_at(spot) is some(context)
+    and (old @town).layers[context.layer].carbon_year is not none
+    and (old self).lab_report(context) == :not_sent
+  claim succeeds == (is_new_and_datable and (old self).can_afford(sample_cost))
   claim if fails { identical(self, old self) } else { @funds == old @funds - sample_cost }
+
+  // That layer is now at the lab, which will date it to within its margin.
+  claim if succeeds {
+    @context_at(spot) is some(context)
+      and @town.layers[context.layer].carbon_year is some(year)
+      and @samples.last() is some(sample)
+      and @samples == old @samples + [sample]
+      and sample.context == context
+      and sample.sent == @season
+      and year - lab_margin <= sample.reading <= year + lab_margin
+  }
+
+  claim identical(self, Dig { ..old self, funds: @funds, samples: @samples })
 
   context = @context_at(spot) else fail Refusal.not_dug
   carbon_year = @layer(context).carbon_year else fail Refusal.no_carbon
   if @samples.any(sample => sample.context == context) { fail Refusal.already_sent }
   reading = lab_reading(@seed, context, carbon_year)
-  @pay(sample_cost)
+  @funds = @funds_after(sample_cost)
   @samples.push(Sample { context, sent: @season, reading })
 }
 
@@ -223,6 +322,19 @@ pub type LabReport = not_sent | waiting | dated(Year)
 pub fn Dig.lab_report(self, context: Context) -> LabReport {
   sample = @samples.first_where(sample => sample.context == context) else return :not_sent
   if sample.sent < @season { :dated(sample.reading) } else { :waiting }
+}
+
+// A sample that's paid for has no date this season, and next season has the right layer's.
+pub fn sample_comes_back(take dig: Dig, spot: Spot) -> Bool {
+  claim result
+
+  var later = dig
+  later.send_sample(spot) catch _ { return true }
+  context = later.context_at(spot) else return false
+  year = later.town.layers[context.layer].carbon_year else return false
+  if later.lab_report(context) != :waiting { return false }
+  later.end_season() catch _ { return false }
+  later.lab_report(context) is :dated(reading) and year - 30 <= reading <= year + 30
 }
 
 // Lists the results that came back at the start of this season.

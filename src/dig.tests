@@ -78,14 +78,16 @@ test "a layer is sampled once, and its rough date comes back next season" {
   context = dig.context_at(spot) else panic("it was just dug")
   expect dig.lab_report(context) == :not_sent
 
+  funds = dig.funds
   dig.send_sample(spot)
   expect dig.send_sample(spot) fails :already_sent
+  expect dig.funds == funds - 8
   expect dig.lab_report(context) == :waiting and dig.fresh_results().is_empty()
 
   dig.end_season()
   laid = dig.town.events[dig.layer(context).laid_by].year
-  expect dig.lab_report(context) is :dated(year) and (year - laid).abs() <= 30
-  expect dig.fresh_results().size == 1
+  :dated(year) = dig.lab_report(context) else panic("it should be back")
+  expect (year - laid).abs() <= 30 and dig.fresh_results() == [(context, year)]
 }
 
 expect [0, 25, 26, 27, 52].map(trench => trench_name(trench)) == ["A", "Z", "AA", "AB", "BA"]

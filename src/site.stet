@@ -59,6 +59,13 @@ pub fn Area.bearing(self) -> Str {
 }
 
 pub fn Area.overlaps(self, other: Area) -> Bool {
+  // They overlap if they share any square, and then they share this one.
+  spec corner = Square { x: max(@first.x, other.first.x), y: max(@first.y, other.first.y) }
+  claim result == (@has(corner) and other.has(corner))
+  claim every square: Square {
+    if @has(square) and other.has(square) { result }
+  }
+
   @first.x <= other.last.x
     and other.first.x <= @last.x
     and @first.y <= other.last.y
