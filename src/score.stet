@@ -43,14 +43,23 @@ pub fn Tally.add(edit self, shown: Fact?, kind: Kind, date: Date?) -> Mark {
   spec is_new = shown is some(fact) and not (old @found).has(fact)
 
   // A wrong guess or a repeat loses points, however it's dated.
-  claim if not is_right { @total() == (old self).total() - 15 }
-  claim if is_right and not is_new { @total() == (old self).total() - 5 }
+  claim if not is_right { @exact_total() == (old self).exact_total() - 15 }
+  claim if is_right and not is_new { @exact_total() == (old self).exact_total() - 5 }
 
   // The order is judged from `found`, and the date has no say in what goes there.
   claim if shown is some(fact) and is_right and is_new {
     @found == old @found + [fact] and @penalties == old @penalties
   } else {
     @found == old @found
+  }
+
+  // The mark that the player is shown is the one that was counted.
+  claim (result is :wrong(_)) == not is_right
+  claim (result is :right(_, _)) == (is_right and is_new)
+  claim @naming() + @dating - @penalties
+    == (old self).naming() + old @dating - old @penalties + result.points()
+  claim if result is :right(fact, points) {
+    shown == fact and points == date_points(date, fact.year)
   }
 
   // Even with the wrong date, naming an event earns more than the date loses.
@@ -73,6 +82,12 @@ pub fn Tally.add(edit self, shown: Fact?, kind: Kind, date: Date?) -> Mark {
 }
 
 fn date_points(date: Date?, year: Year) -> Int {
+  claim if date is some(guess) {
+    result == if (guess.year - year).abs() <= guess.margin.years { guess.margin.points } else { -3 }
+  } else {
+    result == 0
+  }
+
   guess = date else return 0
   if guess.covers(year) { guess.margin.points } else { -missed_date_penalty }
 }
@@ -82,14 +97,21 @@ pub fn Tally.naming(self) -> Int { event_points * @found.size }
 // Each pair of events in the right order counts for the player, and each other pair against, so an
 // order that's no better than chance earns nothing.
 pub fn Tally.order(self) -> Int {
+  claim result == exact_order(@found)
   claim 0 <= result <= 10 * @found.size
   claim if @found.size >= 2 and is_in_order(@found) { result == 10 * @found.size }
 
   var agreeing = 0, pairs = 0
   for later in 0..@found.size {
     invariant 0 <= agreeing <= pairs and (later < 2 or pairs > 0)
+    invariant agreeing == pairs_in_order(@found, later) and 2 * pairs == later * (later - 1)
 
     for earlier in 0..later {
+      invariant agreeing
+        == pairs_in_order(@found, later)
+          + @found[..earlier].count(fact => fact.year < @found[later].year)
+      invariant 2 * pairs == later * (later - 1) + 2 * earlier
+
       pairs += 1
       if @found[earlier].year < @found[later].year { agreeing += 1 }
     }
@@ -99,13 +121,35 @@ pub fn Tally.order(self) -> Int {
   if lead <= 0 { 0 } else { order_points * @found.size * lead / pairs }
 }
 
+// Counts the pairs that are the right way round, among the first `count` facts.
+spec fn pairs_in_order(facts: [Fact], count: Int) -> Int {
+  if not 0 < count <= facts.size { return 0 }
+  last = facts[count - 1]
+  pairs_in_order(facts, count - 1) + facts[..count - 1].count(fact => fact.year < last.year)
+}
+
+spec fn exact_order(facts: [Fact]) -> Int {
+  pairs = facts.size * (facts.size - 1) / 2
+  lead = 2 * pairs_in_order(facts, facts.size) - pairs
+  if pairs == 0 or lead <= 0 { 0 } else { 10 * facts.size * lead / pairs }
+}
+
 spec fn is_in_order(facts: [Fact]) -> Bool {
   every later in 0..facts.size {
     every earlier in 0..later { facts[earlier].year < facts[later].year }
   }
 }
 
-pub fn Tally.total(self) -> Int { @naming() + @order() + @dating - @penalties }
+pub fn Tally.total(self) -> Int {
+  claim result == @exact_total()
+
+  @naming() + @order() + @dating - @penalties
+}
+
+// A spec's arithmetic can't overflow, so a claim that uses this holds of every tally.
+spec fn Tally.exact_total(self) -> Int {
+  10 * @found.size + exact_order(@found) + @dating - @penalties
+}
 
 // `marks` has one for each entry. `missed` are the events that left evidence and weren't named.
 pub data Score { tally: Tally, marks: List<Mark>, missed: List<Fact>, possible: Int }
