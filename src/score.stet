@@ -1,6 +1,8 @@
 // Marks a timeline against what really happened.
 import ./culture { Year }
 import ./dig { Context }
+import ./ground { LayerId }
+import ./site { Square }
 import ./timeline { Date, Entry }
 import ./town { EventId, Kind, Town }
 
@@ -23,10 +25,20 @@ pub type Mark =
 
 // What the entry earned or lost, apart from its share of the points for order.
 pub fn Mark.points(self) -> Int {
+  claim result == exact_points(self)
+
   match self {
     :right(_, for_date) => event_points + for_date
     :repeated(_) => -repeat_penalty
     :wrong(_) => -wrong_penalty
+  }
+}
+
+spec fn exact_points(mark: Mark) -> Int {
+  match mark {
+    :right(_, for_date) => 10 + for_date
+    :repeated(_) => -5
+    :wrong(_) => -15
   }
 }
 
@@ -57,7 +69,7 @@ pub fn Tally.add(edit self, shown: Fact?, kind: Kind, date: Date?) -> Mark {
   claim (result is :wrong(_)) == not is_right
   claim (result is :right(_, _)) == (is_right and is_new)
   claim @naming() + @dating - @penalties
-    == (old self).naming() + old @dating - old @penalties + result.points()
+    == (old self).naming() + old @dating - old @penalties + exact_points(result)
   claim if result is :right(fact, points) {
     shown == fact and points == date_points(date, fact.year)
   }
@@ -163,7 +175,28 @@ pub fn Score.fact_at(self, line: Size) -> Fact? {
   }
 }
 
+spec fn is_true_of(town: Town, fact: Fact) -> Bool {
+  town.events.get(fact.event) is some(event) and event.kind == fact.kind and event.year == fact.year
+}
+
+// Whether the entry cites a layer from that event, and says what kind of event it was.
+spec fn names(town: Town, entry: Entry, event: EventId) -> Bool {
+  town.layers.get(entry.context.layer) is some(layer)
+    and layer.evidence_of == event
+    and town.events.get(event) is some(real)
+    and real.kind == entry.kind
+}
+
+// The layer is still somewhere in the ground, as any that was dug is.
+spec fn survives(town: Town, layer: LayerId) -> Bool {
+  any square: Square {
+    any spit in town.ground.spits(square) { spit.layer == layer }
+  }
+}
+
 fn fact_of(town: Town, event: EventId) -> Fact {
+  claim result.event == event and is_true_of(town, result)
+
   kind = town.events[event].kind else panic("a layer is evidence only of an event with a kind")
   Fact { event, kind, year: town.events[event].year }
 }
@@ -173,8 +206,58 @@ pub fn shown_by(town: Town, context: Context) -> Fact? {
 }
 
 pub fn judge(town: Town, entries: [Entry]) -> Score {
+  spec found = result.tally.found
+
+  // The events that earn points are those that an entry names, and each earns only once.
+  claim every fact in found { is_true_of(town, fact) }
+  claim every event: EventId {
+    (any fact in found { fact.event == event })
+      == any entry in entries { names(town, entry, event) }
+  }
+
+  claim every fact in found { found.count_of(fact) == 1 }
+
+  // The events that are missed are those that left evidence, and that no entry names.
+  claim every fact in result.missed { is_true_of(town, fact) }
+  claim every event: EventId {
+    (any fact in result.missed { fact.event == event })
+      == (town.has_evidence_of(event) and not any entry in entries { names(town, entry, event) })
+  }
+
+  // An event that left no evidence neither earns points nor adds to those that are possible.
+  claim result.possible == 30 * town.events_with_evidence().size
+  claim if every entry in entries { survives(town, entry.context.layer) } {
+    every fact in found { town.has_evidence_of(fact.event) }
+  }
+
+  // An entry is marked wrong only if it names no event, and nothing else adds to the total.
+  claim result.marks.size == entries.size
+  claim every at, entry in entries {
+    (result.marks[at] is :wrong(_)) == not any event: EventId { names(town, entry, event) }
+  }
+
+  claim result.tally.exact_total()
+    == result.marks.sum(mark => exact_points(mark)) + exact_order(found)
+
   var tally = Tally {}, marks = List<Mark>()
-  for entry in entries {
+  for done, entry in entries {
+    invariant every fact in tally.found {
+      is_true_of(town, fact) and tally.found.count_of(fact) == 1
+    }
+
+    invariant every event: EventId {
+      (any fact in tally.found { fact.event == event })
+        == any other in entries[..done] { names(town, other, event) }
+    }
+
+    invariant marks.size == done
+    invariant every at in 0..done {
+      (marks[at] is :wrong(_)) == not any event: EventId { names(town, entries[at], event) }
+    }
+
+    invariant 10 * tally.found.size + tally.dating - tally.penalties
+      == marks.sum(mark => exact_points(mark))
+
     marks.push(tally.add(shown_by(town, entry.context), entry.kind, entry.date))
   }
 

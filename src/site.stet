@@ -74,9 +74,19 @@ pub fn Area.overlaps(self, other: Area) -> Bool {
 
 // Lists the squares row by row, from the north-west.
 pub fn Area.squares(self) -> List<Square> {
+  claim every square: Square { result.has(square) == @has(square) }
+
   var squares = List<Square>()
-  for y in @first.y..=@last.y {
-    for x in @first.x..=@last.x { squares.push(Square { x, y }) }
+  for y in @first.y..@last.y + 1 {
+    invariant every square: Square { squares.has(square) == (@has(square) and square.y < y) }
+
+    for x in @first.x..@last.x + 1 {
+      invariant every square: Square {
+        squares.has(square) == (@has(square) and (square.y < y or (square.y == y and square.x < x)))
+      }
+
+      squares.push(Square { x, y })
+    }
   }
 
   squares

@@ -2,7 +2,7 @@
 // which writes each change into the current event, so nothing is there without a cause.
 import bytes { Bytes }
 import ./culture { Culture, Thing, Year }
-import ./ground { Cause, Change, FindId, Ground, LayerId, Spot }
+import ./ground { Cause, Change, FindId, Ground, LayerId, Spit, Spot }
 import ./site { Area, Square }
 
 pub type EventId = Size
@@ -115,15 +115,40 @@ pub fn Town.ground_after(self, last: EventId) -> Ground {
   ground
 }
 
+// Whether some spit that's still in the ground is of a layer that's evidence of the event.
+pub spec fn Town.has_evidence_of(self, event: EventId) -> Bool {
+  any square: Square { @shows(@ground.spits(square), event) }
+}
+
+spec fn Town.shows(self, spits: [Spit], event: EventId) -> Bool {
+  any spit in spits {
+    spit.layer < @layers.size and @layers[spit.layer].evidence_of == event
+  }
+}
+
 // Lists the events that still have a layer somewhere in the ground, in the order they happened.
 pub fn Town.events_with_evidence(self) -> List<EventId> {
+  claim every event: EventId { result.has(event) == @has_evidence_of(event) }
+  claim every at in 1..result.size { result[at - 1] < result[at] }
+
   var found = Set<EventId>()
-  for square in site.whole.squares() {
-    for spit in @ground.spits(square) {
+  squares = site.whole.squares()
+  for done, square in squares {
+    invariant every event: EventId {
+      found.has(event) == any other in squares[..done] { @shows(@ground.spits(other), event) }
+    }
+
+    spec earlier = found
+    for level, spit in @ground.spits(square) {
+      invariant every event: EventId {
+        found.has(event) == (earlier.has(event) or @shows(@ground.spits(square)[..level], event))
+      }
+
       if @layers[spit.layer].evidence_of is some(event) { _ = found.add(event) }
     }
   }
 
+  prove every square: Square { squares.has(square) }
   found.keys().sorted()
 }
 
