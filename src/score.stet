@@ -71,7 +71,7 @@ pub fn Tally.add(edit self, shown: Fact?, kind: Kind, date: Date?) -> Mark {
   claim @naming() + @dating - @penalties
     == (old self).naming() + old @dating - old @penalties + exact_points(result)
   claim if result is :right(fact, points) {
-    shown == fact and points == date_points(date, fact.year)
+    shown == fact and points == exact_date_points(date, fact.year)
   }
 
   // Even with the wrong date, naming an event earns more than the date loses.
@@ -94,14 +94,15 @@ pub fn Tally.add(edit self, shown: Fact?, kind: Kind, date: Date?) -> Mark {
 }
 
 fn date_points(date: Date?, year: Year) -> Int {
-  claim if date is some(guess) {
-    result == if (guess.year - year).abs() <= guess.margin.years { guess.margin.points } else { -3 }
-  } else {
-    result == 0
-  }
+  claim result == exact_date_points(date, year)
 
   guess = date else return 0
   if guess.covers(year) { guess.margin.points } else { -missed_date_penalty }
+}
+
+spec fn exact_date_points(date: Date?, year: Year) -> Int {
+  guess = date else return 0
+  if (guess.year - year).abs() <= guess.margin.years { guess.margin.points } else { -3 }
 }
 
 pub fn Tally.naming(self) -> Int { event_points * @found.size }
@@ -135,12 +136,16 @@ pub fn Tally.order(self) -> Int {
 
 // Counts the pairs that are the right way round, among the first `count` facts.
 spec fn pairs_in_order(facts: [Fact], count: Int) -> Int {
+  claim if count >= 0 { 0 <= 2 * result <= count * (count - 1) }
+
   if not 0 < count <= facts.size { return 0 }
   last = facts[count - 1]
   pairs_in_order(facts, count - 1) + facts[..count - 1].count(fact => fact.year < last.year)
 }
 
 spec fn exact_order(facts: [Fact]) -> Int {
+  claim 0 <= result <= 10 * facts.size
+
   pairs = facts.size * (facts.size - 1) / 2
   lead = 2 * pairs_in_order(facts, facts.size) - pairs
   if pairs == 0 or lead <= 0 { 0 } else { 10 * facts.size * lead / pairs }
@@ -194,6 +199,15 @@ spec fn survives(town: Town, layer: LayerId) -> Bool {
   }
 }
 
+// The events that the entries name, in the order of their first mentions. It reads no date.
+spec fn named_events(town: Town, entries: [Entry]) -> [EventId] {
+  last = entries.last() else return []
+  earlier = named_events(town, entries[..entries.size - 1])
+  layer = town.layers.get(last.context.layer) else return earlier
+  event = layer.evidence_of else return earlier
+  if names(town, last, event) and not earlier.has(event) { earlier + [event] } else { earlier }
+}
+
 fn fact_of(town: Town, event: EventId) -> Fact {
   claim result.event == event and is_true_of(town, result)
 
@@ -217,6 +231,9 @@ pub fn judge(town: Town, entries: [Entry]) -> Score {
 
   claim every fact in found { found.count_of(fact) == 1 }
 
+  // Their order is that of the player's list.
+  claim found.map(fact => fact.event) == named_events(town, entries)
+
   // The events that are missed are those that left evidence, and that no entry names.
   claim every fact in result.missed { is_true_of(town, fact) }
   claim every event: EventId {
@@ -224,16 +241,26 @@ pub fn judge(town: Town, entries: [Entry]) -> Score {
       == (town.has_evidence_of(event) and not any entry in entries { names(town, entry, event) })
   }
 
-  // An event that left no evidence neither earns points nor adds to those that are possible.
+  // An event that left no evidence neither earns points nor adds to those that are possible, and no
+  // timeline scores more than those.
   claim result.possible == 30 * town.events_with_evidence().size
   claim if every entry in entries { survives(town, entry.context.layer) } {
-    every fact in found { town.has_evidence_of(fact.event) }
+    (every fact in found { town.has_evidence_of(fact.event) })
+      and result.tally.exact_total() <= result.possible
   }
 
   // An entry is marked wrong only if it names no event, and nothing else adds to the total.
   claim result.marks.size == entries.size
   claim every at, entry in entries {
     (result.marks[at] is :wrong(_)) == not any event: EventId { names(town, entry, event) }
+  }
+
+  claim every at, entry in entries {
+    if result.marks[at] is :right(fact, points) {
+      is_true_of(town, fact)
+        and names(town, entry, fact.event)
+        and points == exact_date_points(entry.date, fact.year)
+    }
   }
 
   claim result.tally.exact_total()
@@ -250,7 +277,17 @@ pub fn judge(town: Town, entries: [Entry]) -> Score {
         == any other in entries[..done] { names(town, other, event) }
     }
 
+    invariant tally.found.map(fact => fact.event) == named_events(town, entries[..done])
+    invariant every at in 0..done {
+      if marks[at] is :right(fact, points) {
+        is_true_of(town, fact)
+          and names(town, entries[at], fact.event)
+          and points == exact_date_points(entries[at].date, fact.year)
+      }
+    }
+
     invariant marks.size == done
+    invariant tally.dating <= 10 * tally.found.size and tally.penalties >= 0
     invariant every at in 0..done {
       (marks[at] is :wrong(_)) == not any event: EventId { names(town, entries[at], event) }
     }
@@ -263,5 +300,41 @@ pub fn judge(town: Town, entries: [Entry]) -> Score {
 
   evident = town.events_with_evidence().map(event => fact_of(town, event))
   missed = evident.filter(fact => not tally.found.has(fact))
+  prove if every entry in entries { survives(town, entry.context.layer) } {
+    tally.found.size <= evident.size
+  } by {
+    pigeonhole(tally.found, fact => fact.event, town.events_with_evidence())
+  }
+
   Score { tally, marks, missed, possible: full_points * evident.size }
+}
+
+// However the entries are dated, their order earns the same.
+pub proof fn dates_have_no_say_in_order(town: Town, entries: [Entry], redated: [Entry]) {
+  require redated.size == entries.size
+  require every at, entry in entries {
+    redated[at].context == entry.context and redated[at].kind == entry.kind
+  }
+
+  claim if judge(town, entries) returns one {
+    if judge(town, redated) returns other {
+      one.tally.found == other.tally.found
+        and exact_order(one.tally.found) == exact_order(other.tally.found)
+    }
+  }
+
+  same_events(town, entries, redated)
+}
+
+proof fn same_events(town: Town, entries: [Entry], redated: [Entry]) {
+  require redated.size == entries.size
+  require every at, entry in entries {
+    redated[at].context == entry.context and redated[at].kind == entry.kind
+  }
+
+  claim named_events(town, redated) == named_events(town, entries)
+
+  if entries.size > 0 {
+    same_events(town, entries[..entries.size - 1], redated[..redated.size - 1])
+  }
 }
