@@ -52,6 +52,8 @@ pub data App {
 pub App is Bytes { is_saved = true }
 
 pub fn App.new(seed: Int) -> App {
+  claim result.dig.town.is_explained()
+
   town = simulation.run(seed)
   cursor = town.ground.surface(Square { x: site.width / 2, y: site.height / 2 })
   App { dig: Dig.new(seed, town), cursor }

@@ -13,6 +13,8 @@ table direction(key: Key) -> (Int, Int)? {
 }
 
 pub fn press(edit app: App, key: Key) {
+  claim identical(app.dig.town, old app.dig.town)
+
   app.notice.clear()
   if app.handbook is some(page) { return in_handbook(edit app, key, page) }
   if key is :char('?') {

@@ -86,12 +86,76 @@ pub fn Ground.at(self, spot: Spot) -> read Spit { @spits(spot.square)[spot.level
 
 pub fn Ground.surface(self, square: Square) -> Spot { Spot { square, level: @height(square) - 1 } }
 
+// Whether that find lies at that spot.
+pub spec fn Ground.holds(self, spot: Spot, find: FindId) -> Bool {
+  @spits(spot.square).get(spot.level) is some(spit) and spit.finds.has(find)
+}
+
+pub spec fn Ground.has_layer(self, square: Square, layer: LayerId) -> Bool {
+  any spit in @spits(square) { spit.layer == layer }
+}
+
+pub spec fn Change.puts(self, spot: Spot, find: FindId) -> Bool {
+  self is :put(to, moved, _) and to == spot and moved == find
+}
+
 pub fn Ground.apply(edit self, change: Change) {
+  // Nothing appears in the ground but what the change puts there.
+  claim every spot: Spot {
+    every find: FindId {
+      if @holds(spot, find) { (old self).holds(spot, find) or change.puts(spot, find) }
+    }
+  }
+
+  claim every square: Square {
+    every layer: LayerId {
+      if @has_layer(square, layer) {
+        (old self).has_layer(square, layer) or change == :lay(square, layer)
+      }
+    }
+  }
+
   match change {
     :lay(square, layer) => @columns[square.index()].lay(layer)
     :strip(square) => @columns[square.index()].strip()
     :put(spot, find, _) => @columns[spot.square.index()].put(spot.level, find)
     :lift(spot, find) => @columns[spot.square.index()].lift(spot.level, find)
     :burrow(spot) => @columns[spot.square.index()].burrow(spot.level)
+  }
+}
+
+// This is `apply` for claims, which can't edit. It's none if the change is impossible.
+fn Ground.after(self, change: Change) -> Ground? {
+  is_possible = match change {
+    :lay(square, layer) => @spits(square).last() is not some(top) or top.layer <= layer
+    :strip(square) => @height(square) > 0
+    :put(spot, _, _) | :lift(spot, _) | :burrow(spot) => spot.level < @height(spot.square)
+  }
+
+  if not is_possible { return none }
+  var ground = copy self
+  ground.apply(change)
+  ground
+}
+
+pub spec fn Ground.after_all(self, changes: [Change]) -> Ground? {
+  last = changes.last() else return self
+  (try @after_all(changes[..changes.size - 1])).after(last)
+}
+
+pub proof fn changes_explain_finds(start: Ground, changes: [Change], spot: Spot, find: FindId) {
+  claim if start.after_all(changes) is some(end) and end.holds(spot, find) {
+    start.holds(spot, find) or any change in changes { change.puts(spot, find) }
+  }
+}
+
+pub proof fn changes_explain_layers(
+  start: Ground,
+  changes: [Change],
+  square: Square,
+  layer: LayerId,
+) {
+  claim if start.after_all(changes) is some(end) and end.has_layer(square, layer) {
+    start.has_layer(square, layer) or changes.has(:lay(square, layer))
   }
 }

@@ -194,9 +194,7 @@ spec fn names(town: Town, entry: Entry, event: EventId) -> Bool {
 
 // The layer is still somewhere in the ground, as any that was dug is.
 spec fn survives(town: Town, layer: LayerId) -> Bool {
-  any square: Square {
-    any spit in town.ground.spits(square) { spit.layer == layer }
-  }
+  any square: Square { town.ground.has_layer(square, layer) }
 }
 
 // The events that the entries name, in the order of their first mentions. It reads no date.

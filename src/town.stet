@@ -76,10 +76,25 @@ pub type Town {
   pub readonly ground: Ground,
   pub buildings: List<Building> = [],
 }
+  claim every method {
+    if replayed(old @events) == old @ground { replayed(@events) == @ground }
+  }
+
+// Whether the ground is just what the events' changes make of a bare site.
+pub spec fn Town.is_explained(self) -> Bool { replayed(@events) == @ground }
+
+spec fn replayed(events: [Event]) -> Ground? {
+  last = events.last() else return Ground.new()
+  (try replayed(events[..events.size - 1])).after_all(last.changes)
+}
 
 pub Town is Bytes
 
-pub fn Town.new(take culture: Culture) -> Town { Town { culture, ground: Ground.new() } }
+pub fn Town.new(take culture: Culture) -> Town {
+  claim result.is_explained()
+
+  Town { culture, ground: Ground.new() }
+}
 
 pub fn Town.begin(edit self, year: Year, kind: Kind?, story: Str, scene: [Square] = []) -> EventId {
   @events.push(Event { year, kind, story, scene })
@@ -107,9 +122,19 @@ pub fn Town.layer_at(self, spot: Spot) -> Layer { @layers[@ground.at(spot).layer
 
 // Rebuilds the ground as it was just after that event.
 pub fn Town.ground_after(self, last: EventId) -> Ground {
+  claim replayed(@events[..last + 1]) == result
+  claim if @is_explained() and last == @events.size - 1 { result == @ground }
+
   var ground = Ground.new()
-  for event in @events[..last + 1] {
-    for change in event.changes { ground.apply(change) }
+  for id, event in @events[..last + 1] {
+    invariant replayed(@events[..id]) == ground
+
+    spec earlier = ground
+    for done, change in event.changes {
+      invariant earlier.after_all(event.changes[..done]) == ground
+
+      ground.apply(change)
+    }
   }
 
   ground
@@ -166,4 +191,30 @@ pub fn Town.moves(self, find: FindId) -> List<Move> {
   }
 
   moves
+}
+
+// Each find that's in the ground was put at that very spot by some event.
+pub proof fn events_explain_finds(events: [Event], spot: Spot, find: FindId) {
+  claim if replayed(events) is some(end) and end.holds(spot, find) {
+    any event in events {
+      any change in event.changes { change.puts(spot, find) }
+    }
+  }
+
+  if events.last() is some(last) and replayed(events[..events.size - 1]) is some(earlier) {
+    events_explain_finds(events[..events.size - 1], spot, find)
+    ground.changes_explain_finds(earlier, last.changes, spot, find)
+  }
+}
+
+// Each layer that's in the ground was laid in that square by some event.
+pub proof fn events_explain_layers(events: [Event], square: Square, layer: LayerId) {
+  claim if replayed(events) is some(end) and end.has_layer(square, layer) {
+    any event in events { event.changes.has(:lay(square, layer)) }
+  }
+
+  if events.last() is some(last) and replayed(events[..events.size - 1]) is some(earlier) {
+    events_explain_layers(events[..events.size - 1], square, layer)
+    ground.changes_explain_layers(earlier, last.changes, square, layer)
+  }
 }

@@ -35,8 +35,11 @@ type Simulation {
   next_hoard: Year,
   next_robbing: Year,
 }
+  claim @town.is_explained()
 
 pub fn run(seed: Int) -> Town {
+  claim result.is_explained()
+
   var rng = random.new(seed)
   town = Town.new(Culture.new(edit rng))
   founded = rng.between(40, 90)
