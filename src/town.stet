@@ -90,6 +90,24 @@ spec fn replayed(events: [Event]) -> Ground? {
 
 pub Town is Bytes
 
+// Whether the layer's carbon grew in the year that it was laid. A fire's charcoal is the exception,
+// since it's as old as one of the buildings that went up before the fire.
+pub spec fn is_truly_dated(layer: Layer, events: [Event]) -> Bool {
+  laid = events.get(layer.laid_by) else return false
+  year = layer.carbon_year else return layer.material is :gravel | :stone | :rubble | :sand | :turf
+  if layer.material == :ash and laid.kind == :fire {
+    any earlier in 0..layer.laid_by {
+      events[earlier].kind is some(:house | :shrine | :pottery) and events[earlier].year == year
+    }
+  } else {
+    year == laid.year
+  }
+}
+
+pub spec fn Town.has_true_dates(self) -> Bool {
+  every layer in @layers { is_truly_dated(layer, @events) }
+}
+
 pub fn Town.new(take culture: Culture) -> Town {
   claim result.is_explained()
 

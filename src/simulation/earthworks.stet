@@ -8,6 +8,12 @@ fn Simulation.new_layer(
   evidence_of: EventId?,
   carbon_year: Year?,
 ) -> LayerId {
+  proved require @town.events.size > 0
+  proved require town.is_truly_dated(
+    Layer { material, shade: :pale, laid_by: @town.events.size - 1, evidence_of, carbon_year },
+    @town.events,
+  )
+
   var shades = copy Shade.all[..]
   @rng.shuffle(edit shades)
   shades.sort_by(shade => @town.layers.count(old_layer => {

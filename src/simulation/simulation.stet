@@ -36,9 +36,14 @@ type Simulation {
   next_robbing: Year,
 }
   claim @town.is_explained()
+  claim @town.has_true_dates()
+  claim every building in @town.buildings {
+    building.built < @town.events.size
+      and @town.events[building.built].kind is some(:house | :shrine | :pottery)
+  }
 
 pub fn run(seed: Int) -> Town {
-  claim result.is_explained()
+  claim result.is_explained() and result.has_true_dates()
 
   var rng = random.new(seed)
   town = Town.new(Culture.new(edit rng))

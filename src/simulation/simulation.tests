@@ -104,6 +104,28 @@ test "a layer is evidence of the kind of event that leaves such layers" {
   }
 }
 
+test "a layer's carbon is from the year it was laid, or for a fire, from the roof where it began" {
+  town = run(each(0..40))
+  for layer in town.layers {
+    laid = town.events[layer.laid_by]
+    if layer.material is :gravel | :stone | :rubble | :sand | :turf {
+      expect layer.carbon_year is none
+    } else if laid.kind == :fire {
+      expect town.buildings.any(building => {
+        building.built < layer.laid_by
+          and building.fell is some(fell)
+          and fell >= layer.laid_by
+          and laid.story.starts_with(
+            "Fire breaks out in the {building.kind.name} {building.area.bearing()}."
+          )
+          and layer.carbon_year == town.events[building.built].year
+      })
+    } else {
+      expect layer.carbon_year == laid.year
+    }
+  }
+}
+
 test "some floods and fires leave evidence, and some leave none" {
   kind = each(Kind.flood, Kind.fire)
   var with_evidence = 0, without = 0
