@@ -52,7 +52,7 @@ pub data App {
 pub App is Bytes { is_saved = true }
 
 pub fn App.new(seed: Int) -> App {
-  claim result.dig.town.is_explained()
+  claim result.dig.town.is_explained() and result.dig.town.has_true_layers()
 
   town = simulation.run(seed)
   cursor = town.ground.surface(Square { x: site.width / 2, y: site.height / 2 })

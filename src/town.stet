@@ -92,7 +92,7 @@ pub Town is Bytes
 
 // Whether the layer's carbon grew in the year that it was laid. A fire's charcoal is the exception,
 // since it's as old as one of the buildings that went up before the fire.
-pub spec fn is_truly_dated(layer: Layer, events: [Event]) -> Bool {
+spec fn is_truly_dated(layer: Layer, events: [Event]) -> Bool {
   laid = events.get(layer.laid_by) else return false
   year = layer.carbon_year else return layer.material is :gravel | :stone | :rubble | :sand | :turf
   if layer.material == :ash and laid.kind == :fire {
@@ -104,8 +104,30 @@ pub spec fn is_truly_dated(layer: Layer, events: [Event]) -> Bool {
   }
 }
 
-pub spec fn Town.has_true_dates(self) -> Bool {
-  every layer in @layers { is_truly_dated(layer, @events) }
+// Whether the layer is evidence of the event that laid it, and of the kind that its material
+// suggests. Rubble and kiln ash come later than the building that they're evidence of.
+spec fn is_true_evidence(layer: Layer, events: [Event]) -> Bool {
+  shown = layer.evidence_of else return layer.material is :gravel | :soil | :turf
+  event = events.get(shown) else return false
+  kind = event.kind else return false
+  is_its_own = shown == layer.laid_by
+  match layer.material {
+    :gravel | :soil | :turf => false
+    :stone | :brick | :clay | :plaster => is_its_own and kind is :house | :shrine | :pottery
+    :rubble => shown <= layer.laid_by and kind is :house | :shrine | :pottery
+    :ash => if is_its_own { kind == :fire } else { shown < layer.laid_by and kind == :pottery }
+    :silt => is_its_own and kind == :flood
+    :fill => is_its_own and kind is :pit | :robbing | :hoard
+    :sand => is_its_own and kind == :desertion
+  }
+}
+
+pub spec fn is_true_layer(layer: Layer, events: [Event]) -> Bool {
+  is_truly_dated(layer, events) and is_true_evidence(layer, events)
+}
+
+pub spec fn Town.has_true_layers(self) -> Bool {
+  every layer in @layers { is_true_layer(layer, @events) }
 }
 
 pub fn Town.new(take culture: Culture) -> Town {

@@ -7,6 +7,7 @@ const robbers_reach = 3
 // Digs a hole and fills it again with its own earth. Returns the spits of the fill.
 fn Simulation.dig_and_fill(edit self, hole: [(Square, Int)], event: EventId) -> List<Spot> {
   proved require event == @town.events.size - 1 and @town.events[event].year == @year
+  proved require @town.events[event].kind is some(:pit | :robbing | :hoard)
 
   fill = @new_layer(:fill, evidence_of: event, carbon_year: @year)
   var spots = List<Spot>(), spoil = List<FindId>()

@@ -9,7 +9,7 @@ fn Simulation.new_layer(
   carbon_year: Year?,
 ) -> LayerId {
   proved require @town.events.size > 0
-  proved require town.is_truly_dated(
+  proved require town.is_true_layer(
     Layer { material, shade: :pale, laid_by: @town.events.size - 1, evidence_of, carbon_year },
     @town.events,
   )

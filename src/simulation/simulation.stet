@@ -36,14 +36,14 @@ type Simulation {
   next_robbing: Year,
 }
   claim @town.is_explained()
-  claim @town.has_true_dates()
+  claim @town.has_true_layers()
   claim every building in @town.buildings {
-    building.built < @town.events.size
-      and @town.events[building.built].kind is some(:house | :shrine | :pottery)
+    building.kind is :house | :shrine | :pottery
+      and @town.events.get(building.built)?.kind == building.kind
   }
 
 pub fn run(seed: Int) -> Town {
-  claim result.is_explained() and result.has_true_dates()
+  claim result.is_explained() and result.has_true_layers()
 
   var rng = random.new(seed)
   town = Town.new(Culture.new(edit rng))
