@@ -91,3 +91,20 @@ test "a layer is sampled once, and its rough date comes back next season" {
 }
 
 expect [0, 25, 26, 27, 52].map(trench => trench_name(trench)) == ["A", "Z", "AA", "AB", "BA"]
+
+// The same work on another town, for disguise.tests. `layers` has each context's layer there.
+// The seed changes, and so do the results of the samples that were sent from `season` on.
+pub fn moved(dig: Dig, town: Frozen<Town>, layers: Map<Context, LayerId>, season: Int) -> Dig {
+  trenches = List.filled_by(dig.trenches.size, trench => Trench {
+    area: dig.trenches[trench].area,
+    layers: dig.trenches[trench].layers.map(layer => layers[Context { trench, layer }]),
+  })
+
+  samples = dig.samples.map(sample => Sample {
+    context: Context { ..sample.context, layer: layers[sample.context] },
+    sent: sample.sent,
+    reading: if sample.sent < season { sample.reading } else { 600 - sample.reading },
+  })
+
+  Dig { ..dig, seed: dig.seed + 1, town, trenches, samples }
+}

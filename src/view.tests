@@ -224,7 +224,7 @@ test "the handbook opens over any screen, and lists this town's rulers" {
 }
 
 // Single keys, and runs of them that get random play as far as the deeper screens.
-const moves: List<Text> = [
+pub const moves: List<Text> = [
   "h", "j", "k", "l", "hhhhh", "kkkkk", "lllll", "jjjjj", "\t", "\r", "\x1b[3~", "t", "tlll\r",
   "tjjj\r", "d", "DDDDDD", " ", "n", "x", "s", "ey", "a", "a1", "a4v", "a5lv", "a0", "v", "K", "J",
   "H", "L", "+", "-", "u", "o", "c", "r", "S", "?", "é",

@@ -1,0 +1,183 @@
+// Until the timeline is in, the hidden history must make no difference to the player. These tests
+// press each key in the real town and in a disguise of it, and compare every cell and color.
+import random
+import extra/term_ui as ui
+import extra/tui { Frame, Key }
+import ./app { App, Page, Screen }
+import ./disguise { Disguise }
+import ./site
+import ./view
+
+type Player {
+  app: App,
+  size: (Int, Int),
+  disguise: Disguise,
+  // The screens that have been compared.
+  shown: Set<Text> = Set(),
+}
+
+fn Player.new(seed: Int, size: (Int, Int)) -> Player {
+  app = App.new(seed)
+  Player { app, size, disguise: Disguise.new(app.dig) }
+}
+
+fn render(edit app: App, key: Key, size: (Int, Int)) -> Frame {
+  var session = ui.Session.new(size)
+  session.send_event(:key(key, :plain))
+  session.render((edit provider) => with ui.View = edit provider { _ = view.show(edit app) })
+}
+
+fn Player.press(edit self, key: Key) {
+  before = copy @app
+  real = render(edit @app, key, @size)
+  if @app.is_submitted { return }
+
+  // The disguise has to agree on whatever this key has just uncovered.
+  if site.whole.squares().any(square => @app.dig.depth(square) != before.dig.depth(square)) {
+    @disguise = Disguise.new(@app.dig)
+  }
+
+  var twin = @disguise.of(before, @app.dig.season)
+  disguised = render(edit twin, key, @size)
+  expect disguised.text() == real.text()
+  expect disguised.runs() == real.runs()
+
+  // Nor may a secret be kept for a later screen to show.
+  expect App { ..@disguise.of(@app, @app.dig.season), dig: twin.dig } == twin
+  _ = @shown.add(screen_name(@app))
+}
+
+fn Player.type_keys(edit self, keys: Str) {
+  for char in keys.chars {
+    @press(match char {
+      '\r' => :enter
+      '\t' => :tab
+      '\x1b' => :escape
+      else => :char(char)
+    })
+  }
+}
+
+// A new screen has to be added here, and then the tour has to reach it.
+fn screen_name(app: App) -> Text {
+  if app.handbook is some(page) { return page.title }
+  match app.screen {
+    :site => app.focus.name
+    :staking(_) => "staking"
+    :confirming_season => "ending the season"
+    :finds(_) => "finds"
+    :naming(_) => "naming"
+    :timeline(_) => "timeline"
+    :confirming_submission(_) => "submitting"
+    :results(_) | :replay(_, _) => panic("that screen is for after the timeline is in")
+  }
+}
+
+const screen_count = 8 + Page.all.size
+const sizes: List<(Int, Int)> = [(80, 24), (120, 44)]
+
+// Goes up the wall. It examines, samples, names and dates each layer there.
+fn Player.study_wall(edit self) {
+  for _ in 0..@app.dig.depth(@app.cursor.square) {
+    context = @app.context() else panic("the cursor is on a spit that was dug")
+    if @app.timeline.position(context) is none {
+      if not @app.dig.finds(context).is_empty() { @type_keys("xjjx") }
+      @type_keys("sa{@app.timeline.entries.size % 9 + 1}lv")
+    }
+
+    @type_keys("k")
+  }
+}
+
+test "no screen gives away the hidden history" {
+  set_time_limit(120s)
+  seed = each(0..4)
+  var player = Player.new(seed, sizes[seed % 2])
+
+  // One trench goes down to the gravel, and the other stops partway.
+  player.type_keys("tlll\r" + "D".repeat(24) + "ey")
+  player.study_wall()
+  player.type_keys("\thhhhkkktjj\r" + "D".repeat(9) + "ey")
+  player.study_wall()
+
+  // The last results come back, and each entry is looked at and dated again.
+  player.type_keys("eyv" + "k".repeat(player.app.timeline.entries.size))
+  for _ in 0..player.app.timeline.entries.size { player.type_keys("u+j") }
+  player.type_keys("oc\x1bSn\r?lllll?ey")
+
+  expect player.shown.size == screen_count and player.app.dig.is_over()
+  expect player.app.timeline.entries.size >= 8
+}
+
+// All that a keyboard can send, and not just the keys that do something today.
+fn all_keys() -> List<Key> {
+  named: List<Key> = [
+    :enter,
+    :tab,
+    :backspace,
+    :escape,
+    :up,
+    :down,
+    :left,
+    :right,
+    :home,
+    :end,
+    :page_up,
+    :page_down,
+    :insert,
+    :delete,
+  ]
+  named
+    + List.filled_by(12, n => Key.function(n + 1))
+    + List.filled_by(95, n => Key.char(Char(u8(32 + n))))
+}
+
+test "no key on any screen gives away the hidden history" {
+  set_time_limit(120s)
+  var player = Player.new(1, sizes[0])
+  player.type_keys("tlll\r" + "D".repeat(14) + "ey")
+  player.study_wall()
+  for _ in 0..player.app.dig.depth(player.app.cursor.square) {
+    if player.app.context() is some(context) and player.app.dig.finds(context).is_empty() {
+      player.type_keys("j")
+    }
+  }
+
+  (keys, screen) = each(
+    ("", "wall"),
+    ("\t", "plan"),
+    ("t", "staking"),
+    ("e", "ending the season"),
+    ("x", "finds"),
+    ("a", "naming"),
+    ("v", "timeline"),
+    ("vS", "submitting"),
+    ("?", "Keys"),
+  )
+  player.type_keys(keys)
+  expect screen_name(player.app) == screen
+  for key in all_keys() {
+    var trying = copy player
+    trying.press(key)
+  }
+}
+
+test "random play never gives away the hidden history" {
+  set_time_limit(120s)
+  seed = each(4..8)
+  var player = Player.new(seed, sizes[0]), rng = random.new(seed)
+  for _ in 0..100 {
+    if rng.below(5) == 0 { player.press(:escape) }
+    player.type_keys(view.moves[rng.below(view.moves.size)])
+  }
+
+  expect not player.app.is_submitted
+}
+
+test "the disguise does show once the timeline is in" {
+  var player = Player.new(1, sizes[0])
+  player.type_keys("tlll\r" + "D".repeat(10) + "a1S")
+  var twin = player.disguise.of(player.app, player.app.dig.season)
+  expect render(edit twin, :char('y'), player.size).text()
+    != render(edit player.app, :char('y'), player.size).text()
+}
