@@ -51,8 +51,19 @@ pub data App {
 
 pub App is Bytes { is_saved = true }
 
+// The answers are shown only once the timeline is in, and by then the digging and editing are over.
+pub spec fn App.is_fair(self) -> Bool {
+  match @screen {
+    :results(_) | :replay(_, _) => @is_submitted and @dig.season > dig.seasons
+    :naming(_) | :timeline(_) | :confirming_submission(_) => not @is_submitted
+    :site | :staking(_) | :confirming_season | :finds(_) =>
+      not @is_submitted or @dig.season > dig.seasons
+  }
+}
+
 pub fn App.new(seed: Int) -> App {
   claim result.dig.town.is_explained() and result.dig.town.has_true_layers()
+  claim result.is_fair() and not result.is_submitted
 
   town = simulation.run(seed)
   cursor = town.ground.surface(Square { x: site.width / 2, y: site.height / 2 })

@@ -14,6 +14,17 @@ table direction(key: Key) -> (Int, Int)? {
 
 pub fn press(edit app: App, key: Key) {
   claim identical(app.dig.town, old app.dig.town)
+  claim if (old app).is_fair() { app.is_fair() }
+
+  // Submitting has to be confirmed, and then nothing can change the timeline or the dig.
+  claim app.is_submitted
+    == (old app.is_submitted
+      or (old app.screen is :confirming_submission(_)
+        and old app.handbook is none
+        and key == :char('y')))
+  claim if (old app).is_fair() and old app.is_submitted {
+    identical(app.timeline, old app.timeline) and identical(app.dig, old app.dig)
+  }
 
   app.notice.clear()
   if app.handbook is some(page) { return in_handbook(edit app, key, page) }

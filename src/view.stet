@@ -9,6 +9,11 @@ const replay_step = 2500ms
 // This runs several times for each key or timer, so it changes the state only inside a handler.
 // Returns true if it may have changed it. A `warning` is shown in place of any other message.
 pub fn show(edit app: App, warning: Text? = none) -> Bool {
+  claim if (old app).is_fair() { app.is_fair() }
+
+  // A change that wasn't reported would never be saved.
+  claim result or identical(app, old app)
+
   var has_changed = false
   ui.with_size((columns, rows) => {
     fits = columns >= screens.min_columns and rows >= screens.min_rows

@@ -3,6 +3,8 @@ import extra/tui { Frame, Style }
 import /src/app { App }
 import /src/controls
 import /src/dig
+import /src/score
+import /src/town { Town }
 import ./chronicle
 import ./finds
 import ./handbook
@@ -17,6 +19,14 @@ pub const min_columns = 80
 pub const min_rows = 24
 
 pub fn draw(edit frame: Frame, app: App, warning: Text?) {
+  // Until the timeline is in, nothing works out the score, the replay or a find's story.
+  claim if app.is_fair() and not app.is_submitted {
+    score.shown_by never called
+      and Town.events_with_evidence never called
+      and Town.ground_after never called
+      and Town.moves never called
+  }
+
   if app.handbook is some(page) {
     handbook.draw(edit frame, app, page)
   } else {
