@@ -28,12 +28,33 @@ type Failure { message: LogLine }
 
 type State { app: App, is_saved: Bool = true, save_problem: Text? = none }
 
+// A dig is saved only under the lock, and only if the folder had none or had one that could be
+// read.
+claim never uses files except [files.read, io.make_folders, io.lock, save_game]
+
+claim before save_game(_, _) {
+  io.lock returned _
+    and (io.read failed io.Error { reason: :missing, .. } or save.decode returned some(_))
+}
+
 fn dig_file(folder: Path) -> Path { "{folder}/dig" }
 
-fn save_game(folder: Path, app: App) { io.save(dig_file(folder), save.encode(app)) }
+fn save_game(folder: Path, app: App) {
+  claim never uses files except [io.save]
+  claim if succeeds {
+    any io.save(_, saved, is_durable) returned _ { is_durable and save.decode(saved) == app }
+  }
+
+  io.save(dig_file(folder), save.encode(app))
+}
 
 // Opens the saved dig, or starts one if there's none.
 fn open_game(folder: Path, seed: Int?) -> App {
+  // What's opened is just what the file holds.
+  claim if succeeds {
+    every io.read(_, _) returned saved { save.decode(saved) == result }
+  }
+
   saved = io.read(dig_file(folder)) catch e {
     if e.reason is not :missing { fail Failure { message: "can't read the dig: {e}" } }
     app = App.new(seed else Random.below(random_seeds))
@@ -57,6 +78,11 @@ fn open_game(folder: Path, seed: Int?) -> App {
 
 // Play goes on if a save fails, with a warning, and it's tried again.
 fn autosave(folder: Path, edit state: State) {
+  claim identical(state.app, old state.app)
+  claim if state.is_saved and not old state.is_saved {
+    any save_game(_, saved) returned _ { identical(saved, state.app) }
+  }
+
   if not state.is_saved and ui.every("save", save_interval) {
     save_game(folder, state.app) catch e {
       state.save_problem = "Not saved: {e}"
@@ -100,6 +126,10 @@ fn play(folder: Path, seed: Int?) -> ui.Ending {
 }
 
 fn save_last_changes(folder: Path, state: State) {
+  claim if succeeds and not state.is_saved {
+    any save_game(_, saved) returned _ { identical(saved, state.app) }
+  }
+
   if state.is_saved { return }
   save_game(folder, state.app) catch e {
     fail Failure { message: "your last moves aren't saved: {e}" }

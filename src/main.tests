@@ -1,4 +1,5 @@
 // These tests run the real main on a simulated machine, where waiting takes no time.
+import system { FakeDisk }
 import tasks
 import extra/tui
 import server/scenarios { DiskFault, HostProcess, becomes_true, run_command, start_command }
@@ -71,6 +72,30 @@ test "a file that isn't a dig is left alone" with scenarios {
     expect result.exit_code == 1 and result.stderr.contains("damaged")
     expect scenarios.read_file("site/dig") == "shopping list"
   })
+}
+
+test "a dig that can't be read just now isn't replaced"
+    with Fs, Disk, FileInfo, FileControl = FakeDisk.new() {
+  io.make_folders("site")
+  app = open_game("site", 5)
+  Fs.read.answer_next(:failed(:denied))
+  expect open_game("site", none) fails Failure { .. }
+  expect open_game("site", none) == app
+}
+
+test "a power cut in the middle of a save leaves the old dig or the new one"
+    with Fs, Disk, FileInfo, FileControl = FakeDisk.new() {
+  io.make_folders("site")
+  before = open_game("site", 5)
+  var after = copy before
+  after.end_season()
+
+  Disk.power_loss_after = each(0..8)
+  var is_saved = true
+  save_game("site", after) catch _ { is_saved = false }
+  Disk.restart(each(0..4))
+  reopened = open_game("site", none)
+  expect reopened == after or (reopened == before and not is_saved)
 }
 
 test "asking for another town doesn't replace the saved one" with scenarios {

@@ -32,3 +32,10 @@ test "a save that's damaged or cut short is refused" (position: u32, flip: u8) {
   if flip == 0 { saved.truncate(at) } else { saved[at] ^= flip }
   expect decode(saved) is none
 }
+
+// saved/ records the body's layout, but not what's around it, which older saves need too.
+test "a save is a big-endian CRC-32, and then the game" {
+  app = App.new(3)
+  body = bytes.encode(app)
+  expect decode(concat([crc.crc32(0, body).be_bytes(), body])) == app
+}
