@@ -51,6 +51,20 @@ test "the finds of a trench's contexts are those of the spits that were dug" {
   expect dug_up.size > 10 and listed.map(((find, _)) => find).sorted() == dug_up.sorted()
 }
 
+test "digging across a trench pays only for its highest squares" {
+  var dig = dig_with_trench()
+  squares = dig.trenches[0].area.squares()
+  for _ in 0..4 { _ = dig.dig_spit(in_trench) }
+  for _ in 0..4 {
+    highest = dig.highest_squares(0)
+    for square in squares {
+      expect highest.has(square) == squares.all(other => dig.floor(other) <= dig.floor(square))
+    }
+
+    for square in highest { _ = dig.dig_spit(square) }
+  }
+}
+
 test "the money runs out, and so do the seasons" {
   var dig = Dig.new(1, simulation.run(1))
   for season in 0..4 {

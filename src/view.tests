@@ -1,5 +1,6 @@
 // A Session runs the view with no terminal.
 import random
+import extra/tui
 import ./culture
 import ./dig
 import ./ground
@@ -7,11 +8,14 @@ import ./save
 import ./site
 
 // Types the keys, and returns the text that's then on the screen.
-fn play(edit app: App, keys: Str, size: (Int, Int) = (80, 24)) -> Text {
+pub fn play(edit app: App, keys: Str, size: (Int, Int) = (80, 24)) -> Text {
+  render(edit app, keys, size).text()
+}
+
+pub fn render(edit app: App, keys: Str, size: (Int, Int)) -> tui.Frame {
   var session = ui.Session.new(size)
   session.send_keys(keys, uses_alt: false)
-  frame = session.render((edit provider) => with ui.View = edit provider { _ = show(edit app) })
-  frame.text()
+  session.render((edit provider) => with ui.View = edit provider { _ = show(edit app) })
 }
 
 test "the cursor moves over the plan, and stops at its edges" {
