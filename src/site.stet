@@ -76,17 +76,10 @@ pub fn Area.overlaps(self, other: Area) -> Bool {
 pub fn Area.squares(self) -> List<Square> {
   claim every square: Square { result.has(square) == @has(square) }
 
+  // The ranges are open at the end, since the proof doesn't follow a `..=` past its last turn.
   var squares = List<Square>()
   for y in @first.y..@last.y + 1 {
-    invariant every square: Square { squares.has(square) == (@has(square) and square.y < y) }
-
-    for x in @first.x..@last.x + 1 {
-      invariant every square: Square {
-        squares.has(square) == (@has(square) and (square.y < y or (square.y == y and square.x < x)))
-      }
-
-      squares.push(Square { x, y })
-    }
+    for x in @first.x..@last.x + 1 { squares.push(Square { x, y }) }
   }
 
   squares

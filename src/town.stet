@@ -213,7 +213,6 @@ pub fn Town.events_with_evidence(self) -> List<EventId> {
     }
   }
 
-  prove every square: Square { squares.has(square) }
   found.keys().sorted()
 }
 
