@@ -95,11 +95,31 @@ pub spec fn Ground.has_layer(self, square: Square, layer: LayerId) -> Bool {
   any spit in @spits(square) { spit.layer == layer }
 }
 
+spec fn Change.square(self) -> Square {
+  match self {
+    :lay(square, _) | :strip(square) => square
+    :put(spot, _, _) | :lift(spot, _) | :burrow(spot) => spot.square
+  }
+}
+
 pub spec fn Change.puts(self, spot: Spot, find: FindId) -> Bool {
   self is :put(to, moved, _) and to == spot and moved == find
 }
 
 pub fn Ground.apply(edit self, change: Change) {
+  // Each change does what it says, and only in its own square.
+  claim match change {
+    :lay(square, layer) => @spits(square) == (old self).spits(square) + [Spit { layer }]
+    :strip(square) => @spits(square) == (old self).spits(square)[..(old self).height(square) - 1]
+    :put(spot, find, _) => @holds(spot, find)
+    :lift(spot, find) => not @holds(spot, find)
+    :burrow(spot) => @spits(spot.square)[spot.level].is_burrowed
+  }
+
+  claim every square: Square {
+    square == change.square() or @spits(square) == (old self).spits(square)
+  }
+
   // Nothing appears in the ground but what the change puts there.
   claim every spot: Spot {
     every find: FindId {
