@@ -217,20 +217,34 @@ pub fn shown_by(town: Town, context: Context) -> Fact? {
   town.layers[context.layer].evidence_of.map(event => fact_of(town, event))
 }
 
+// Whether these facts are the events that the entries name, each once, in the player's order.
+spec fn are_named(town: Town, facts: [Fact], entries: [Entry]) -> Bool {
+  (every fact in facts { is_true_of(town, fact) and facts.count_of(fact) == 1 })
+    and facts.map(fact => fact.event) == named_events(town, entries)
+    and every event: EventId {
+      (any fact in facts { fact.event == event })
+        == any entry in entries { names(town, entry, event) }
+    }
+}
+
+// An entry is wrong only if it names no event, and its date is judged against the one it names.
+spec fn is_fair_mark(town: Town, entry: Entry, mark: Mark) -> Bool {
+  if mark is :right(fact, points) {
+    is_true_of(town, fact)
+      and names(town, entry, fact.event)
+      and points == exact_date_points(entry.date, fact.year)
+  } else {
+    (mark is :repeated(_)) == any event: EventId { names(town, entry, event) }
+  }
+}
+
 pub fn judge(town: Town, entries: [Entry]) -> Score {
   spec found = result.tally.found
-
-  // The events that earn points are those that an entry names, and each earns only once.
-  claim every fact in found { is_true_of(town, fact) }
-  claim every event: EventId {
-    (any fact in found { fact.event == event })
-      == any entry in entries { names(town, entry, event) }
-  }
-
-  claim every fact in found { found.count_of(fact) == 1 }
-
-  // Their order is that of the player's list.
-  claim found.map(fact => fact.event) == named_events(town, entries)
+  claim are_named(town, found, entries)
+  claim result.marks.size == entries.size
+  claim every at, entry in entries { is_fair_mark(town, entry, result.marks[at]) }
+  claim result.tally.exact_total()
+    == result.marks.sum(mark => exact_points(mark)) + exact_order(found)
 
   // The events that are missed are those that left evidence, and that no entry names.
   claim every fact in result.missed { is_true_of(town, fact) }
@@ -247,49 +261,11 @@ pub fn judge(town: Town, entries: [Entry]) -> Score {
       and result.tally.exact_total() <= result.possible
   }
 
-  // An entry is marked wrong only if it names no event, and nothing else adds to the total.
-  claim result.marks.size == entries.size
-  claim every at, entry in entries {
-    (result.marks[at] is :wrong(_)) == not any event: EventId { names(town, entry, event) }
-  }
-
-  claim every at, entry in entries {
-    if result.marks[at] is :right(fact, points) {
-      is_true_of(town, fact)
-        and names(town, entry, fact.event)
-        and points == exact_date_points(entry.date, fact.year)
-    }
-  }
-
-  claim result.tally.exact_total()
-    == result.marks.sum(mark => exact_points(mark)) + exact_order(found)
-
   var tally = Tally {}, marks = List<Mark>()
   for done, entry in entries {
-    invariant every fact in tally.found {
-      is_true_of(town, fact) and tally.found.count_of(fact) == 1
-    }
-
-    invariant every event: EventId {
-      (any fact in tally.found { fact.event == event })
-        == any other in entries[..done] { names(town, other, event) }
-    }
-
-    invariant tally.found.map(fact => fact.event) == named_events(town, entries[..done])
-    invariant every at in 0..done {
-      if marks[at] is :right(fact, points) {
-        is_true_of(town, fact)
-          and names(town, entries[at], fact.event)
-          and points == exact_date_points(entries[at].date, fact.year)
-      }
-    }
-
-    invariant marks.size == done
+    invariant are_named(town, tally.found, entries[..done]) and marks.size == done
+    invariant every at in 0..done { is_fair_mark(town, entries[at], marks[at]) }
     invariant tally.dating <= 10 * tally.found.size and tally.penalties >= 0
-    invariant every at in 0..done {
-      (marks[at] is :wrong(_)) == not any event: EventId { names(town, entries[at], event) }
-    }
-
     invariant 10 * tally.found.size + tally.dating - tally.penalties
       == marks.sum(mark => exact_points(mark))
 
