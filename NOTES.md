@@ -25,10 +25,14 @@ The handbook in the game gives the prices and the points.
 - Order is judged among the rightly named events, so it takes two to earn anything. An entry that's
   on the wrong side of most of the others can cost more in order than it earns.
 - The total can be negative.
+- What I may know before I submit is each square's height and crop mark, how each dug spit looks and
+  whether it can be sampled, each find's form and style, and the lab's results once they're back.
+  I'm not told whether layers in two trenches are the same one.
 - A layer can be sampled once in each trench, and reopening a save doesn't change the result.
 - Samples from the last season come back when it's ended. The timeline can be edited after that.
 - A timeline can be submitted in any season. That gives up the rest, and can't be undone.
 - A change is saved within a quarter of a second, so a kill or a power cut can lose that much. If a
   save fails, play goes on with a warning. If the last one fails, the program exits with 1.
 - A dig can be open in only one window, and `--seed` is refused if the folder holds another town.
+  The refusal gives that town's number, even before I've submitted.
 - In a window under 80 by 24, the keys do nothing but quit.

@@ -25,27 +25,61 @@ new folder.
 `?` opens the handbook, which has the other keys, a guide to the layers, and the scoring. `q` quits.
 
 ## What's proved
-- A saved game's bytes read back as the very same game.
-- Adding a wrong entry to a tally takes exactly 15 points off it, and a repeat 5, whatever its date.
-- An entry's date has no say in the list that order is judged from. Two or more events in the right
-  order earn the full 10 points each, and order never earns less than nothing.
-- Opening a trench, digging and sampling each cost exactly their price, and change nothing if
-  they're refused. Digging never alters the buried town.
-- A lab reading is drawn within 30 years of the year that it's given.
-- A thing's style was current in the year that it was made.
+Each proof is about the calls that finish. None rules out a panic, which is also how a number that's
+too large would end. So a total is never wrong because it overflowed, but that it fits isn't proved.
+
+**The town, for every seed**
+- Replaying its events gives the very ground that's dug, and nothing that you do alters that town.
+  Each find and each layer in the ground was put where it lies by an event.
+- A layer's carbon is from the year that it was laid. A fire's charcoal is instead from the year
+  that an earlier building went up. That it's the building where the fire began is only tested.
+- A layer is evidence of the event that laid it, which is of a kind that leaves such layers. Rubble
+  is instead evidence of some building, and kiln ash of some pottery. Soil and gravel are of nothing.
+- When a thing is made, its style is one that's current in that year.
+
+**The dig**
+- A trench is accepted just when it's a line of up to 8 squares that crosses no other. A spit is
+  accepted just when it's in a trench that hasn't struck gravel there, and a sample just when its
+  layer has been dug, has carbon, and hasn't been sent from that trench. Each also needs the money,
+  and a season that's under way.
+- Each costs exactly its price, and changes nothing if it's refused.
+- You get the trench that you asked for, or the next spit down and no other. A sample has no date in
+  the season that it's sent, and in the next has one within 30 years of its layer's carbon.
+
+**The score**
+- The events that you can miss, and that add to the possible points, are just those that still have
+  a layer in the ground. If every entry cites such a layer, no other event earns anything, and the
+  total is at most what's possible. That entries cite only layers that you've dug is only tested.
+- An entry is right just when it's the first to name the kind of event that its layer is evidence
+  of. It earns 10, and its date earns the margin's points or loses 3. A repeat costs exactly 5 and
+  any other entry 15, whatever its date. The total is those and the points for order.
+- Changing the dates never changes the points for order. Two or more events in the right order earn
+  the full 10 points each, and order never earns less than nothing. The proof takes the right order
+  to have no two events in one year, and that no town has such a pair is only tested.
+- No key leads to the score or the replay until you confirm a submission, and no screen works out a
+  find's story before then. After it, no key changes the timeline or the dig.
+
+**The save**
+- A saved game's bytes read back as the very same game, and those are the bytes that are written.
+- Nothing is saved until the lock has been taken, and the dig has been read or found to be missing.
+  So one that can't be read isn't overwritten. That these all use the same folder is only tested.
 
 ## What's checked as it runs
 A layer is never laid over a later one, funds never go below zero, and a save has to match its
-checksum.
+checksum. A saved town isn't compared with its history again when it's opened.
 
 ## What's only tested
-- The simulation, on dozens of towns: replaying the events gives the ground that's dug, each find
-  was put where it lies by an event, and each one that's out of its time has a cause.
-- Matching entries to real events, the points for dates and for a partly right order, that events
-  with no evidence don't count, and that random timelines score below an empty one.
-- When an action is allowed, and that the lab is given the right year.
-- Writing and reopening the save, after a quit, a signal, a kill, a power cut or a full disk.
-- The keys and screens, including that undug ground doesn't show.
+- That the hidden history doesn't show before you submit. On every screen, keys are pressed in the
+  real town and in a made-up one that agrees with it only on what you may know, and every cell and
+  color has to match. The made-up town does keep the order of the layers in a trench, and of the
+  finds in a spit, so a screen that gave those away would pass.
+- That the screens tell the truth: the wall, the replay's wall, a layer's clues, the lab's date, a
+  find's story and the score. The same goes for which action each key asks for.
+- The rest of the simulation, on dozens of towns: it finishes, each square has gravel under it, each
+  find lies in one place, and each one that's out of its time has a cause.
+- That random timelines score below an empty one, and that the grants pay for enough digging.
+- That a change does get saved, and reopens after a quit, a signal, a kill, a power cut or a full
+  disk.
 
 ## Where things are
 | In src/ | |
@@ -56,3 +90,4 @@ checksum.
 | app, editor, review | A game in progress, and what the player can do to it |
 | controls, screens/, view | Keys and drawing |
 | save, main | The saved file, and the command |
+| secrecy.tests, disguise.tests, honesty.tests | What the screens mustn't give away, and what they have to get right |
