@@ -34,7 +34,7 @@ too large would end. So a total is never wrong because it overflowed, but that i
 - A layer's carbon is from the year that it was laid. A fire's charcoal is instead from the year
   that an earlier building went up. That it's the building where the fire began is only tested.
 - A layer is evidence of the event that laid it, which is of a kind that leaves such layers. Rubble
-  is instead evidence of some building, and kiln ash of some pottery. Soil and gravel are of nothing.
+  is instead evidence of some building, kiln ash of some pottery, and soil and gravel of nothing.
 - When a thing is made, its style is one that's current in that year.
 
 **The dig**

@@ -227,14 +227,16 @@ spec fn are_named(town: Town, facts: [Fact], entries: [Entry]) -> Bool {
     }
 }
 
-// An entry is wrong only if it names no event, and its date is judged against the one it names.
-spec fn is_fair_mark(town: Town, entry: Entry, mark: Mark) -> Bool {
-  if mark is :right(fact, points) {
-    is_true_of(town, fact)
+// The first entry to name an event is right, and its date is judged against that event's.
+spec fn is_fair_mark(town: Town, earlier: [Entry], entry: Entry, mark: Mark) -> Bool {
+  match mark {
+    :right(fact, points) => is_true_of(town, fact)
       and names(town, entry, fact.event)
+      and not named_events(town, earlier).has(fact.event)
       and points == exact_date_points(entry.date, fact.year)
-  } else {
-    (mark is :repeated(_)) == any event: EventId { names(town, entry, event) }
+    :repeated(fact) =>
+      names(town, entry, fact.event) and named_events(town, earlier).has(fact.event)
+    :wrong(_) => not any event: EventId { names(town, entry, event) }
   }
 }
 
@@ -242,7 +244,7 @@ pub fn judge(town: Town, entries: [Entry]) -> Score {
   spec found = result.tally.found
   claim are_named(town, found, entries)
   claim result.marks.size == entries.size
-  claim every at, entry in entries { is_fair_mark(town, entry, result.marks[at]) }
+  claim every at, entry in entries { is_fair_mark(town, entries[..at], entry, result.marks[at]) }
   claim result.tally.exact_total()
     == result.marks.sum(mark => exact_points(mark)) + exact_order(found)
 
@@ -264,7 +266,7 @@ pub fn judge(town: Town, entries: [Entry]) -> Score {
   var tally = Tally {}, marks = List<Mark>()
   for done, entry in entries {
     invariant are_named(town, tally.found, entries[..done]) and marks.size == done
-    invariant every at in 0..done { is_fair_mark(town, entries[at], marks[at]) }
+    invariant every at in 0..done { is_fair_mark(town, entries[..at], entries[at], marks[at]) }
     invariant tally.dating <= 10 * tally.found.size and tally.penalties >= 0
     invariant 10 * tally.found.size + tally.dating - tally.penalties
       == marks.sum(mark => exact_points(mark))
@@ -274,6 +276,9 @@ pub fn judge(town: Town, entries: [Entry]) -> Score {
 
   evident = town.events_with_evidence().map(event => fact_of(town, event))
   missed = evident.filter(fact => not tally.found.has(fact))
+
+  // Without this step, the proof takes a long search.
+  prove every fact in evident { is_true_of(town, fact) and town.has_evidence_of(fact.event) }
   prove if every entry in entries { survives(town, entry.context.layer) } {
     tally.found.size <= evident.size
   } by {
