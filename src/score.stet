@@ -277,8 +277,6 @@ pub fn judge(town: Town, entries: [Entry]) -> Score {
   evident = town.events_with_evidence().map(event => fact_of(town, event))
   missed = evident.filter(fact => not tally.found.has(fact))
 
-  // Without this step, the proof takes a long search.
-  prove every fact in evident { is_true_of(town, fact) and town.has_evidence_of(fact.event) }
   prove if every entry in entries { survives(town, entry.context.layer) } {
     tally.found.size <= evident.size
   } by {
