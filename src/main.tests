@@ -66,6 +66,20 @@ test "a second copy is kept out of a dig that's open" with scenarios {
   })
 }
 
+test "a window that was left open doesn't save over another town's dig" with scenarios {
+  on_a_machine(() => {
+    forgotten = start_digging()
+    _ = tasks.sleep(1s)
+    other_town = save.encode(App.new(6))
+    scenarios.write_file("site/dig", other_town)
+
+    forgotten.type_text("dq")
+    code = forgotten.wait_for_exit(10s)
+    expect scenarios.read_file_bytes("site/dig") == other_town
+    expect code == 1
+  })
+}
+
 test "a file that isn't a dig is left alone" with scenarios {
   scenarios.run(main, autostart: false, files: [("site/dig", "shopping list")], () => {
     result = run_command("site")
