@@ -80,6 +80,70 @@ test "a window that was left open doesn't save over another town's dig" with sce
   })
 }
 
+type Replacement = another_town | backup | not_a_dig | empty_file
+
+fn Replacement.contents(self) -> List<u8> {
+  match self {
+    :another_town => save.encode(App.new(6))
+    :backup => save.encode(App.new(5))
+    :not_a_dig => copy "shopping list".bytes
+    :empty_file => []
+  }
+}
+
+// A save syncs the file, renames it and syncs the folder. So it can fail and still be written.
+type Syncs = Int where 0 <= it <= 1
+type Step = dig | pause | replace(Replacement) | remove | fail_a_save(after: Syncs)
+type Steps = List<Step> where it.size <= 6
+
+test "the game saves over its own work, and over nothing else" (steps: Steps, is_signaled: Bool)
+    with scenarios {
+  set_time_limit(120s)
+  on_a_machine(() => {
+    game = start_digging()
+    _ = tasks.sleep(1s)
+    var funds = 149, put_there: List<u8>? = none
+    for step in steps + [:dig] {
+      if step is :fail_a_save(syncs) {
+        scenarios.set_disk_fault(:error_after(syncs), optional: true)
+      }
+
+      if step is :dig | :fail_a_save(_) {
+        game.type_text("d")
+        funds -= 1
+        wait_to_see(game, "{funds} crowns")
+      }
+
+      if step is :pause | :fail_a_save(_) {
+        _ = tasks.sleep(1s)
+        scenarios.set_disk_fault(:ok)
+      }
+
+      if step is :replace(replacement) {
+        scenarios.write_file("site/dig", replacement.contents())
+        put_there = replacement.contents()
+      }
+
+      if step is :remove {
+        scenarios.remove_file("site/dig")
+        put_there = none
+      }
+    }
+
+    if is_signaled { game.signal(:term) } else { game.type_text("q") }
+    code = game.wait_for_exit(10s)
+    if not is_signaled {
+      expect code == if put_there is none { 0 } else { 1 }
+    }
+
+    if put_there is none {
+      wait_to_see(start_game("site"), "{funds} crowns")
+    } else {
+      expect scenarios.read_file_bytes("site/dig") == put_there
+    }
+  })
+}
+
 test "a file that isn't a dig is left alone" with scenarios {
   scenarios.run(main, autostart: false, files: [("site/dig", "shopping list")], () => {
     result = run_command("site")
