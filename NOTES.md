@@ -13,7 +13,7 @@
 2. I'm judged only on events that left evidence.
 3. The right order earns its credit however loose my dates are.
 4. Wild guessing costs me points.
-5. A saved dig reopens exactly as I left it, and a file that can't be read is never overwritten.
+5. A saved dig reopens exactly as I left it, and a window saves over nothing but its own dig.
 6. I can't spend money that I don't have, and I'm never charged for something that's refused.
 7. Until I submit, the screen shows only what I've dug up, or could see from the surface.
 
@@ -33,6 +33,8 @@ The handbook in the game gives the prices and the points.
 - A timeline can be submitted in any season. That gives up the rest, and can't be undone.
 - A change is saved within a quarter of a second, so a kill or a power cut can lose that much. If a
   save fails, play goes on with a warning. If the last one fails, the program exits with 1.
+- If the folder is moved or its file is replaced during play, saves fail until that's undone. If
+  just the file is deleted, the next save writes it again.
 - A dig can be open in only one window, and `--seed` is refused if the folder holds another town.
   The refusal gives that town's number, even before I've submitted.
 - In a window under 80 by 24, the keys do nothing but quit.

@@ -61,8 +61,9 @@ too large would end. So a total is never wrong because it overflowed, but that i
 
 **The save**
 - A saved game's bytes read back as the very same game, and those are the bytes that are written.
-- Nothing is saved until the lock has been taken, and the dig has been read or found to be missing.
-  So one that can't be read isn't overwritten. That these all use the same folder is only tested.
+- Nothing is saved until the lock has been taken. Each save looks at the file first, and goes ahead
+  only if that's missing or is a dig that this window opened or saved. That these all use the same
+  folder is only tested. Another program's write in the instant after that look can still be lost.
 
 ## What's checked as it runs
 A layer is never laid over a later one, funds never go below zero, and a save has to match its
@@ -89,5 +90,5 @@ checksum. A saved town isn't compared with its history again when it's opened.
 | dig, timeline, score | The rules of play |
 | app, editor, review | A game in progress, and what the player can do to it |
 | controls, screens/, view | Keys and drawing |
-| save, main | The saved file, and the command |
+| save, dig_file, main | The saved bytes, the file that holds them, and the command |
 | secrecy.tests, disguise.tests, honesty.tests | What the screens mustn't give away, and what they have to get right |

@@ -7,7 +7,7 @@ import screen_io { ScreenIo }
 import terminal
 import extra/term_ui as ui
 import ./app { App }
-import ./save
+import ./dig_file { DigFile }
 import ./view
 
 // Digs up a lost town. The dig is kept in FOLDER, which is ./lost-town unless you name another. To
@@ -26,46 +26,30 @@ const random_seeds = 1_000_000
 
 type Failure { message: LogLine }
 
-type State { app: App, is_saved: Bool = true, save_problem: Text? = none }
+type State { app: App, file: DigFile, is_saved: Bool = true, save_problem: Text? = none }
 
-// A dig is saved only under the lock, and only if the folder had none or had one that could be
-// read.
-claim never uses files except [files.read, io.make_folders, io.lock, save_game]
-
-claim before save_game(_, _) {
-  io.lock returned _
-    and (io.read failed io.Error { reason: :missing, .. } or save.decode returned some(_))
-}
-
-fn dig_file(folder: Path) -> Path { "{folder}/dig" }
-
-fn save_game(folder: Path, app: App) {
-  claim never uses files except [io.save]
-  claim if succeeds {
-    any io.save(_, saved, is_durable) returned _ { is_durable and save.decode(saved) == app }
-  }
-
-  io.save(dig_file(folder), save.encode(app))
-}
+// A dig is saved only under the lock, and only by a DigFile, which replaces nothing but its own.
+claim never uses files except [files.read, io.make_folders, io.lock, DigFile.write]
+claim before DigFile.write(_, _, _) { io.lock returned _ }
 
 // Opens the saved dig, or starts one if there's none.
-fn open_game(folder: Path, seed: Int?) -> App {
-  // What's opened is just what the file holds.
+fn open_game(folder: Path, seed: Int?) -> State {
   claim if succeeds {
-    every io.read(_, _) returned saved { save.decode(saved) == result }
+    every DigFile.open(_, _) returned opened { opened == result.app }
   }
 
-  saved = io.read(dig_file(folder)) catch e {
+  var file = DigFile.new()
+  opened = file.open(folder) catch e {
     if e.reason is not :missing { fail Failure { message: "can't read the dig: {e}" } }
     app = App.new(seed else Random.below(random_seeds))
-    save_game(folder, app) catch problem {
+    file.write(folder, app) catch problem {
       fail Failure { message: "can't save the dig: {problem}" }
     }
 
-    return app
+    return State { app, file }
   }
 
-  app = save.decode(saved)
+  app = opened
     else fail Failure { message: "the dig in that folder is damaged, so it's been left alone" }
   if seed is some(wanted) and wanted != app.dig.seed {
     fail Failure {
@@ -73,18 +57,18 @@ fn open_game(folder: Path, seed: Int?) -> App {
     }
   }
 
-  app
+  State { app, file }
 }
 
 // Play goes on if a save fails, with a warning, and it's tried again.
 fn autosave(folder: Path, edit state: State) {
   claim identical(state.app, old state.app)
   claim if state.is_saved and not old state.is_saved {
-    any save_game(_, saved) returned _ { identical(saved, state.app) }
+    any DigFile.write(_, _, saved) returned _ { identical(saved, state.app) }
   }
 
   if not state.is_saved and ui.every("save", save_interval) {
-    save_game(folder, state.app) catch e {
+    state.file.write(folder, state.app) catch e {
       state.save_problem = "Not saved: {e}"
       return
     }
@@ -106,7 +90,7 @@ fn play(folder: Path, seed: Int?) -> ui.Ending {
     fail Failure { message: "can't use the folder: {e}" }
   }
 
-  var state = State { app: open_game(folder, seed) }
+  var state = open_game(folder, seed)
   options = ui.Options { uses_mouse: false, uses_alt: false }
   outcome = terminal.full_screen(time_to_stop, screen => with ScreenIo = screen.io() {
     ui.run(edit state, options, (edit draft, edit provider) => with ui.View = edit provider {
@@ -114,24 +98,25 @@ fn play(folder: Path, seed: Int?) -> ui.Ending {
       autosave(folder, edit draft)
     })
   }) catch e {
-    save_last_changes(folder, state)
+    save_last_changes(folder, edit state)
     fail Failure { message: "can't use the terminal: {e}" }
   }
 
   // If a signal stopped the program, it exits by that signal once main has returned.
   (ending, received) = outcome
   if received is some(signal) { Signals.exit_with_signal(signal) }
-  save_last_changes(folder, state)
+  save_last_changes(folder, edit state)
   ending
 }
 
-fn save_last_changes(folder: Path, state: State) {
-  claim if succeeds and not state.is_saved {
-    any save_game(_, saved) returned _ { identical(saved, state.app) }
+fn save_last_changes(folder: Path, edit state: State) {
+  claim identical(state.app, old state.app)
+  claim if succeeds and not old state.is_saved {
+    any DigFile.write(_, _, saved) returned _ { identical(saved, state.app) }
   }
 
   if state.is_saved { return }
-  save_game(folder, state.app) catch e {
+  state.file.write(folder, state.app) catch e {
     fail Failure { message: "your last moves aren't saved: {e}" }
   }
 }

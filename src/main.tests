@@ -3,6 +3,7 @@ import system { FakeDisk }
 import tasks
 import extra/tui
 import server/scenarios { DiskFault, HostProcess, becomes_true, run_command, start_command }
+import ./save
 
 fn on_a_machine(scene: fn()) { scenarios.run(main, autostart: false, scene) }
 
@@ -155,24 +156,25 @@ test "a file that isn't a dig is left alone" with scenarios {
 test "a dig that can't be read just now isn't replaced"
     with Fs, Disk, FileInfo, FileControl = FakeDisk.new() {
   io.make_folders("site")
-  app = open_game("site", 5)
+  app = open_game("site", 5).app
   Fs.read.answer_next(:failed(:denied))
   expect open_game("site", none) fails Failure { .. }
-  expect open_game("site", none) == app
+  expect open_game("site", none).app == app
 }
 
 test "a power cut in the middle of a save leaves the old dig or the new one"
     with Fs, Disk, FileInfo, FileControl = FakeDisk.new() {
   io.make_folders("site")
-  before = open_game("site", 5)
+  var state = open_game("site", 5)
+  before = state.app
   var after = copy before
   after.end_season()
 
   Disk.power_loss_after = each(0..8)
   var is_saved = true
-  save_game("site", after) catch _ { is_saved = false }
+  state.file.write("site", after) catch _ { is_saved = false }
   Disk.restart(each(0..4))
-  reopened = open_game("site", none)
+  reopened = open_game("site", none).app
   expect reopened == after or (reopened == before and not is_saved)
 }
 
