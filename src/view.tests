@@ -40,6 +40,17 @@ test "a trench that's canceled or refused costs nothing" {
   expect app.screen == :site and app.dig.funds == 150 and app.dig.trenches.is_empty()
 }
 
+test "a dig across that the money only partly covers says how far it got" {
+  var app = App.new(1)
+  _ = play(edit app, "hhhhhhhhhtlllllll\r" + "D".repeat(30) + "\tjjtlllllll\r")
+  while app.dig.funds > 3 { _ = play(edit app, "D") }
+  expect app.dig.funds == 3 and app.dig.highest_squares(1).size == 8
+
+  expect play(edit app, "D").contains("The money ran out after 3 of 8 squares. New: B3, yard soil.")
+  expect app.dig.funds == 0
+  expect play(edit app, "D").contains("This season's money won't cover that.")
+}
+
 test "a season ends only when that's confirmed" {
   var app = App.new(1)
   expect play(edit app, "e").contains("give back the 150 crowns")
