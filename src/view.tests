@@ -245,6 +245,37 @@ pub const moves: List<Text> = [
   "H", "L", "+", "-", "u", "o", "c", "r", "S", "?", "é",
 ]
 
+// Starts a long trench, and spends all but `funds` on small ones along the north of the site.
+fn app_with_funds(funds: Int) -> App {
+  var app = App.new(1)
+  _ = play(edit app, "tlllllll\rDDDDDD")
+  for square in site.whole.squares() {
+    if app.dig.funds < funds + dig.trench_cost { break }
+    _ = app.dig.open_trench(site.Area.between(square, square))
+  }
+
+  while app.dig.funds > funds { _ = app.dig.dig_spit(site.whole.first) }
+  app
+}
+
+test "a key that's said to be refused leaves the dig as it was, however little money is left" {
+  start = app_with_funds(each(0..=9))
+  var refused = 0
+  for keys in moves {
+    var app = copy start
+    for key in keys.chars {
+      before = copy app.dig
+      screen = play(edit app, "{key}")
+      if dig.Refusal.all.any(refusal => screen.contains(refusal.message)) {
+        expect app.dig.funds == before.funds and app.dig == before
+        refused += 1
+      }
+    }
+  }
+
+  expect refused > 0
+}
+
 test "whatever is pressed, the screen draws, and a save reopens on that same screen" {
   set_time_limit(120s)
   seed = each(0..12)
