@@ -28,6 +28,7 @@ The handbook in the game gives the prices and the points.
 - What I may know before I submit is each square's height and crop mark, how each dug spit looks and
   whether it can be sampled, each find's form and style, and the lab's results once they're back.
   I'm not told whether layers in two trenches are the same one.
+- If the money won't cover all of a `D`, it digs as many squares as it can, and says how many.
 - A layer can be sampled once in each trench, and reopening a save doesn't change the result.
 - Samples from the last season come back when it's ended. The timeline can be edited after that.
 - A timeline can be submitted in any season. That gives up the rest, and can't be undone.

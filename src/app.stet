@@ -152,9 +152,14 @@ pub fn App.dig_across(edit self) {
 fn App.dig_squares(edit self, trench: TrenchId, squares: [Square]) {
   known = @dig.trenches[trench].layers.size
   var found = List<Text>(), news = List<Text>()
-  for square in squares {
+  for done, square in squares {
     spot = @dig.dig_spit(square) catch refusal {
-      news.push(refusal.message)
+      if refusal == :no_money and done > 0 {
+        news.push("The money ran out after {done} of {squares.size} squares.")
+      } else {
+        news.push(refusal.message)
+      }
+
       break
     }
 
