@@ -203,6 +203,18 @@ test "a full disk is reported, and the save is tried again" with scenarios {
   })
 }
 
+test "the question before submitting is still asked while saves are failing" with scenarios {
+  on_a_machine(() => {
+    game = start_digging()
+    scenarios.set_disk_fault(:full)
+    game.type_text("d")
+    wait_to_see(game, "Not saved")
+    game.type_text("vS")
+    wait_to_see(game, "y yes")
+    expect screen(game).contains("Submit this timeline?") and screen(game).contains("Not saved")
+  })
+}
+
 test "quitting on a full disk is a failure, and the last save is still whole" with scenarios {
   on_a_machine(() => {
     game = start_digging()
