@@ -301,6 +301,28 @@ test "whatever is pressed, the screen draws, and a save reopens on that same scr
   expect app.timeline == submitted
 }
 
+fn lines_with_warning(app: App, warning: Text?) -> List<Text> {
+  var frame = tui.Frame.new((80, 24))
+  screens.draw(edit frame, app, warning)
+  frame.text().lines().map(line => "{line}")
+}
+
+test "on any screen, a warning hides nothing but the town's name" {
+  seed = each(0..3)
+  var rng = random.new(seed), app = App.new(seed)
+  for step in 0..200 {
+    if rng.below(5) == 0 { controls.press(edit app, :escape) }
+    if step == 150 { app.submit() }
+    _ = play(edit app, moves[rng.below(moves.size)])
+
+    usual = lines_with_warning(app, none)
+    warned = lines_with_warning(app, "Not saved: " + "a long reason ".repeat(9))
+    status = usual[0].cut_text(app.dig.town.culture.town_name).1 else panic("it's in the title")
+    expect warned.any(line => line.contains("Not saved: a long reason"))
+    expect warned[1..] == usual[1..] and warned[0].ends_with(status.trim_start())
+  }
+}
+
 test "in a tall window, the plan and the wall grow to fill it" {
   var app = App.new(1)
   lines = play(edit app, "tlll\r" + "D".repeat(30), size: (120, 44)).lines().map(line => "{line}")
