@@ -33,7 +33,8 @@ The handbook in the game gives the prices and the points.
 - Samples from the last season come back when it's ended. The timeline can be edited after that.
 - A timeline can be submitted in any season. That gives up the rest, and can't be undone.
 - A change is saved within a quarter of a second, so a kill or a power cut can lose that much. If a
-  save fails, play goes on with a warning. If the last one fails, the program exits with 1.
+  save fails, play goes on with a warning in the title bar. If the last one fails, the program
+  exits with 1.
 - If the folder is moved or its file is replaced during play, saves fail until that's undone. If
   just the file is deleted, the next save writes it again.
 - A dig can be open in only one window, and `--seed` is refused if the folder holds another town.

@@ -69,7 +69,7 @@ fn autosave(folder: Path, edit state: State) {
 
   if not state.is_saved and ui.every("save", save_interval) {
     state.file.write(folder, state.app) catch e {
-      state.save_problem = "Not saved: {e}"
+      state.save_problem = "Not saved: {e.reason}"
       return
     }
 

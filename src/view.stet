@@ -7,7 +7,7 @@ import ./screens/screens
 const replay_step = 2500ms
 
 // This runs several times for each key or timer, so it changes the state only inside a handler.
-// Returns true if it may have changed it. A `warning` is shown in place of any other message.
+// Returns true if it may have changed it. A `warning` is shown in place of the town's name.
 pub fn show(edit app: App, warning: Text? = none) -> Bool {
   claim if (old app).is_fair() { app.is_fair() }
 

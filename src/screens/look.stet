@@ -12,6 +12,7 @@ pub const good = Style { color: :green }
 pub const bad = Style { color: :red }
 pub const evidence = Style { color: :cyan }
 pub const bar = Style { color: :rgb(250, 235, 200), background: :rgb(96, 56, 32), bold: true }
+pub const alarm = Style { ..bar, background: :rgb(190, 24, 24) }
 pub const pointer = Style { color: :rgb(0, 0, 0), background: :rgb(255, 225, 70), bold: true }
 pub const water = Style { color: :rgb(150, 200, 235), background: :rgb(36, 84, 134) }
 

@@ -33,9 +33,8 @@ pub fn draw(edit frame: Frame, app: App, warning: Text?) {
     draw_screen(edit frame, app)
   }
 
-  draw_title(edit frame, app)
-  style = Style { color: if warning is none { :usual } else { :red }, bold: true }
-  frame.put(0, frame.rows - 2, tui.truncate(warning else message(app), frame.columns), style)
+  draw_title(edit frame, app, warning)
+  frame.put(0, frame.rows - 2, tui.truncate(message(app), frame.columns), Style { bold: true })
   frame.put(0, frame.rows - 1, "", look.plain)
   for (key, action) in controls.hints(app) {
     frame.append(key, look.heading)
@@ -64,7 +63,7 @@ fn draw_screen(edit frame: Frame, app: App) {
   }
 }
 
-fn draw_title(edit frame: Frame, app: App) {
+fn draw_title(edit frame: Frame, app: App, warning: Text?) {
   status = if app.is_submitted {
     "Town {app.dig.seed}, submitted"
   } else if app.dig.is_over() {
@@ -73,13 +72,12 @@ fn draw_title(edit frame: Frame, app: App) {
     "Season {app.dig.season} of {dig.seasons}   {app.dig.funds.with_noun("crown", "crowns")}"
   }
 
-  frame.put(
-    0,
-    0,
-    " The lost town of {app.dig.town.culture.town_name}".pad_end(frame.columns),
-    look.bar,
-  )
-  frame.put(frame.columns - status.size - 1, 0, status, look.bar)
+  title = warning else "The lost town of {app.dig.town.culture.town_name}"
+  style = if warning is none { look.bar } else { look.alarm }
+  status_left = frame.columns - status.size - 1
+  frame.put(0, 0, " ".repeat(frame.columns), style)
+  frame.put(1, 0, tui.truncate(title, status_left - 3), style)
+  frame.put(status_left, 0, status, style)
 }
 
 fn message(app: App) -> Text {
