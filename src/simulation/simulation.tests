@@ -126,6 +126,14 @@ test "a layer's carbon is from the year it was laid, or for a fire, from the roo
   }
 }
 
+test "town 47 loses no house to a flood that stops short of it" {
+  flood = run(47).events.first_where(event => event.year == 464 and event.kind == :flood)
+    else panic("there's a flood in 464")
+  house = Area { first: Square { x: 2, y: 2 }, last: Square { x: 5, y: 5 } }
+  expect not flood.scene.any(square => house.has(square))
+  expect flood.story == "The river bursts its banks, and covers the low town."
+}
+
 test "some floods and fires leave evidence, and some leave none" {
   kind = each(Kind.flood, Kind.fire)
   var with_evidence = 0, without = 0
