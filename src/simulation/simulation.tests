@@ -134,6 +134,39 @@ test "town 47 loses no house to a flood that stops short of it" {
   expect flood.story == "The river bursts its banks, and covers the low town."
 }
 
+// Town 4136's river rises when even the bank is higher than its crest.
+fn many_seeds() -> List<Int> { List.filled_by(300, seed => seed) + [4136] }
+
+test "a flood or a fire happens somewhere, and harms only what it reaches" {
+  for seed in many_seeds() {
+    town = run(seed)
+    for id, event in town.events {
+      if event.kind is not some(:flood | :fire) { continue }
+      expect not event.scene.is_empty()
+      for building in town.buildings.filter(building => building.fell == id) {
+        expect event.scene.any(square => building.area.has(square))
+      }
+
+      for change in event.changes {
+        if change is :lay(square, layer) and town.layers[layer].material != :rubble {
+          expect event.scene.has(square)
+        }
+      }
+    }
+  }
+}
+
+test "a flood's story says how much of the town the replay shows under water" {
+  squares = site.width * site.height
+  for seed in many_seeds() {
+    for event in run(seed).events.filter(event => event.story.contains("bursts its banks")) {
+      covered = event.scene.size
+      expect event.story.contains("covers it all") == (covered == squares)
+      expect event.story.contains("covers the low town") == (2 * covered <= squares)
+    }
+  }
+}
+
 test "some floods and fires leave evidence, and some leave none" {
   kind = each(Kind.flood, Kind.fire)
   var with_evidence = 0, without = 0
