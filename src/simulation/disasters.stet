@@ -9,6 +9,7 @@ fn Simulation.flood(edit self) {
   crest = heights[heights.size / 2] + reach / 5
   flooded = site.whole.squares()
     .filter(square => { square.x < shore[square.y] and @height(square) <= crest })
+  if flooded.is_empty() { return }
 
   if @one_in(6) {
     story = "The river spills into the lanes, but drains away in a day and leaves no silt."
@@ -19,12 +20,14 @@ fn Simulation.flood(edit self) {
   // Mud brick melts where the water is deep.
   melted = @standing.filter(standing => {
     building = @town.buildings[standing.id]
-    @town.layers[building.walls].material == :brick and building.area.first.x < reach / 2
+    @town.layers[building.walls].material == :brick
+      and building.area.first.x < reach / 2
+      and flooded.any(square => building.area.has(square))
   })
 
-  extent = if reach < 10 {
+  extent = if 2 * flooded.size <= site.width * site.height {
     "the low town"
-  } else if reach < 16 {
+  } else if flooded.size < site.width * site.height {
     "most of the town"
   } else {
     "it all"
