@@ -218,6 +218,30 @@ test "the replay plays by itself to the end, even for a player who dug nothing" 
   expect app.screen == :replay(app.dig.town.events.size - 1, false)
 }
 
+// Starts the replay, presses the keys, and lets that many of its steps go by.
+fn watch(edit app: App, keys: Str, steps: Int) -> Text {
+  var session = ui.Session.new((80, 24)), screen = ""
+  session.send_keys("vSyr" + keys, uses_alt: false)
+  for _ in 0..=steps {
+    screen =
+      session.render((edit provider) => with ui.View = edit provider { _ = show(edit app) }).text()
+    session.advance(replay_step)
+  }
+
+  screen
+}
+
+test "the replay waits while the handbook is open" {
+  var app = App.new(1)
+  _ = watch(edit app, "?", steps: 4)
+  expect app.screen == :replay(0, true)
+}
+
+test "asking for the next trench when there's none doesn't hide the replay's verdicts" {
+  var app = App.new(1)
+  expect watch(edit app, "n", steps: 1).contains("This left evidence, and you missed it.")
+}
+
 test "a find's true story is told only once the timeline is in" {
   var app = app_on_soil()
   expect not play(edit app, "x").contains("Made in")
