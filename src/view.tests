@@ -242,6 +242,19 @@ test "asking for the next trench when there's none doesn't hide the replay's ver
   expect watch(edit app, "n", steps: 1).contains("This left evidence, and you missed it.")
 }
 
+test "whatever was pressed, the replay moves on only to an event that it shows in full" {
+  var app = App.new(1)
+  if each(false, true) { _ = play(edit app, "tlll\rDDDD") }
+  keys = moves[each(0..moves.size)]
+  var waited = copy app
+  _ = watch(edit app, keys, steps: 0)
+  screen = watch(edit waited, keys, steps: 1)
+  if waited.screen != app.screen {
+    var plainly = App { ..waited, handbook: none, notice: "" }
+    expect screen == play(edit plainly, "")
+  }
+}
+
 test "a find's true story is told only once the timeline is in" {
   var app = app_on_soil()
   expect not play(edit app, "x").contains("Made in")
