@@ -71,7 +71,7 @@ pub fn press(edit app: App, key: Key) {
       if direction(key) is some((right, _)) { app.show_event(event + right, is_playing: false) }
       if key is :char(' ') { app.show_event(event, not is_playing) }
       if key is :char('r') { app.show_event(0, is_playing: true) }
-      if key is :char('n') { app.next_trench() }
+      if key is :char('n') and app.trench is not none { app.next_trench() }
       if key is :escape | :char('v') { app.screen = :results(0) }
     }
   }

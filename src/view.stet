@@ -29,7 +29,8 @@ pub fn show(edit app: App, warning: Text? = none) -> Bool {
       true
     })
 
-    if fits and app.screen is :replay(event, true) and ui.every("replay", replay_step) {
+    is_in_view = fits and app.handbook is none
+    if is_in_view and app.screen is :replay(event, true) and ui.every("replay", replay_step) {
       app.show_event(event + 1, is_playing: true)
       has_changed = true
     }
