@@ -112,6 +112,12 @@ test "the tray tells each find's whole story, with the true years" {
   expect stories.any(story => story.count(" it was ") >= 2)
 }
 
+test "the tray has room for the end of a brooch's long story" {
+  var app = App.new(88677)
+  screen = play(edit app, "hhhhhjt\rdddvSyvxjj")
+  expect screen.contains("Made in 208.") and screen.contains("their floor.\n\n")
+}
+
 // Returns the layers that a note such as "Older than A3, A4." lists.
 fn listed_after(screen: Str, words: Str) -> Set<Text> {
   rest = screen.cut_text(words).1 else return Set()
