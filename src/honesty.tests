@@ -2,7 +2,8 @@
 // the town, by working that out again from the ground and the events.
 import extra/tui { Color, Frame }
 import ./app { App }
-import ./dig { Context }
+import ./culture { Thing }
+import ./dig { Context, Dig }
 import ./ground { FindId, Ground, Spit, Spot }
 import ./screens/look
 import ./site { Square }
@@ -69,7 +70,8 @@ fn dug_layers(app: App) -> Map<Size, List<Spot>> {
 
 // Returns the text beside the picture in the tray, as one line.
 fn tray_notes(screen: Str) -> Text {
-  lines = screen.lines()[17..22].map(line => line.char_list().filter_map(char => "{char}"))
+  rule = screen.lines().find_where(line => line.starts_with("──")) else panic("it isn't the tray")
+  lines = screen.lines()[rule + 2..22].map(line => line.char_list().filter_map(char => "{char}"))
   lines.map(chars => chars[min(15, chars.size)..].join("")).join(" ").words().list().join(" ")
 }
 
@@ -116,6 +118,21 @@ test "the tray has room for the end of a brooch's long story" {
   var app = App.new(88677)
   screen = play(edit app, "hhhhhjt\rdddvSyvxjj")
   expect screen.contains("Made in 208.") and screen.contains("their floor.\n\n")
+}
+
+// No story in the first million towns takes more than 8 rows, and the last of these takes 13.
+test "the tray tells the whole story, however often the find was moved" {
+  var app = App.new(1), town = copy app.dig.town.value
+  find = town.add_find(Thing { form: :coin, made: 1, style: none })
+  for _ in 0..each(1..=10) {
+    town.change(:lift(app.cursor, find))
+    town.change(:put(app.cursor, find, :washed_out))
+  }
+
+  app.dig = Dig.new(1, town)
+  screen = play(edit app, "t\rdvSyvx")
+  expect tray_notes(screen) == expected_story(town, find)
+  expect screen.lines()[4].starts_with("● coin")
 }
 
 // Returns the layers that a note such as "Older than A3, A4." lists.
