@@ -9,8 +9,9 @@ import ./look
 import ./notebook
 
 const list_top = 4
-const detail_rows = 7
+const min_detail_rows = 7
 const scale_left = 39
+const notes_left = 15
 
 table portrait(form: Form) -> [Str; 5] {
   :sherd       => [`   ______    `, `  /\/\/\/\_  `, ` /  . . .  \ `, ` \__     __/ `, `    \___/    `]
@@ -48,7 +49,18 @@ pub fn draw(edit frame: Frame, app: App, selected: Size) {
     look.year_bar(edit frame, scale_left, 3, year - lab_margin, year + lab_margin, look.evidence)
   }
 
-  detail_top = frame.rows - 2 - detail_rows
+  (find, spot) = finds[selected]
+  chosen = app.dig.town.finds[find]
+  notes = if app.is_submitted {
+    true_story(app.dig.town, find)
+  } else {
+    field_notes(app.dig, chosen, spot)
+  }
+
+  // A long story takes rows from the list, which keeps at least one.
+  notes_width = frame.columns - notes_left
+  detail_rows = max(min_detail_rows, 2 + look.wrap(notes, notes_width).size)
+  detail_top = max(frame.rows - 2 - detail_rows, list_top + 1)
   for row, index in look.window(finds.size, selected, detail_top - list_top) {
     thing = app.dig.town.finds[finds[index].0]
     style = if index == selected { look.selected } else { look.plain }
@@ -63,20 +75,11 @@ pub fn draw(edit frame: Frame, app: App, selected: Size) {
     }
   }
 
-  (find, spot) = finds[selected]
-  thing = app.dig.town.finds[find]
   frame.put(0, detail_top, "─".repeat(frame.columns), look.faint)
   frame.put(2, detail_top, " {selected + 1} of {finds.size} ", look.faint)
-  for row, line in portrait(thing.form) { frame.put(0, detail_top + 1 + row, line, look.heading) }
-  frame.put(15, detail_top + 1, thing.name(), Style { bold: true })
-
-  notes = if app.is_submitted {
-    true_story(app.dig.town, find)
-  } else {
-    field_notes(app.dig, thing, spot)
-  }
-
-  _ = look.paragraph(edit frame, 15, detail_top + 2, frame.columns - 15, notes)
+  for row, line in portrait(chosen.form) { frame.put(0, detail_top + 1 + row, line, look.heading) }
+  frame.put(notes_left, detail_top + 1, chosen.name(), Style { bold: true })
+  _ = look.paragraph(edit frame, notes_left, detail_top + 2, notes_width, notes)
 }
 
 fn field_notes(dig: Dig, thing: Thing, spot: Spot) -> Text {

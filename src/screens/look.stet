@@ -89,6 +89,10 @@ pub fn pattern(material: Material, column: Int, row: Int, width: Int) -> Text {
   text
 }
 
+pub fn wrap(text: Str, width: Size, style: Style = plain) -> List<List<Run>> {
+  tui.wrap([Run { text, style }], width)
+}
+
 // Wraps the text to that width, and returns the row below it.
 pub fn paragraph(
   edit frame: Frame,
@@ -98,7 +102,7 @@ pub fn paragraph(
   text: Str,
   style: Style = plain,
 ) -> Int {
-  rows = tui.wrap([Run { text, style }], width)
+  rows = wrap(text, width, style)
   for index, runs in rows { frame.put_row(column, row + index, runs) }
   row + rows.size
 }
