@@ -6,6 +6,22 @@
   part of the game. An event whose layers were never laid, or were all dug away, doesn't count.
 - **May I claim an event that I haven't seen?** Taken as no: each entry in the timeline cites a layer
   that the player has uncovered. Guessing is then naming the wrong event, or the wrong years.
+- **Is a layer enough to judge me on, and does it take a layer?** Taken as yes to both. But in about
+  one town in 55, an event counts though its layers have lost the finds that tell what kind it was,
+  such as a house's loom weights (town 34). And in one in 90, a hoard doesn't count because its hole
+  was dug away (town 56). The alternative is to count just the events whose telling finds survive.
+- **Should a real event in the wrong place cost more than a made-up one?** Today it can. Ten events
+  in order score 200. Adding the oldest at the end, which is where `a` puts it, makes that 180, and
+  a wrong entry makes it 185. The alternative is that an entry never lowers the others' order points.
+- **Is hedging wild guessing?** Taken as no. Calling one wall a house in one trench and a pottery in
+  another nets 5 points if it's in order, and more with a date. The alternative is that an event
+  which is named in two ways earns nothing.
+- **May the tray hint at how a find got there?** It lists each spit's finds in the order that they
+  were buried, so a floor's own token comes first, and what was dug up from older ground comes
+  last. That bends rule 7. The alternative is to sort them by date.
+- **Should the game stop me from cheating?** Taken as no. I can see the answers and keep digging if
+  I copy the folder, submit while saves are failing, or start the same town elsewhere, whose number
+  the refusal of a wrong `--seed` gives. Hiding that number would close only the last of these.
 
 ## Rules that must always hold
 1. Everything in the ground was put there by something that happened, and the replay ends with the
@@ -38,5 +54,5 @@ The handbook in the game gives the prices and the points.
 - If the folder is moved or its file is replaced during play, saves fail until that's undone. If
   just the file is deleted, the next save writes it again.
 - A dig can be open in only one window, and `--seed` is refused if the folder holds another town.
-  The refusal gives that town's number, even before I've submitted.
+- The replay waits while the handbook is open.
 - In a window under 80 by 24, the keys do nothing but quit.

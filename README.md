@@ -42,7 +42,8 @@ too large would end. So a total is never wrong because it overflowed, but that i
   accepted just when it's in a trench that hasn't struck gravel there, and a sample just when its
   layer has been dug, has carbon, and hasn't been sent from that trench. Each also needs the money,
   and a season that's under way.
-- Each costs exactly its price, and changes nothing if it's refused.
+- Each costs exactly its price, and changes nothing if it's refused. `D` buys its spits one at a
+  time, and that it's never called refused once it has bought one is only tested.
 - You get the trench that you asked for, or the next spit down and no other. A sample has no date in
   the season that it's sent, and in the next has one within 30 years of its layer's carbon.
 
@@ -50,9 +51,10 @@ too large would end. So a total is never wrong because it overflowed, but that i
 - The events that you can miss, and that add to the possible points, are just those that still have
   a layer in the ground. If every entry cites such a layer, no other event earns anything, and the
   total is at most what's possible. That entries cite only layers that you've dug is only tested.
-- An entry is right just when it's the first to name the kind of event that its layer is evidence
-  of. It earns 10, and its date earns the margin's points or loses 3. A repeat costs exactly 5 and
-  any other entry 15, whatever its date. The total is those and the points for order.
+- An entry is right just when it names the event that its layer is evidence of, and no earlier entry
+  has named that same event. It earns 10, and any date earns the margin's points or loses 3. A repeat
+  costs exactly 5 and any other entry 15, whatever its date. The total is those and the points for
+  order.
 - Changing the dates never changes the points for order. Two or more events in the right order earn
   the full 10 points each, and order never earns less than nothing. The proof takes the right order
   to have no two events in one year, and that no town has such a pair is only tested.
@@ -73,12 +75,14 @@ checksum. A saved town isn't compared with its history again when it's opened.
 - That the hidden history doesn't show before you submit. On every screen, keys are pressed in the
   real town and in a made-up one that agrees with it only on what you may know, and every cell and
   color has to match. The made-up town does keep the order of the layers in a trench, and of the
-  finds in a spit, so a screen that gave those away would pass.
+  finds in a spit, so a screen that gave those away would pass. The tray does show the second.
 - That the screens tell the truth: the wall, the replay's wall, a layer's clues, the lab's date, a
   find's story and the score. The same goes for which action each key asks for.
 - The rest of the simulation, on dozens of towns: it finishes, each square has gravel under it, each
-  find lies in one place, and each one that's out of its time has a cause.
-- That random timelines score below an empty one, and that the grants pay for enough digging.
+  find lies in one place, and each one that's out of its time has a cause. Floods and fires harm
+  only what they reach.
+- That naming every layer at random scores below an empty timeline, and that the grants pay for
+  enough digging.
 - That a change does get saved, and reopens after a quit, a signal, a kill, a power cut or a full
   disk.
 
