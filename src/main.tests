@@ -145,6 +145,25 @@ test "the game saves over its own work, and over nothing else" (steps: Steps, is
   })
 }
 
+test "a game that's stopped in the middle of a slow save still knows that save as its own"
+    with scenarios {
+  delay = Duration.from_ms(each(200, 300, 500, 700, 900))
+  is_signaled = each(false, true)
+  on_a_machine(() => {
+    game = start_digging()
+    _ = tasks.sleep(1s)
+    scenarios.set_disk_fault(:slow(300ms))
+    game.type_text("d")
+    _ = tasks.sleep(delay)
+    if is_signaled { game.signal(:term) } else { game.type_text("\x03") }
+    _ = game.wait_for_exit(10s)
+    expect not game.terminal_output().contains("aren't saved")
+
+    scenarios.set_disk_fault(:ok)
+    wait_to_see(start_game("site"), "148 crowns")
+  })
+}
+
 test "a file that isn't a dig is left alone" with scenarios {
   scenarios.run(main, autostart: false, files: [("site/dig", "shopping list")], () => {
     result = run_command("site")
