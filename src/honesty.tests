@@ -7,7 +7,7 @@ import ./dig { Context, Dig }
 import ./ground { FindId, Ground, Spit, Spot }
 import ./screens/look
 import ./site { Square }
-import ./timeline
+import ./timeline { Entry }
 import ./town { Town }
 import ./view { play, render }
 
@@ -189,25 +189,48 @@ test "the lab's date on the screen is near the layer's own, but is rough" {
   expect errors.size >= 10
 }
 
-test "the score on the screen is for the list as it was ordered, whatever its dates" {
-  var app = dug_out(1)
+// Lists a right entry for each event that the trench shows, oldest first.
+fn right_entries(app: App) -> List<Entry> {
   town = app.dig.town
   var events = Map<Size, Size>()
   for layer, _ in dug_layers(app) { events[town.layers[layer].evidence_of else continue] = layer }
+  events.keys().sorted().map(event => Entry {
+    context: Context { trench: 0, layer: events[event] },
+    kind: town.events[event].kind else panic("it left evidence"),
+  })
+}
+
+test "the score on the screen is for the list as it was ordered, whatever its dates" {
+  var app = dug_out(1)
+  entries = right_entries(app)
 
   // The order is right, but the dates run backward and all miss. Then comes one wrong entry.
-  for event in events.keys().sorted() {
-    kind = town.events[event].kind else panic("it left evidence")
-    index = app.timeline.name(Context { trench: 0, layer: events[event] }, kind)
+  for entry in entries {
+    index = app.timeline.name(entry.context, entry.kind)
     app.timeline.set_date(index, timeline.Date { year: 20 - index, margin: :close })
   }
 
   _ = app.timeline.name(Context { trench: 0, layer: 0 }, :flood)
   screen = play(edit app, "vSy")
-  (named, evident) = (events.size, town.events_with_evidence().size)
+  (named, evident) = (entries.size, app.dig.town.events_with_evidence().size)
   expect named >= 4 and screen.contains("\n{17 * named - 15} POINTS OUT OF {30 * evident} ")
   expect screen.contains(
     "Events +{10 * named}   Order +{10 * named}   Dates -{3 * named}   Mistakes -15"
   )
   expect screen.contains("You named {named} of the {evident} events")
+}
+
+test "the oldest event, added at the end, costs less than a made-up one" {
+  var app = App.new(8)
+  _ = play(edit app, "tlllllll\r" + "D".repeat(30))
+  entries = right_entries(app)
+  made_up = Entry { context: Context { trench: 0, layer: 0 }, kind: :flood }
+  (added, total, parts): (List<Entry>, Int, Str) = each(
+    ([], 200, "Events +100   Order +100   Dates 0   Mistakes 0"),
+    ([entries[0]], 190, "Events +110   Order +80   Dates 0   Mistakes 0"),
+    ([made_up], 185, "Events +100   Order +100   Dates 0   Mistakes -15"),
+  )
+  for entry in entries[1..11] + added { _ = app.timeline.name(entry.context, entry.kind) }
+  screen = play(edit app, "vSy")
+  expect screen.lines()[3] == parts and screen.contains("\n{total} POINTS OUT OF")
 }

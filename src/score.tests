@@ -71,8 +71,14 @@ fn tally_of(years: [Int]) -> Tally {
 test "a small slip in the order costs less than a large one" {
   expect tally_of([1, 2, 3, 4, 5]).order() == 50
   expect tally_of([2, 1, 3, 4, 5]).order() == 40
-  expect tally_of([2, 3, 4, 5, 1]).order() == 10
+  expect tally_of([2, 3, 4, 5, 1]).order() == 20
   expect tally_of([1]).order() == 0 and tally_of([]).total() == 0
+}
+
+test "the shares for order are added exactly, and none is negative" {
+  expect tally_of([2, 1, 3, 4]).order() == 26
+  expect tally_of([4, 3, 2, 1]).order() == 0
+  expect tally_of([3, 4, 1, 2]).order() == 0
 }
 
 test "a date earns by how bold it is, up to the very edge of its margin" {
