@@ -315,3 +315,23 @@ proof fn same_events(town: Town, entries: [Entry], redated: [Entry]) {
     same_events(town, entries[..entries.size - 1], redated[..redated.size - 1])
   }
 }
+
+// Adding a real event that no other entry names costs less than the 15 that a made-up one does,
+// wherever it's put and however it's dated. `entries` has it at `at`, and `others` are the rest.
+pub proof fn truth_costs_less_than_fiction(
+  town: Town,
+  entries: [Entry],
+  at: Size,
+  others: [Entry],
+  event: EventId,
+) {
+  require at < entries.size and others == entries.without(at)
+  require names(town, entries[at], event)
+  require every other in others { not names(town, other, event) }
+
+  claim if judge(town, others) returns before {
+    if judge(town, entries) returns after {
+      after.tally.exact_total() > before.tally.exact_total() - 15
+    }
+  }
+}

@@ -109,6 +109,33 @@ test "a wrong or repeated entry costs the same wherever it's put" {
   }
 }
 
+// Returns some of the entries, in an order that's anything from perfect to shuffled.
+fn muddled(edit rng: random.Rng, entries: [Entry]) -> List<Entry> {
+  var some_entries = copy entries[..rng.below(entries.size + 1)]
+  for _ in 0..rng.below(some_entries.size + 1) {
+    some_entries.swap(rng.below(some_entries.size), rng.below(some_entries.size))
+  }
+
+  some_entries
+}
+
+test "adding a real event never costs as much as a made-up one, wherever it's put" (
+  seed: u32,
+  date: Date?,
+) {
+  town = simulation.run(seed)
+  var rng = random.new(seed), others = true_timeline(town, :fair)
+  real = Entry { ..others.remove(rng.below(others.size)), date }
+  made_up = Entry { context: Context { trench: 0, layer: 0 }, kind: :flood }
+
+  // The player may have made mistakes already, and repeated an event.
+  entries = muddled(edit rng, others + [made_up, others[0]])
+  for at in 0..=entries.size {
+    expect judge(town, entries[..at] + [real] + entries[at..]).tally.total()
+      > judge(town, entries[..at] + [made_up] + entries[at..]).tally.total()
+  }
+}
+
 test "naming every layer at random, or all the same, scores below an empty timeline" {
   seed = each(0..10)
   town = simulation.run(seed)
