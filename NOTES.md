@@ -10,9 +10,6 @@
   one town in 55, an event counts though its layers have lost the finds that tell what kind it was,
   such as a house's loom weights (town 34). And in one in 90, a hoard doesn't count because its hole
   was dug away (town 56). The alternative is to count just the events whose telling finds survive.
-- **Should a real event in the wrong place cost more than a made-up one?** Today it can. Ten events
-  in order score 200. Adding the oldest at the end, which is where `a` puts it, makes that 180, and
-  a wrong entry makes it 185. The alternative is that an entry never lowers the others' order points.
 - **Is hedging wild guessing?** Taken as no. Calling one wall a house in one trench and a pottery in
   another nets 5 points if it's in order, and more with a date. The alternative is that an event
   which is named in two ways earns nothing.
@@ -27,8 +24,9 @@
 1. Everything in the ground was put there by something that happened, and the replay ends with the
    very ground that I dug. A find that's out of its time has a story that says why.
 2. I'm judged only on events that left evidence.
-3. The right order earns its credit however loose my dates are.
-4. Wild guessing costs me points.
+3. Two or more events in the right order earn the full 10 each, however loose my dates are.
+4. Wild guessing costs me points. Adding a real event that I hadn't listed, rightly named, never
+   costs as much as a made-up one, wherever I put it and however I date it.
 5. A saved dig reopens exactly as I left it, and a window saves over nothing but its own dig.
 6. I can't spend money that I don't have, and I'm never charged for something that's refused.
 7. Until I submit, the screen shows only what I've dug up, or could see from the surface.
@@ -38,8 +36,10 @@ The handbook in the game gives the prices and the points.
 - A building's walls, floor and rubble, and a pottery's kiln ash, are all evidence of its being
   built. Its fall isn't an event to list. Nor are yard soil, burrows, topsoil or gravel.
 - A layer has at most one entry in each trench. If an event is listed twice, the earlier entry counts.
-- Order is judged among the rightly named events, so it takes two to earn anything. An entry that's
-  on the wrong side of most of the others can cost more in order than it earns.
+- Each rightly named event has its own share of the points for order: 10 × (its pairs with the other
+  such events that are the right way round − those the wrong way round) ÷ the number of those others,
+  or nothing if that's negative. The shares are added exactly, and the sum is rounded down once. One
+  event alone earns nothing. A misplaced one can still cost more in order than it earns.
 - The total can be negative.
 - What I may know before I submit is each square's height and crop mark, how each dug spit looks and
   whether it can be sampled, each find's form and style, and the lab's results once they're back.

@@ -55,6 +55,9 @@ too large would end. So a total is never wrong because it overflowed, but that i
   has named that same event. It earns 10, and any date earns the margin's points or loses 3. A repeat
   costs exactly 5 and any other entry 15, whatever its date. The total is those and the points for
   order.
+- The points for order are the sum of each rightly named event's share, as the handbook gives it.
+  Adding a real event that you hadn't listed, rightly named, never costs as much as the 15 for a
+  made-up one, wherever you put it and however you date it.
 - Changing the dates never changes the points for order. Two or more events in the right order earn
   the full 10 points each, and order never earns less than nothing. The proof takes the right order
   to have no two events in one year, and that no town has such a pair is only tested.

@@ -107,48 +107,47 @@ spec fn exact_date_points(date: Date?, year: Year) -> Int {
 
 pub fn Tally.naming(self) -> Int { event_points * @found.size }
 
-// Each pair of events in the right order counts for the player, and each other pair against, so an
-// order that's no better than chance earns nothing.
+// Each event has its own share, so one that's misplaced takes only a little from each of the
+// others. The shares have one denominator, so they're added exactly and rounded down once.
 pub fn Tally.order(self) -> Int {
   claim result == exact_order(@found)
   claim 0 <= result <= 10 * @found.size
   claim if @found.size >= 2 and is_in_order(@found) { result == 10 * @found.size }
 
-  var agreeing = 0, pairs = 0
-  for later in 0..@found.size {
-    invariant 0 <= agreeing <= pairs and (later < 2 or pairs > 0)
-    invariant agreeing == pairs_in_order(@found, later) and 2 * pairs == later * (later - 1)
+  others = @found.size - 1
+  if others < 1 { return 0 }
+  var leads = 0
+  for at, fact in @found {
+    invariant leads == total_lead(@found, at)
+    invariant if is_in_order(@found) { leads == at * others }
 
-    for earlier in 0..later {
-      invariant agreeing
-        == pairs_in_order(@found, later)
-          + @found[..earlier].count(fact => fact.year < @found[later].year)
-      invariant 2 * pairs == later * (later - 1) + 2 * earlier
-
-      pairs += 1
-      if @found[earlier].year < @found[later].year { agreeing += 1 }
-    }
+    right = @found[..at].count(other => other.year < fact.year)
+      + @found[at + 1..].count(other => other.year > fact.year)
+    leads += max(right - (others - right), 0)
   }
 
-  lead = agreeing - (pairs - agreeing)
-  if lead <= 0 { 0 } else { order_points * @found.size * lead / pairs }
+  order_points * leads / others
 }
 
-// Counts the pairs that are the right way round, among the first `count` facts.
-spec fn pairs_in_order(facts: [Fact], count: Int) -> Int {
-  claim if count >= 0 { 0 <= 2 * result <= count * (count - 1) }
+// Of a fact's pairs with the others, those the right way round less those the wrong way round.
+spec fn lead(earlier: [Fact], year: Year, later: [Fact]) -> Int {
+  earlier.sum(fact => if fact.year < year { 1 } else { -1 })
+    + later.sum(fact => if year < fact.year { 1 } else { -1 })
+}
+
+// Adds up the leads of the first `count` facts, leaving out any that's negative.
+spec fn total_lead(facts: [Fact], count: Int) -> Int {
+  claim if 0 <= count <= facts.size { 0 <= result <= count * (facts.size - 1) }
 
   if not 0 < count <= facts.size { return 0 }
-  last = facts[count - 1]
-  pairs_in_order(facts, count - 1) + facts[..count - 1].count(fact => fact.year < last.year)
+  at = count - 1
+  total_lead(facts, at) + max(lead(facts[..at], facts[at].year, facts[count..]), 0)
 }
 
 spec fn exact_order(facts: [Fact]) -> Int {
   claim 0 <= result <= 10 * facts.size
 
-  pairs = facts.size * (facts.size - 1) / 2
-  lead = 2 * pairs_in_order(facts, facts.size) - pairs
-  if pairs == 0 or lead <= 0 { 0 } else { 10 * facts.size * lead / pairs }
+  if facts.size < 2 { 0 } else { 10 * total_lead(facts, facts.size) / (facts.size - 1) }
 }
 
 spec fn is_in_order(facts: [Fact]) -> Bool {
@@ -332,6 +331,112 @@ pub proof fn truth_costs_less_than_fiction(
   claim if judge(town, others) returns before {
     if judge(town, entries) returns after {
       after.tally.exact_total() > before.tally.exact_total() - 15
+    }
+  }
+
+  // It earns at least 7, leaves the other marks alone, and takes at most 20 from the order.
+  if judge(town, others) returns before {
+    if judge(town, entries) returns after {
+      place = named_events(town, entries[..at]).size
+      one_more_event(town, entries, at, event)
+      one_more_mark(town, entries, at, event, before.marks, after.marks)
+      prove after.tally.found.without(place) == before.tally.found
+      one_more_in_order(after.tally.found, place)
+    }
+  }
+}
+
+// Whether the entry at `at` names the event, and no other entry does.
+spec fn names_alone(town: Town, entries: [Entry], at: Int, event: EventId) -> Bool {
+  0 <= at < entries.size
+    and every index, entry in entries { names(town, entry, event) == (index == at) }
+}
+
+proof fn one_more_event(town: Town, entries: [Entry], at: Int, event: EventId) {
+  require names_alone(town, entries, at, event)
+
+  spec place = named_events(town, entries[..at]).size
+  spec named = named_events(town, entries)
+  claim named.get(place) == event
+    and named.without(place) == named_events(town, entries.without(at))
+
+  if at < entries.size - 1 {
+    earlier = entries[..entries.size - 1]
+    one_more_event(town, earlier, at, event)
+    prove entries.without(at) == earlier.without(at) + [entries[entries.size - 1]]
+  } else {
+    never_named(town, entries[..at], event)
+  }
+}
+
+proof fn never_named(town: Town, entries: [Entry], event: EventId) {
+  require every entry in entries { not names(town, entry, event) }
+
+  claim not named_events(town, entries).has(event)
+}
+
+spec fn are_fair_marks(town: Town, entries: [Entry], marks: [Mark]) -> Bool {
+  marks.size == entries.size
+    and every at, entry in entries { is_fair_mark(town, entries[..at], entry, marks[at]) }
+}
+
+proof fn one_more_mark(
+  town: Town,
+  entries: [Entry],
+  at: Int,
+  event: EventId,
+  before: [Mark],
+  after: [Mark],
+) {
+  require names_alone(town, entries, at, event)
+  require are_fair_marks(town, entries.without(at), before), are_fair_marks(town, entries, after)
+
+  claim after.sum(mark => exact_points(mark)) >= before.sum(mark => exact_points(mark)) + 7
+
+  never_named(town, entries[..at], event)
+  prove exact_points(after[at]) >= 7
+  prove every index in 0..at { exact_points(after[index]) == exact_points(before[index]) } by {
+    prove entries.without(at)[..index] == entries[..index]
+  }
+
+  prove every index in at..before.size {
+    exact_points(after[index + 1]) == exact_points(before[index])
+  } by {
+    one_more_event(town, entries[..index + 1], at, event)
+    prove entries.without(at)[..index] == entries[..index + 1].without(at)
+  }
+
+  prove after.without(at).map(mark => exact_points(mark)) == before.map(mark => exact_points(mark))
+  sum_without(after, at, mark => exact_points(mark))
+}
+
+proof fn one_more_in_order(facts: [Fact], at: Int) {
+  require 0 <= at < facts.size
+
+  claim exact_order(facts) >= exact_order(facts.without(at)) - 20
+
+  each_lead_drops_by_one_at_most(facts, at, facts.size - 1)
+}
+
+proof fn each_lead_drops_by_one_at_most(facts: [Fact], at: Int, count: Int) {
+  require 0 <= at < facts.size, 0 <= count < facts.size
+
+  spec others = facts.without(at)
+  claim total_lead(facts, if count < at { count } else { count + 1 })
+    >= total_lead(others, count) - count
+
+  if count > 0 {
+    each_lead_drops_by_one_at_most(facts, at, count - 1)
+    if count <= at {
+      prove others[..count - 1] == facts[..count - 1]
+      prove others[count..] == facts[count..].without(at - count)
+    } else {
+      prove others[..count - 1] == facts[..count].without(at)
+      prove others[count..] == facts[count + 1..]
+      prove others[count - 1] == facts[count]
+      sum_without(facts[..count], at, fact => if fact.year < facts[count].year { 1 } else { -1 })
+      prove lead(facts[..count], facts[count].year, facts[count + 1..])
+        >= lead(others[..count - 1], others[count - 1].year, others[count..]) - 1
     }
   }
 }

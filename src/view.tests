@@ -271,7 +271,8 @@ test "the handbook opens over any screen, and lists this town's rulers" {
 
   screen = play(edit app, "l")
   for ruler in app.dig.town.culture.rulers { expect screen.contains(ruler.name) }
-  expect play(edit app, "l").contains("-15 for an entry")
+  scoring = play(edit app, "l")
+  expect scoring.contains("-15 for an entry") and scoring.contains("Its share is 10 ×")
   expect play(edit app, "l?") == before
 }
 

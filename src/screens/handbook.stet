@@ -130,7 +130,7 @@ fn scoring_rules() -> List<Text> {
   [
     "You're judged on the events that left a layer anywhere on the site. Those that left none don't count.",
     "EVENTS  +{score.event_points} for each that you name rightly.",
-    "ORDER  Up to +{score.order_points} for each of those, by how many pairs are the right way round. It goes by the order of your list, and ignores your dates. An order that's no better than chance earns nothing.",
+    "ORDER  Each of those is paired with each of the others. Its share is {score.order_points} × (pairs the right way round − pairs the wrong way round) ÷ the number of others, or nothing if that's negative. The shares are added, and the sum is rounded down. One event alone earns nothing. It goes by the order of your list, and ignores your dates.",
     "DATES  You choose each margin: {margins}. A date that misses costs {score.missed_date_penalty}, and no date costs nothing.",
     "MISTAKES  -{score.wrong_penalty} for an entry that names the wrong event, or a layer that's no event. -{score.repeat_penalty} for listing an event again, from another layer or trench.",
   ]
