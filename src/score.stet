@@ -352,6 +352,7 @@ spec fn names_alone(town: Town, entries: [Entry], at: Int, event: EventId) -> Bo
     and every index, entry in entries { names(town, entry, event) == (index == at) }
 }
 
+// The event takes one place among those that are named, and the others keep their order.
 proof fn one_more_event(town: Town, entries: [Entry], at: Int, event: EventId) {
   require names_alone(town, entries, at, event)
 
@@ -363,7 +364,6 @@ proof fn one_more_event(town: Town, entries: [Entry], at: Int, event: EventId) {
   if at < entries.size - 1 {
     earlier = entries[..entries.size - 1]
     one_more_event(town, earlier, at, event)
-    prove entries.without(at) == earlier.without(at) + [entries[entries.size - 1]]
   } else {
     never_named(town, entries[..at], event)
   }
@@ -393,23 +393,21 @@ proof fn one_more_mark(
 
   claim after.sum(mark => exact_points(mark)) >= before.sum(mark => exact_points(mark)) + 7
 
+  // The new entry earns 10 less at most 3, and those before and after it earn what they did.
   never_named(town, entries[..at], event)
   prove exact_points(after[at]) >= 7
-  prove every index in 0..at { exact_points(after[index]) == exact_points(before[index]) } by {
-    prove entries.without(at)[..index] == entries[..index]
-  }
+  prove every index in 0..at { exact_points(after[index]) == exact_points(before[index]) }
 
   prove every index in at..before.size {
     exact_points(after[index + 1]) == exact_points(before[index])
   } by {
     one_more_event(town, entries[..index + 1], at, event)
-    prove entries.without(at)[..index] == entries[..index + 1].without(at)
   }
 
-  prove after.without(at).map(mark => exact_points(mark)) == before.map(mark => exact_points(mark))
   sum_without(after, at, mark => exact_points(mark))
 }
 
+// Each of n shares loses at most 10 / n to its new pair, and as much again to the larger divisor.
 proof fn one_more_in_order(facts: [Fact], at: Int) {
   require 0 <= at < facts.size
 
