@@ -154,6 +154,50 @@ test "the tray lists a layer's finds, with the years that each could be from" {
   expect play(edit app, "x" + "k".repeat(30) + "x").contains("Nothing has come out of A1")
 }
 
+// Lists the tray's rows from the top, each as its find's name and years.
+pub fn tray_rows(screen: Str) -> List<Text> {
+  lines = screen.lines()[4..]
+  rule = lines.find_where(line => line.starts_with("──")) else panic("it isn't the tray")
+  lines[..rule].filter(line => not line.is_empty()).map(line => {
+    chars = line.char_list()[2..37].map(char => "{char}")
+    chars.join("").words().list().join(" ")
+  })
+}
+
+test "town 34's floor lists its newest find first, though that was buried last" {
+  var app = App.new(34)
+  screen = play(edit app, "t\r" + "d".repeat(10))
+  expect screen.contains("Found: loom weight, coin of Osric, Corded sherd,")
+  expect screen.contains("▶8======♦▾●▲")
+
+  rows: List<Text> = [
+    "loom weight no date",
+    "coin of Osric 222-269",
+    "Corded sherd 165-250",
+    "Beetle brooch 157-270",
+  ]
+  expect tray_rows(play(edit app, "x")) == rows
+  expect tray_rows(play(edit app, "xvSyvx")) == rows
+}
+
+test "town 8's deep fill lists its finds by their styles, and not spit by spit" {
+  var app = App.new(8)
+  _ = play(edit app, "t\r" + "d".repeat(30))
+  while app.context().map(context => app.dig.label(context)) != "A9" { _ = play(edit app, "k") }
+
+  // The tray has room for 11 rows, so it has to scroll to show the last two.
+  rows = tray_rows(play(edit app, "x")) + tray_rows(play(edit app, "j".repeat(12))).last_items(2)
+  expected: List<(Int, Text)> = [
+    (2, "coin of Berun 228-263"),
+    (5, "Dimpled sherd 211-328"),
+    (1, "Otter brooch 202-412"),
+    (1, "coin of Runa 198-227"),
+    (1, "coin of Vesna 31-73"),
+    (3, "butchered bone no date"),
+  ]
+  expect rows == expected.flat_map(((count, row)) => List.filled(count, row))
+}
+
 test "an entry is added from the wall, and then dated, moved, changed and removed" {
   var app = app_on_soil()
   expect play(edit app, "v").contains("It's empty")
