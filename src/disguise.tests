@@ -5,7 +5,8 @@
 // - of each find in those spits, its form and its style.
 //
 // All the rest is different. It has other events in other years, other ground below the trenches,
-// and other numbers for its layers and finds, and no layer is in two trenches.
+// and other numbers for its layers and finds, and no layer is in two trenches. Each spit's finds
+// were buried in the opposite order.
 import ./app { App }
 import ./culture { Thing }
 import ./dig { Context, Dig }
@@ -87,7 +88,7 @@ fn bury_secrets(edit town: Town, known: Dig, square: Square) {
 fn copy_contents(edit town: Town, real: Town, spot: Spot) {
   spit = real.ground.at(spot)
   if spit.is_burrowed { town.change(:burrow(spot)) }
-  for id in spit.finds {
+  for id in spit.finds.reversed() {
     thing = real.finds[id]
     find = town.add_find(Thing { ..thing, made: another_year(thing.made) })
     town.change(:put(spot, find, :reused))
