@@ -13,9 +13,6 @@
 - **Is hedging wild guessing?** Taken as no. Calling one wall a house in one trench and a pottery in
   another nets 5 points if it's in order, and more with a date. The alternative is that an event
   which is named in two ways earns nothing.
-- **May the tray hint at how a find got there?** It lists each spit's finds in the order that they
-  were buried, so a floor's own token comes first, and what was dug up from older ground comes
-  last. That bends rule 7. The alternative is to sort them by date.
 - **Should the game stop me from cheating?** Taken as no. I can see the answers and keep digging if
   I copy the folder, submit while saves are failing, or start the same town elsewhere, whose number
   the refusal of a wrong `--seed` gives. Hiding that number would close only the last of these.
@@ -29,7 +26,8 @@
    costs as much as a made-up one, wherever I put it and however I date it.
 5. A saved dig reopens exactly as I left it, and a window saves over nothing but its own dig.
 6. I can't spend money that I don't have, and I'm never charged for something that's refused.
-7. Until I submit, the screen shows only what I've dug up, or could see from the surface.
+7. Until I submit, the screen shows only what I've dug up, or could see from the surface. The
+   order in which finds or layers are listed tells me nothing that I haven't seen.
 
 ## Other rules
 The handbook in the game gives the prices and the points.
@@ -44,6 +42,14 @@ The handbook in the game gives the prices and the points.
 - What I may know before I submit is each square's height and crop mark, how each dug spit looks and
   whether it can be sampled, each find's form and style, and the lab's results once they're back.
   I'm not told whether layers in two trenches are the same one.
+- Finds are listed in one order, before and after I submit: in a layer's tray, in each spit's marks
+  from the right, and in the message after digging, which takes all the squares of a `D` together.
+  1. Loom weights, then figurines, then chippings.
+  2. Dated finds, with the style that began last first. On a tie, the style that ended sooner comes
+     first, then the form that's earlier in the handbook's key, then the style's name alphabetically.
+  3. Bone.
+- Finds that look alike go by their spits: square by square from the north-west, and from the top
+  down. A layer's "newest" find is the first dated one in its tray.
 - If the money won't cover all of a `D`, it digs as many squares as it can, and says how many.
 - A layer can be sampled once in each trench, and reopening a save doesn't change the result.
 - Samples from the last season come back when it's ended. The timeline can be edited after that.

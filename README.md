@@ -77,8 +77,9 @@ checksum. A saved town isn't compared with its history again when it's opened.
 ## What's only tested
 - That the hidden history doesn't show before you submit. On every screen, keys are pressed in the
   real town and in a made-up one that agrees with it only on what you may know, and every cell and
-  color has to match. The made-up town does keep the order of the layers in a trench, and of the
-  finds in a spit, so a screen that gave those away would pass. The tray does show the second.
+  color has to match. Each spit's finds were buried there in the opposite order. The made-up town
+  does keep the order of the layers in a trench, so a screen that gave that away would pass.
+- The order of finds in the tray, the wall's marks and the message after digging.
 - That the screens tell the truth: the wall, the replay's wall, a layer's clues, the lab's date, a
   find's story and the score. The same goes for which action each key asks for.
 - The rest of the simulation, on dozens of towns: it finishes, each square has gravel under it, each
@@ -98,4 +99,5 @@ checksum. A saved town isn't compared with its history again when it's opened.
 | app, editor, review | A game in progress, and what the player can do to it |
 | controls, screens/, view | Keys and drawing |
 | save, dig_file, main | The saved bytes, the file that holds them, and the command |
-| secrecy.tests, disguise.tests, honesty.tests | What the screens mustn't give away, and what they have to get right |
+| secrecy.tests, disguise.tests | What the screens mustn't give away |
+| honesty.tests, find_order.tests | What they have to get right |

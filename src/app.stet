@@ -5,7 +5,7 @@ part editor, review
 import bytes { Bytes }
 import ./culture
 import ./dig { Context, Dig, Refusal, TrenchId }
-import ./ground { Spot }
+import ./ground { FindId, Spot }
 import ./score { Score }
 import ./simulation/simulation
 import ./site { Area, Square }
@@ -151,7 +151,7 @@ pub fn App.dig_across(edit self) {
 
 fn App.dig_squares(edit self, trench: TrenchId, squares: [Square]) {
   known = @dig.trenches[trench].layers.size
-  var found = List<Text>(), news = List<Text>()
+  var found = List<FindId>(), news = List<Text>()
   for done, square in squares {
     spot = @dig.dig_spit(square) catch refusal {
       if refusal == :no_money and done > 0 {
@@ -163,7 +163,7 @@ fn App.dig_squares(edit self, trench: TrenchId, squares: [Square]) {
       break
     }
 
-    for find in @dig.town.ground.at(spot).finds { found.push_unique(@dig.town.finds[find].name()) }
+    found.extend(@dig.town.ground.at(spot).finds)
   }
 
   for layer in @dig.trenches[trench].layers[known..] {
@@ -171,7 +171,9 @@ fn App.dig_squares(edit self, trench: TrenchId, squares: [Square]) {
     news.push("New: {@dig.label(context)}, {@dig.layer(context).material.noun}.")
   }
 
-  if not found.is_empty() { news.push("Found: {found.join(", ")}.") }
+  var names = List<Text>()
+  for find in @dig.town.listed(found) { names.push_unique(@dig.town.finds[find].name()) }
+  if not names.is_empty() { news.push("Found: {names.join(", ")}.") }
   @notice = news.join(" ")
   @go_to(@cursor.square, level: 0)
 }

@@ -34,6 +34,22 @@ pub fn Thing.name(self) -> Text {
   if @form.series == :rulers { "{@form.noun} of {style.name}" } else { "{style.name} {@form.noun}" }
 }
 
+// What tells a layer's use comes first, then whatever can be dated, and last the bone.
+table shelf(form: Form) -> Int {
+  :loom_weight => 0
+  :figurine    => 1
+  :chippings   => 2
+  :sherd or :coin or :brooch or :waster or :carving => 3
+  :bone        => 4
+}
+
+// The key that finds are sorted by wherever they're shown, with the newest style first. It goes by
+// looks alone, since the order of burial would give away how each find got there.
+pub fn Thing.listing_key(self) -> (Int, Year, Year, Int, Str) {
+  style = @style else return (shelf(@form), 0, 0, Int(@form), "")
+  (shelf(@form), -style.from, style.to, Int(@form), style.name)
+}
+
 pub data Culture {
   town_name: Text,
   rulers: List<Period>,

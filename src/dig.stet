@@ -243,9 +243,11 @@ pub fn Dig.spots(self, context: Context) -> List<Spot> {
   spots
 }
 
-// Lists what has come out of a context so far, with where each thing lay.
+// Lists what has come out of a context so far, with where each thing lay, in the tray's order.
+// Finds that look alike keep the order of their spits.
 pub fn Dig.finds(self, context: Context) -> List<(FindId, Spot)> {
-  @spots(context).flat_map(spot => @town.ground.at(spot).finds.map(find => (find, spot)))
+  finds = @spots(context).flat_map(spot => @town.ground.at(spot).finds.map(find => (find, spot)))
+  finds.sorted_by(((find, _)) => @town.finds[find].listing_key())
 }
 
 // Returns everything that has been found, with the context that it came from.
@@ -273,10 +275,10 @@ pub fn Dig.neighbors(self, context: Context, up: Int) -> List<Context> {
   neighbors
 }
 
-// Returns the reign or fashion that began last, of those that a context's finds show.
+// Returns the style of the first dated find in a context's tray, which is one that began last.
 pub fn Dig.newest_style(self, context: Context) -> Period? {
   styles = @finds(context).filter_map(((find, _)) => @town.finds[find].style)
-  styles.max_by(style => style.from)
+  styles.first()
 }
 
 // The error depends only on the town and the context, so reopening an old save doesn't change it.

@@ -158,6 +158,11 @@ pub fn Town.change(edit self, change: Change) {
   @events[@events.size - 1].changes.push(change)
 }
 
+// Returns these finds in the order that they're shown in.
+pub fn Town.listed(self, finds: [FindId]) -> List<FindId> {
+  finds.sorted_by(find => @finds[find].listing_key())
+}
+
 pub fn Town.layer_at(self, spot: Spot) -> Layer { @layers[@ground.at(spot).layer] }
 
 // Rebuilds the ground as it was just after that event.

@@ -88,7 +88,7 @@ pub fn draw_spit(
     if spit.is_burrowed { frame.put(column + width / 2 - 1, line, "()", undug) }
   }
 
-  for index, find in spit.finds.first_items(max((width - 2) / 2, 1)) {
+  for index, find in town.listed(spit.finds).first_items(max((width - 2) / 2, 1)) {
     mark = look.find_mark(town.finds[find].form)
     frame.put(column + width - 1 - index, row, mark, Style { ..look.earth(layer, 200), bold: true })
   }
