@@ -77,8 +77,8 @@ checksum. A saved town isn't compared with its history again when it's opened.
 ## What's only tested
 - That the hidden history doesn't show before you submit. On every screen, keys are pressed in the
   real town and in a made-up one that agrees with it only on what you may know, and every cell and
-  color has to match. Each spit's finds were buried there in the opposite order. The made-up town
-  does keep the order of the layers in a trench, so a screen that gave that away would pass.
+  color has to match. There, each spit's finds were buried in the opposite order, and layers were
+  laid in another order wherever the walls allow it.
 - The order of finds in the tray, the wall's marks and the message after digging.
 - That the screens tell the truth: the wall, the replay's wall, a layer's clues, the lab's date, a
   find's story and the score. The same goes for which action each key asks for.

@@ -6,7 +6,8 @@
 //
 // All the rest is different. It has other events in other years, other ground below the trenches,
 // and other numbers for its layers and finds, and no layer is in two trenches. Each spit's finds
-// were buried in the opposite order.
+// were buried in the opposite order, and a trench's layers were laid in another one, wherever its
+// wall allows that.
 import ./app { App }
 import ./culture { Thing }
 import ./dig { Context, Dig }
@@ -14,13 +15,16 @@ import ./ground { LayerId, Spot }
 import ./site { Square }
 import ./timeline { Timeline }
 import ./town { Kind, Layer, Material, Town }
+import ./view
 
 pub type Disguise { town: Frozen<Town>, layers: Map<Context, LayerId> }
 
 // The made-up ground that hasn't been dug is of these layers.
 const hidden_materials: List<Material> = [:ash, :stone, :fill]
 
-pub fn Disguise.new(known: Dig) -> Disguise {
+// No one order can turn round every pair of layers that the wall leaves open. So a test can choose
+// a layer to be `earliest`, which is then laid before all but those that it's seen to lie over.
+pub fn Disguise.new(known: Dig, earliest: Context? = none) -> Disguise {
   var town = Town.new(known.town.culture), layers = Map<Context, LayerId>()
   for material in hidden_materials {
     event = town.begin(-1000, :hoard, "A secret.")
@@ -33,10 +37,8 @@ pub fn Disguise.new(known: Dig) -> Disguise {
     })
   }
 
-  for trench in reverse 0..known.trenches.size {
-    for layer in known.trenches[trench].layers.sorted() {
-      layers[Context { trench, layer }] = add_look_alike(edit town, known.town, layer)
-    }
+  for context in another_order(known, earliest) {
+    layers[context] = add_look_alike(edit town, known.town, context.layer)
   }
 
   for square in site.whole.squares() {
@@ -50,6 +52,29 @@ pub fn Disguise.new(known: Dig) -> Disguise {
   }
 
   Disguise { town: Frozen.of(town), layers }
+}
+
+// Lists the contexts in an order that they could have been laid in, for all that the walls show.
+// Wherever there's a choice, it takes the last trench, and the layer that's really the youngest.
+fn another_order(known: Dig, earliest: Context?) -> List<Context> {
+  var order = List<Context>()
+  if earliest is some(context) { add_over_those_below(edit order, known, context) }
+  for trench in reverse 0..known.trenches.size {
+    for layer in known.trenches[trench].layers.sorted().reversed() {
+      add_over_those_below(edit order, known, Context { trench, layer })
+    }
+  }
+
+  order
+}
+
+fn add_over_those_below(edit order: List<Context>, known: Dig, context: Context) {
+  if order.has(context) { return }
+  for below in known.neighbors(context, -1).sorted_by(other => -other.layer) {
+    add_over_those_below(edit order, known, below)
+  }
+
+  order.push(context)
 }
 
 // Adds a layer that looks like a real one, but is from another kind of event, in another year.
@@ -67,7 +92,12 @@ fn add_look_alike(edit town: Town, real: Town, id: LayerId) -> LayerId {
 }
 
 // It stays on the scale of years, so that a screen which clamps it would still show the difference.
-fn another_year(year: Int) -> Int { (year + 271).floor_mod(600) }
+// It's at least 200 years out. The years run backward, so a list that's sorted by them would
+// differ.
+fn another_year(year: Int) -> Int {
+  mirrored = (599 - year).floor_mod(600)
+  if mirrored < 300 { mirrored / 3 } else { 400 + mirrored / 3 }
+}
 
 // Fills a square up to its trench's floor, with a coin and a burrow in every spit.
 fn bury_secrets(edit town: Town, known: Dig, square: Square) {
@@ -115,4 +145,30 @@ pub fn Disguise.of(self, real: App, season: Int) -> App {
   }
 
   App { ..real, dig: dig.moved(real.dig, @town, @layers, season), timeline, screen }
+}
+
+// Whether the wall shows that one layer is under the other, directly or by way of those between.
+fn is_seen_under(known: Dig, lower: Context, upper: Context) -> Bool {
+  var reached: List<Context> = [upper], next = 0
+  while next < reached.size {
+    for below in known.neighbors(reached[next], -1) { reached.push_unique(below) }
+    next += 1
+  }
+
+  reached[1..].has(lower)
+}
+
+test "a disguise can turn round any two layers whose order the wall doesn't show" {
+  var game = App.new(each(0..4)), turned = 0
+  _ = view.play(edit game, "tlllll\r" + "D".repeat(30))
+  contexts = game.dig.trenches[0].layers.map(layer => Context { trench: 0, layer })
+  for earliest in contexts {
+    layers = Disguise.new(game.dig, earliest).layers
+    for other in contexts {
+      expect (layers[other] < layers[earliest]) == is_seen_under(game.dig, other, earliest)
+      if other.layer < earliest.layer and layers[other] > layers[earliest] { turned += 1 }
+    }
+  }
+
+  expect turned > 0
 }

@@ -4,6 +4,7 @@ import random
 import extra/term_ui as ui
 import extra/tui { Frame, Key }
 import ./app { App, Page, Screen }
+import ./dig { Context }
 import ./disguise { Disguise }
 import ./site
 import ./view
@@ -172,6 +173,40 @@ test "random play never gives away the hidden history" {
   }
 
   expect not player.app.is_submitted
+}
+
+test "town 4's ash doesn't tell which of the two layers on it is the older" {
+  var player = Player.new(4, sizes[0])
+  player.type_keys("tlll\r" + "D".repeat(24))
+  ash = Context { trench: 0, layer: player.app.dig.trenches[0].layers[9] }
+  player.app.cursor = player.app.dig.spots(ash)[0]
+  player.type_keys("a")
+  screen = view.play(edit player.app, "")
+  expect screen.contains("A10 dark ash") and screen.contains("Older than A7, A9. Younger than A11.")
+}
+
+test "no clue or lab report tells which of any two layers is older, unless the wall shows it" {
+  set_time_limit(120s)
+  var player = Player.new(each(0..4), sizes[0])
+  _ = view.play(edit player.app, "tlllll\r" + "D".repeat(30) + "ey")
+  dig = copy player.app.dig
+  contexts = dig.trenches[0].layers.map(layer => Context { trench: 0, layer })
+  for context in contexts {
+    player.app.cursor = dig.spots(context)[0]
+    _ = view.play(edit player.app, "s")
+  }
+
+  for earliest in contexts {
+    player.disguise = Disguise.new(dig, earliest)
+    for context in contexts {
+      player.app.cursor = dig.spots(context)[0]
+      player.type_keys("a\x1b")
+    }
+
+    var waiting = copy player
+    waiting.type_keys("ey")
+    expect waiting.app.notice.contains("From the lab")
+  }
 }
 
 test "the disguise does show once the timeline is in" {
