@@ -97,6 +97,21 @@ test "the tray has one order, before and after submitting" (burials: Burials) {
   }
 }
 
+test "the tray breaks every kind of tie, whichever find was buried first" {
+  var burials = List<Buried>()
+  for form in Form.all {
+    for bits in 0..8 {
+      (from, to, name) = (bits % 2, bits / 2 % 2, bits / 4)
+      burials.push(Buried { form, from, to, name, square: 0, depth: 0 })
+    }
+  }
+
+  var app = app_with(each(burials, burials.reversed()))
+  expect tray_rows(play(edit app, "Dx", size: (80, 90)))
+    == as_listed(burials).map(thing => "{thing.name()} {years(thing)}")
+  expect marks_from_the_right(play(edit app, "x"), 0, 0).join("") == "▲▲▲▲▲"
+}
+
 test "the message after digging has that order, across all the squares" (burials: Burials) {
   var app = app_with(burials)
   for depth in 0..2 {
