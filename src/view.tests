@@ -132,6 +132,13 @@ fn app_on_soil() -> App {
   app
 }
 
+test "the gravel in town 106's north-east corner is as undisturbed as it's said to be" {
+  var app = App.new(106)
+  screen = play(edit app, "l".repeat(9) + "k".repeat(5) + "t\r" + "d".repeat(30))
+  expect screen.contains("A9 natural gravel") and screen.contains("Nobody has ever")
+  expect screen.contains("No finds.") and not screen.contains("A burrow runs")
+}
+
 test "a sample's date shows only once the season has ended" {
   var app = app_on_soil()
   expect play(edit app, "s").contains("Lab: due when the season ends")
