@@ -167,6 +167,18 @@ test "a flood's story says how much of the town the replay shows under water" {
   }
 }
 
+fn has_clean_gravel(town: Town) -> Bool {
+  site.whole.squares().all(square => town.ground.spits(square).all(spit => {
+    town.layers[spit.layer].material != :gravel or (spit.finds.is_empty() and not spit.is_burrowed)
+  }))
+}
+
+// Gravel is within a badger's reach in fewer than one town in 100, so this takes a lot of them.
+test "gravel never holds a burrow or a find" {
+  set_time_limit(120s)
+  expect List.filled_by(1000, seed => seed).filter(seed => not has_clean_gravel(run(seed))) == []
+}
+
 test "some floods and fires leave evidence, and some leave none" {
   kind = each(Kind.flood, Kind.fire)
   var with_evidence = 0, without = 0
@@ -243,5 +255,5 @@ test "every kind of event and every cause turns up in some town" {
 
 test "any seed gives a town that's worth digging" (seed: Int) {
   town = run(seed)
-  expect town.events_with_evidence().size >= 12
+  expect town.events_with_evidence().size >= 12 and has_clean_gravel(town)
 }
