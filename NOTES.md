@@ -33,6 +33,8 @@
 The handbook in the game gives the prices and the points.
 - A building's walls, floor and rubble, and a pottery's kiln ash, are all evidence of its being
   built. Its fall isn't an event to list. Nor are yard soil, burrows, topsoil or gravel.
+- In a new town, gravel never holds a burrow or a find. A saved dig keeps the town that it began
+  with, even if that has one there.
 - A layer has at most one entry in each trench. If an event is listed twice, the earlier entry counts.
 - Each rightly named event has its own share of the points for order: 10 × (its pairs with the other
   such events that are the right way round − those the wrong way round) ÷ the number of those others,

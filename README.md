@@ -84,7 +84,7 @@ checksum. A saved town isn't compared with its history again when it's opened.
   find's story and the score. The same goes for which action each key asks for.
 - The rest of the simulation, on dozens of towns: it finishes, each square has gravel under it, each
   find lies in one place, and each one that's out of its time has a cause. Floods and fires harm
-  only what they reach.
+  only what they reach. On 1,000 towns, the gravel holds no burrow and no find.
 - That naming every layer at random scores below an empty timeline, and that the grants pay for
   enough digging.
 - That a change does get saved, and reopens after a quit, a signal, a kill, a power cut or a full

@@ -139,6 +139,20 @@ test "the gravel in town 106's north-east corner is as undisturbed as it's said 
   expect screen.contains("No finds.") and not screen.contains("A burrow runs")
 }
 
+test "a dig that was saved with a burrow in its gravel reopens with it" {
+  var town = copy App.new(106).dig.town.value
+  square = site.Square { x: 17, y: 0 }
+  spot = ground.Spot { square, level: 6 }
+  bone = town.add_find(culture.Thing { form: :bone, made: 1, style: none })
+  town.change(:burrow(spot))
+  town.change(:put(spot, bone, :burrowed))
+
+  var app = App { dig: dig.Dig.new(106, town), cursor: town.ground.surface(square) }
+  screen = play(edit app, "t\r" + "d".repeat(30))
+  expect screen.contains("A9 natural gravel") and screen.contains("A burrow runs")
+  expect save.decode(save.encode(app)) == app
+}
+
 test "a sample's date shows only once the season has ended" {
   var app = app_on_soil()
   expect play(edit app, "s").contains("Lab: due when the season ends")

@@ -136,7 +136,10 @@ fn Simulation.burrow(edit self) {
     top = spits.find_last_where(spit => not spit.finds.is_empty()) else continue
     find = spits[top].finds[0]
     depth = @rng.between(5, 8)
-    bottom = @spade_limit(square, depth)
+
+    // Unlike a spade, a badger stops at the gravel.
+    gravel_top = spits.count(spit => @town.layers[spit.layer].material == :gravel)
+    bottom = max(@spade_limit(square, depth), gravel_top)
     if bottom + 2 > top { continue }
 
     for level in bottom..@height(square) { @town.change(:burrow(Spot { square, level })) }
