@@ -1,21 +1,7 @@
 # Notes
 
 ## Open questions about the spec
-- **Does "left evidence" mean anywhere on the site, or only in my trenches?** Taken as anywhere: an
-  event counts if one of its layers survives somewhere in the ground, so choosing where to dig is
-  part of the game. An event whose layers were never laid, or were all dug away, doesn't count.
-- **May I claim an event that I haven't seen?** Taken as no: each entry in the timeline cites a layer
-  that the player has uncovered. Guessing is then naming the wrong event, or the wrong years.
-- **Is a layer enough to judge me on, and does it take a layer?** Taken as yes to both. But in about
-  one town in 55, an event counts though its layers have lost the finds that tell what kind it was,
-  such as a house's loom weights (town 34). And in one in 90, a hoard doesn't count because its hole
-  was dug away (town 56). The alternative is to count just the events whose telling finds survive.
-- **Is hedging wild guessing?** Taken as no. Calling one wall a house in one trench and a pottery in
-  another nets 5 points if it's in order, and more with a date. The alternative is that an event
-  which is named in two ways earns nothing.
-- **Should the game stop me from cheating?** Taken as no. I can see the answers and keep digging if
-  I copy the folder, submit while saves are failing, or start the same town elsewhere, whose number
-  the refusal of a wrong `--seed` gives. Hiding that number would close only the last of these.
+None.
 
 ## Rules that must always hold
 1. Everything in the ground was put there by something that happened, and the replay ends with the
@@ -31,6 +17,12 @@
 
 ## Other rules
 The handbook in the game gives the prices and the points.
+- Evidence anywhere on the site counts, and not just in my trenches, so choosing where to dig is
+  part of the game.
+- A surviving layer is both needed and enough for an event to count. So one counts though the finds
+  that tell its kind are gone, and a hoard doesn't if its hole was dug away.
+- Every entry in the timeline cites a layer that I've dug.
+- Naming one layer in two ways, in two trenches, is scored entry by entry.
 - A building's walls, floor and rubble, and a pottery's kiln ash, are all evidence of its being
   built. Its fall isn't an event to list. Nor are yard soil, burrows, topsoil or gravel.
 - In a new town, gravel never holds a burrow or a find. A saved dig keeps the town that it began
@@ -56,6 +48,9 @@ The handbook in the game gives the prices and the points.
 - A layer can be sampled once in each trench, and reopening a save doesn't change the result.
 - Samples from the last season come back when it's ended. The timeline can be edited after that.
 - A timeline can be submitted in any season. That gives up the rest, and can't be undone.
+- The game doesn't try to stop cheating, such as by copying the folder, submitting while saves are
+  failing, or starting the same town elsewhere.
+- A submitted dig is scored afresh each time it's shown, so it always goes by the current rules.
 - A change is saved within a quarter of a second, so a kill or a power cut can lose that much. If a
   save fails, play goes on with a warning in the title bar. If the last one fails, the program
   exits with 1.

@@ -22,6 +22,9 @@ new folder.
    and date the entries, and `S` submits it.
 5. On the score, `r` plays the replay. Afterward, `x` tells the true story of any find.
 
+You're judged on every event that still has a layer anywhere on the site. Rarely, in about one town
+in 55, the finds that tell such an event's kind are gone, like a house's loom weights. It still counts.
+
 `?` opens the handbook, which has the other keys, a guide to the layers, and the scoring. `q` quits.
 
 ## What's proved
