@@ -13,10 +13,14 @@ None.
 5. A saved dig reopens exactly as I left it, and a window saves over nothing but its own dig.
 6. I can't spend money that I don't have, and I'm never charged for something that's refused.
 7. Until I submit, the screen shows only what I've dug up, or could see from the surface. The
-   order in which finds or layers are listed tells me nothing that I haven't seen.
+   order in which finds or layers are listed tells me nothing that I haven't seen, and a wrong match
+   is treated just like a right one, except for what follows from things I've seen.
+8. If my matches are right, every layer was laid within its years, and rightly named events in their
+   true order are never marked.
+9. `w` leaves no mark, loses or alters no entry, and leaves an unmarked timeline as it is.
 
 ## Other rules
-The handbook in the game gives the prices and the points.
+The handbook in the game gives the prices, the points, and the rules for matches, order and years.
 - Evidence anywhere on the site counts, and not just in my trenches, so choosing where to dig is
   part of the game.
 - A surviving layer is both needed and enough for an event to count. So one counts though the finds
@@ -27,7 +31,9 @@ The handbook in the game gives the prices and the points.
   built. Its fall isn't an event to list. Nor are yard soil, burrows, topsoil or gravel.
 - In a new town, gravel never holds a burrow or a find. A saved dig keeps the town that it began
   with, even if that has one there.
-- A layer has at most one entry in each trench. If an event is listed twice, the earlier entry counts.
+- A layer has at most one entry in each trench, and a group of matched layers has one between them.
+  It goes on citing the layer where I made it, and stays with that layer if I unmatch it. If an event
+  is listed twice, the earlier entry counts.
 - Each rightly named event has its own share of the points for order: 10 × (its pairs with the other
   such events that are the right way round − those the wrong way round) ÷ the number of those others,
   or nothing if that's negative. The shares are added exactly, and the sum is rounded down once. One
@@ -36,6 +42,15 @@ The handbook in the game gives the prices and the points.
 - What I may know before I submit is each square's height and crop mark, how each dug spit looks and
   whether it can be sampled, each find's form and style, and the lab's results once they're back.
   I'm not told whether layers in two trenches are the same one.
+- A match that would give a group both two layers from one trench and two entries is refused for
+  the trench. Matches can be changed after the last season, until I submit. A dig that was saved
+  before there were matches opens with none.
+- A marked entry's notes name only the entries that it must follow and is listed before.
+- While my matches put a layer under itself, groups still share their entries. The warning names the
+  first matched layer that's under itself, by trench and then number.
+- A new date moves into the years of the layer that its entry cites, even for rubble or kiln ash. It
+  doesn't move for gravel or topsoil, or if the dates contradict my matches. Dates that I've already
+  set never move by themselves.
 - Finds are listed in one order, before and after I submit: in a layer's tray, in each spit's marks
   from the right, and in the message after digging, which takes all the squares of a `D` together.
   1. Loom weights, then figurines, then chippings.
