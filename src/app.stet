@@ -1,11 +1,12 @@
 // A game in progress: the dig, and where the player is looking. This module knows nothing about
 // keys or drawing.
-part editor, review
+part editor, matching, review
 
 import bytes { Bytes }
 import ./culture
 import ./dig { Context, Dig, Refusal, TrenchId }
 import ./ground { FindId, Spot }
+import ./matches { Matches }
 import ./score { Score }
 import ./simulation/simulation
 import ./site { Area, Square }
@@ -30,6 +31,7 @@ pub type Screen =
   | confirming_submission(selected: Size)
   | results(selected: Size)
   | replay(event: EventId, is_playing: Bool)
+  | matching(selected: Size)
 
 // What the arrow keys move over.
 pub type Focus = plan | wall
@@ -47,6 +49,7 @@ pub data App {
   trench: TrenchId? = none,
   // What came of the last key.
   notice: Text = "",
+  matches: Matches = Matches.new(),
 }
 
 pub App is Bytes { is_saved = true }
@@ -56,7 +59,7 @@ pub spec fn App.is_fair(self) -> Bool {
   match @screen {
     :results(_) | :replay(_, _) => @is_submitted and @dig.season > dig.seasons
     :naming(_) | :timeline(_) | :confirming_submission(_) => not @is_submitted
-    :site | :staking(_) | :confirming_season | :finds(_) =>
+    :site | :staking(_) | :confirming_season | :finds(_) | :matching(_) =>
       not @is_submitted or @dig.season > dig.seasons
   }
 }

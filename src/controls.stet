@@ -16,14 +16,17 @@ pub fn press(edit app: App, key: Key) {
   claim identical(app.dig.town, old app.dig.town)
   claim if (old app).is_fair() { app.is_fair() }
 
-  // Submitting has to be confirmed, and then nothing can change the timeline or the dig.
+  // Submitting has to be confirmed, and then nothing can change the timeline, the dig or the
+  // matches.
   claim app.is_submitted
     == (old app.is_submitted
       or (old app.screen is :confirming_submission(_)
         and old app.handbook is none
         and key == :char('y')))
   claim if (old app).is_fair() and old app.is_submitted {
-    identical(app.timeline, old app.timeline) and identical(app.dig, old app.dig)
+    identical(app.timeline, old app.timeline)
+      and identical(app.dig, old app.dig)
+      and identical(app.matches, old app.matches)
   }
 
   app.notice.clear()
@@ -44,6 +47,11 @@ pub fn press(edit app: App, key: Key) {
     :finds(selected) => {
       if direction(key) is some((_, down)) { app.select_find(selected + down) }
       if key is :escape | :char('x') { app.screen = :site }
+    }
+    :matching(selected) => {
+      if direction(key) is some((_, down)) { app.select_look_alike(selected + down) }
+      if key is :enter { app.toggle_match(selected) }
+      if key is :escape | :char('m') { app.screen = :site }
     }
     :naming(context) => {
       if key is :char(digit)
@@ -125,6 +133,7 @@ fn on_site(edit app: App, key: Key) {
     :char('d') => app.dig_here()
     :char('D') | :char(' ') => app.dig_across()
     :char('x') => app.examine()
+    :char('m') => app.open_matches()
     :char('a') => app.add_to_timeline()
     :char('v') => app.open_timeline()
     :char('s') => app.send_sample()
@@ -151,6 +160,7 @@ pub fn hints(app: App) -> List<(Str, Str)> {
         ("d/D", "dig"),
         ("x", "finds"),
         ("s", "sample"),
+        ("m", "match"),
         ("a", "add event"),
         ("v", "timeline"),
         ("Tab", "plan"),
@@ -160,6 +170,8 @@ pub fn hints(app: App) -> List<(Str, Str)> {
     :staking(_) => [("arrows", "stretch the line"), ("Enter", "open it"), ("Esc", "cancel")]
     :confirming_season | :confirming_submission(_) => [("y", "yes"), ("n", "no")]
     :finds(_) => [("↑↓", "choose a find"), ("Esc", "back")]
+    :matching(_) if app.is_submitted => [("↑↓", "choose a layer"), ("Esc", "back")]
+    :matching(_) => [("↑↓", "choose a layer"), ("Enter", "match or unmatch it"), ("Esc", "back")]
     :results(_) => [
       ("r", "watch the replay"),
       ("↑↓", "choose"),

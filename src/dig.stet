@@ -250,14 +250,27 @@ pub fn Dig.finds(self, context: Context) -> List<(FindId, Spot)> {
   finds.sorted_by(((find, _)) => @town.finds[find].listing_key())
 }
 
+// Lists every layer that has been dug, by trench and then number.
+pub fn Dig.contexts(self) -> List<Context> {
+  var contexts = List<Context>()
+  for id, trench in @trenches {
+    for layer in trench.layers { contexts.push(Context { trench: id, layer }) }
+  }
+
+  contexts
+}
+
+// Lists the layers in other trenches that have the same name, in that same order.
+pub fn Dig.look_alikes(self, context: Context) -> List<Context> {
+  name = @layer(context).name()
+  @contexts().filter(other => other.trench != context.trench and @layer(other).name() == name)
+}
+
 // Returns everything that has been found, with the context that it came from.
 pub fn Dig.all_finds(self) -> Map<FindId, Context> {
   var found = Map<FindId, Context>()
-  for id, trench in @trenches {
-    for layer in trench.layers {
-      context = Context { trench: id, layer }
-      for (find, _) in @finds(context) { found[find] = context }
-    }
+  for context in @contexts() {
+    for (find, _) in @finds(context) { found[find] = context }
   }
 
   found

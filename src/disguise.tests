@@ -12,6 +12,7 @@ import ./app { App }
 import ./culture { Thing }
 import ./dig { Context, Dig }
 import ./ground { LayerId, Spot }
+import ./matches { Matches }
 import ./site { Square }
 import ./timeline { Timeline }
 import ./town { Kind, Layer, Material, Town }
@@ -138,13 +139,18 @@ pub fn Disguise.of(self, real: App, season: Int) -> App {
     timeline.set_date(index, entry.date)
   }
 
+  var matches = Matches.new()
+  for group in real.matches.groups {
+    for member in group[1..] { matches.join(@context(group[0]), @context(member)) }
+  }
+
   screen = if real.screen is :naming(context) {
     app.Screen.naming(@context(context))
   } else {
     real.screen
   }
 
-  App { ..real, dig: dig.moved(real.dig, @town, @layers, season), timeline, screen }
+  App { ..real, dig: dig.moved(real.dig, @town, @layers, season), timeline, matches, screen }
 }
 
 // Whether the wall shows that one layer is under the other, directly or by way of those between.

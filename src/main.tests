@@ -3,6 +3,7 @@ import system { FakeDisk }
 import tasks
 import extra/tui
 import server/scenarios { DiskFault, HostProcess, becomes_true, run_command, start_command }
+import ./sample_dig
 import ./save
 
 fn on_a_machine(scene: fn()) { scenarios.run(main, autostart: false, scene) }
@@ -53,6 +54,18 @@ test "however the game ends, it reopens on the same screen" with scenarios {
     if exit == :quit { expect code == 0 }
     if exit == :control_c { expect code == 130 }
     if exit is not :killed | :power_cut { expect game.terminal_output().contains(leave_screen) }
+    expect screen(start_game("site")) == left
+  })
+}
+
+test "a game that's left in the list of matches reopens just so" with scenarios {
+  on_a_machine(() => {
+    game = start_game("site --seed 206")
+    game.type_text(sample_dig.dig_three_trenches + "n" + "k".repeat(7) + "m\rj\r")
+    wait_to_see(game, "Matched with B6, C5.")
+    left = screen(game)
+    game.type_text("q")
+    expect game.wait_for_exit(10s) == 0
     expect screen(start_game("site")) == left
   })
 }

@@ -67,6 +67,7 @@ fn screen_name(app: App) -> Text {
     :staking(_) => "staking"
     :confirming_season => "ending the season"
     :finds(_) => "finds"
+    :matching(_) => "matching"
     :naming(_) => "naming"
     :timeline(_) => "timeline"
     :confirming_submission(_) => "submitting"
@@ -74,16 +75,17 @@ fn screen_name(app: App) -> Text {
   }
 }
 
-const screen_count = 8 + Page.all.size
+const screen_count = 9 + Page.all.size
 const sizes: List<(Int, Int)> = [(80, 24), (120, 44)]
 
-// Goes up the wall. It examines, samples, names and dates each layer there.
+// Goes up the wall. It examines, samples, names, dates and matches each layer there.
 fn Player.study_wall(edit self) {
   for _ in 0..@app.dig.depth(@app.cursor.square) {
     context = @app.context() else panic("the cursor is on a spit that was dug")
     if @app.timeline.position(context) is none {
       if not @app.dig.finds(context).is_empty() { @type_keys("xjjx") }
       @type_keys("sa{@app.timeline.entries.size % 9 + 1}lv")
+      if not @app.dig.look_alikes(context).is_empty() { @type_keys("mj\r\x1b") }
     }
 
     @type_keys("k")
@@ -136,10 +138,11 @@ fn all_keys() -> List<Key> {
 test "no key on any screen gives away the hidden history" {
   set_time_limit(120s)
   var player = Player.new(1, sizes[0])
-  player.type_keys("tlll\r" + "D".repeat(14) + "ey")
+  player.type_keys("kt\r" + "d".repeat(14) + "\tjtlll\r" + "D".repeat(14) + "ey")
   player.study_wall()
   for _ in 0..player.app.dig.depth(player.app.cursor.square) {
-    if player.app.context() is some(context) and player.app.dig.finds(context).is_empty() {
+    context = player.app.context() else panic("the cursor is on a spit that was dug")
+    if player.app.dig.finds(context).is_empty() or player.app.dig.look_alikes(context).is_empty() {
       player.type_keys("j")
     }
   }
@@ -150,6 +153,7 @@ test "no key on any screen gives away the hidden history" {
     ("t", "staking"),
     ("e", "ending the season"),
     ("x", "finds"),
+    ("m", "matching"),
     ("a", "naming"),
     ("v", "timeline"),
     ("vS", "submitting"),

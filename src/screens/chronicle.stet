@@ -8,7 +8,8 @@ import ./look
 import ./notebook
 
 const list_top = 3
-const detail_rows = 4
+const menu_top = list_top + notebook.evidence_rows + 1
+const detail_rows = 1 + notebook.evidence_rows
 const scale_left = 44
 
 pub table sign_of(kind: Kind) -> Str {
@@ -25,27 +26,15 @@ pub table sign_of(kind: Kind) -> Str {
 
 pub fn draw_naming(edit frame: Frame, app: App, context: Context) {
   frame.put(0, 1, "WHAT IS {app.dig.label(context)} EVIDENCE OF?", look.heading)
-  draw_evidence(edit frame, 3, app, context)
+  notebook.draw_evidence(edit frame, list_top, app, context)
   for index, kind in Kind.all {
-    frame.put(2, 7 + index, "{index + 1}  ", look.heading)
+    frame.put(2, menu_top + index, "{index + 1}  ", look.heading)
     frame.append(kind.label.pad_end(19), Style { bold: true })
     frame.append(sign_of(kind), look.faint)
   }
 
   advice = "List each event once, however many layers show it. Yard soil, topsoil and gravel aren't events. For rubble, date the building and not its fall."
-  _ = look.paragraph(edit frame, 2, 8 + Kind.all.size, frame.columns - 4, advice)
-}
-
-fn draw_evidence(edit frame: Frame, row: Int, app: App, context: Context) {
-  notebook.draw_name(edit frame, row, app.dig, context)
-  frame.append("  {notebook.finds_note(app.dig, context)}", look.evidence)
-  frame.put(5, row + 1, notebook.lab_note(app.dig, context), look.evidence)
-  frame.put(
-    5,
-    row + 2,
-    tui.truncate(notebook.neighbors_note(app.dig, context), frame.columns - 5),
-    look.plain,
-  )
+  _ = look.paragraph(edit frame, 2, menu_top + Kind.all.size + 1, frame.columns - 4, advice)
 }
 
 pub fn draw(edit frame: Frame, app: App, selected: Size) {
@@ -82,5 +71,5 @@ pub fn draw(edit frame: Frame, app: App, selected: Size) {
 
   frame.put(0, detail_top, "─".repeat(frame.columns), look.faint)
   frame.put(2, detail_top, " {selected + 1} of {entries.size} ", look.faint)
-  draw_evidence(edit frame, detail_top + 1, app, entries[selected].context)
+  notebook.draw_evidence(edit frame, detail_top + 1, app, entries[selected].context)
 }

@@ -1,4 +1,4 @@
-// The notes under the plan, about the layer that the cursor is on.
+// The notes about a layer: under the plan for the one that the cursor is on, and on other screens.
 import extra/tui { Frame, Style }
 import /src/app { App }
 import /src/dig { Context, Dig, lab_margin, sample_cost }
@@ -22,6 +22,11 @@ pub fn draw(edit frame: Frame, app: App) {
 
   row = look.paragraph(edit frame, 0, row, width, finds_note(app.dig, context), look.evidence)
   row = look.paragraph(edit frame, 0, row, width, lab_note(app.dig, context), look.evidence)
+  if matches_note(app, context) is some(note) {
+    frame.put(0, row, tui.truncate(note, width), look.plain)
+    row += 1
+  }
+
   if app.timeline.position(context) is some(index) {
     entry = app.timeline.entries[index]
     frame.put(
@@ -33,14 +38,33 @@ pub fn draw(edit frame: Frame, app: App) {
   }
 }
 
-pub fn draw_name(edit frame: Frame, row: Int, dig: Dig, context: Context) {
+pub const evidence_rows = 4
+
+// The same notes, laid out across the whole screen.
+pub fn draw_evidence(edit frame: Frame, row: Int, app: App, context: Context) {
+  width = frame.columns - 5
+  draw_name(edit frame, row, app.dig, context)
+  frame.append("  {finds_note(app.dig, context)}", look.evidence)
+  frame.put(5, row + 1, lab_note(app.dig, context), look.evidence)
+  frame.put(5, row + 2, tui.truncate(neighbors_note(app.dig, context), width), look.plain)
+  if matches_note(app, context) is some(note) {
+    frame.put(5, row + 3, tui.truncate(note, width), look.plain)
+  }
+}
+
+fn draw_name(edit frame: Frame, row: Int, dig: Dig, context: Context) {
   layer = dig.layer(context)
   frame.put(0, row, look.pattern(layer.material, 0, 0, 4), look.earth(layer))
   frame.append(" {dig.label(context)} ", look.heading)
   frame.append(layer.name(), Style { bold: true })
 }
 
-pub fn neighbors_note(dig: Dig, context: Context) -> Text {
+fn matches_note(app: App, context: Context) -> Text? {
+  others = app.matches.others(context).map(other => app.dig.label(other))
+  if others.is_empty() { none } else { "Matched with {others.join(", ")}." }
+}
+
+fn neighbors_note(dig: Dig, context: Context) -> Text {
   above = dig.neighbors(context, 1).map(other => dig.label(other))
   below = dig.neighbors(context, -1).map(other => dig.label(other))
   var note = ""

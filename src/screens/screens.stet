@@ -9,6 +9,7 @@ import ./chronicle
 import ./finds
 import ./handbook
 import ./look
+import ./look_alikes
 import ./notebook
 import ./plan
 import ./replay
@@ -55,6 +56,7 @@ fn draw_screen(edit frame: Frame, app: App) {
       }
     }
     :finds(selected) => finds.draw(edit frame, app, selected)
+    :matching(selected) => look_alikes.draw(edit frame, app, selected)
     :naming(context) => chronicle.draw_naming(edit frame, app, context)
     :timeline(selected) | :confirming_submission(selected) =>
       chronicle.draw(edit frame, app, selected)

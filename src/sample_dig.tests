@@ -1,0 +1,44 @@
+// Three trenches of one square in town 206, and the keys that work on their layers by label.
+import ./app { App }
+import ./controls
+import ./dig { Context }
+import ./view { play }
+
+const down_to_gravel: Text = "t\r" + "d".repeat(25)
+pub const dig_three_trenches: Text = down_to_gravel + ("\thh" + down_to_gravel).repeat(2)
+
+pub fn three_trenches() -> App {
+  var app = App.new(206)
+  _ = play(edit app, dig_three_trenches)
+  expect app.dig.funds == 93
+  app
+}
+
+pub fn layer(app: App, label: Str) -> Context {
+  app.dig.contexts().first_where(context => app.dig.label(context) == label)
+    else panic("{label} hasn't been dug")
+}
+
+// Goes back to the site, puts the cursor on a layer, types the keys, and returns the screen.
+pub fn on(edit app: App, label: Str, keys: Str = "") -> Text {
+  for _ in 0..3 { controls.press(edit app, :escape) }
+  app.cursor = app.dig.spots(layer(app, label))[0]
+  app.trench = layer(app, label).trench
+  play(edit app, keys)
+}
+
+// Returns the rows of the list of matches, each as its mark and its label.
+pub fn listed(screen: Str) -> List<Text> {
+  lines = screen.lines()[..22]
+  rule = lines.find_where(line => line.starts_with("──")) else panic("it isn't the list")
+  lines[rule + 1..].filter(line => not line.is_empty()).map(line => {
+    "{line.char_list()[..8].map(char => "{char}").join("").trim()}"
+  })
+}
+
+// Presses Enter on `chosen` in the list for `label`, and returns the screen.
+pub fn toggle(edit app: App, label: Str, chosen: Str) -> Text {
+  row = app.dig.look_alikes(layer(app, label)).find(layer(app, chosen))
+    else panic("{chosen} isn't like {label}")
+  on(edit app, label, "m" + "j".repeat(row) + "\r")
+}

@@ -1,0 +1,30 @@
+// The layers in other trenches that could be the one under the cursor, to match it with.
+import extra/tui { Frame }
+import /src/app { App }
+import ./look
+import ./notebook
+
+const notes_top = 3
+const list_top = notes_top + notebook.evidence_rows + 1
+
+pub fn draw(edit frame: Frame, app: App, selected: Size) {
+  context = app.context() else panic("the list opens only on a layer that has been dug")
+  frame.put(0, 1, "LAYERS LIKE {app.dig.label(context)}", look.heading)
+  notebook.draw_evidence(edit frame, notes_top, app, context)
+
+  layers = app.dig.look_alikes(context)
+  frame.put(0, list_top - 1, "─".repeat(frame.columns), look.faint)
+  frame.put(2, list_top - 1, " {selected + 1} of {layers.size} ", look.faint)
+  group = app.matches.group(context)
+  for row, index in look.window(layers.size, selected, frame.rows - 2 - list_top) {
+    other = layers[index]
+    if group.has(other) { frame.put(0, list_top + row, "=", look.heading) }
+    finds = notebook.finds_note(app.dig, other)
+    frame.put(
+      2,
+      list_top + row,
+      "{app.dig.label(other).pad_end(6)}{finds.pad_end(37)}{notebook.lab_note(app.dig, other)}",
+      if index == selected { look.selected } else { look.plain },
+    )
+  }
+}
