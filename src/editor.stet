@@ -11,16 +11,28 @@ pub fn App.add_to_timeline(edit self) {
   @screen = :naming(@context() else return @refuse(:not_dug))
 }
 
+// Returns the position of the entry that a layer shares with those that it's matched with.
+pub fn App.entry_for(self, context: Context) -> Size? {
+  group = @matches.group(context)
+  @timeline.entries.find_where(entry => group.has(entry.context))
+}
+
 pub fn App.name_event(edit self, context: Context, kind: Kind) {
-  @screen = :timeline(@timeline.name(context, kind))
+  cited = if @entry_for(context) is some(index) {
+    @timeline.entries[index].context
+  } else {
+    context
+  }
+
+  @screen = :timeline(@timeline.name(cited, kind))
 }
 
 pub fn App.cancel_naming(edit self, context: Context) {
-  @screen = if @timeline.position(context) is some(index) { :timeline(index) } else { :site }
+  @screen = if @entry_for(context) is some(index) { :timeline(index) } else { :site }
 }
 
 pub fn App.open_timeline(edit self) {
-  index = if @context() is some(context) { @timeline.position(context) else 0 } else { 0 }
+  index = if @context() is some(context) { @entry_for(context) else 0 } else { 0 }
   @screen = if @is_submitted { :results(index) } else { :timeline(index) }
 }
 

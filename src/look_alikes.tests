@@ -1,7 +1,8 @@
 // Matching layers, by the keys and on the screen.
 import ./app { App }
 import ./controls
-import ./sample_dig { listed, on, three_trenches, toggle }
+import ./sample_dig { layer, listed, on, three_trenches, toggle }
+import ./timeline { Entry }
 import ./view { play }
 
 test "m lists the layers of the same name in other trenches, with their finds and lab notes" {
@@ -52,4 +53,68 @@ test "a long list scrolls, and a long line of matches is cut short" {
   expect screen.contains("17 of 17") and listed(screen).last() == "= Q1"
   expect screen.contains("Matched with A1, B1, ") and screen.contains("…")
   expect on(edit app, "R1").contains("\nMatched with A1, B1, C1, D1, E1, F1, …")
+}
+
+test "a group shares one entry, which goes on citing the layer where it was made" {
+  var app = three_trenches()
+  _ = on(edit app, "A6", "a4")
+  _ = toggle(edit app, "A6", "B6")
+  expect on(edit app, "B6").contains("Timeline: Flood, undated")
+  expect play(edit app, "a5").contains(" 1 Fire             undated   A6")
+  expect app.timeline.entries == [Entry { context: layer(app, "A6"), kind: :fire }]
+
+  // Unmatched, it stays with that layer.
+  var apart = copy app
+  _ = toggle(edit apart, "B6", "A6")
+  expect on(edit apart, "A6").contains("Timeline: Fire")
+  expect not on(edit apart, "B6").contains("Timeline:")
+}
+
+test "a match that would give a group two entries is refused until one is removed" {
+  var app = three_trenches()
+  _ = on(edit app, "A6", "a5")
+  _ = toggle(edit app, "A6", "B6")
+  _ = on(edit app, "C5", "a4")
+  screen = toggle(edit app, "C5", each("A6", "B6"))
+  expect screen.contains("can't have two timeline entries. Remove C5's or A6's first.")
+  expect listed(screen) == ["A6", "B6"]
+
+  _ = on(edit app, each("A6", "C5"), "vr")
+  expect listed(toggle(edit app, "C5", "A6")) == ["= A6", "= B6"]
+}
+
+test "from any member, the timeline opens on the group's entry" {
+  var app = three_trenches()
+  for label in ["A2", "A6"] { _ = on(edit app, label, "a4") }
+  _ = toggle(edit app, "A6", "B6")
+  expect on(edit app, "B6", "v").contains("2 of 2")
+  _ = on(edit app, "B6", "a")
+  controls.press(edit app, :escape)
+  expect app.screen == :timeline(1)
+}
+
+// These layers have names in common, so that the steps often meet.
+const labels: List<Text> = ["A3", "A10", "B3", "A6", "B6", "C5"]
+type Pick = Int where 0 <= it < 6
+type Step = toggle(Pick, row: Bool) | name(Pick) | remove(Pick)
+
+test "no group ever has two entries, and matching changes no entry" (steps: List<Step>) {
+  set_time_limit(120s)
+  var app = three_trenches()
+  for step in steps {
+    before = copy app
+    match step {
+      :toggle(pick, row) => _ = on(edit app, labels[pick], if row { "mj\r" } else { "m\r" })
+      :name(pick) => _ = on(edit app, labels[pick], "a4")
+      :remove(pick) => _ = on(edit app, labels[pick], "vr")
+    }
+
+    if step is :toggle(_, _) {
+      expect app.timeline == before.timeline and app.dig == before.dig
+    }
+
+    for group in app.matches.groups {
+      expect app.timeline.entries.count(entry => group.has(entry.context)) <= 1
+    }
+  }
 }

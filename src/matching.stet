@@ -25,6 +25,10 @@ pub fn App.toggle_match(edit self, index: Size) {
     @matches.separate(chosen)
   } else if @matches.shared_trench(context, chosen) is some(trench) {
     @notice = "The group already has a layer from trench {dig.trench_name(trench)}."
+  } else if @entry_for(context) is some(ours) and @entry_for(chosen) is some(theirs) {
+    one = @dig.label(@timeline.entries[ours].context)
+    other = @dig.label(@timeline.entries[theirs].context)
+    @notice = "A group can't have two timeline entries. Remove {one}'s or {other}'s first."
   } else {
     @matches.join(context, chosen)
   }

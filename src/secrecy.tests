@@ -82,10 +82,15 @@ const sizes: List<(Int, Int)> = [(80, 24), (120, 44)]
 fn Player.study_wall(edit self) {
   for _ in 0..@app.dig.depth(@app.cursor.square) {
     context = @app.context() else panic("the cursor is on a spit that was dug")
-    if @app.timeline.position(context) is none {
+    if @app.entry_for(context) is none {
       if not @app.dig.finds(context).is_empty() { @type_keys("xjjx") }
       @type_keys("sa{@app.timeline.entries.size % 9 + 1}lv")
-      if not @app.dig.look_alikes(context).is_empty() { @type_keys("mj\r\x1b") }
+
+      // Two entries can't be matched, so half of the layers that could be lose theirs first.
+      if not @app.dig.look_alikes(context).is_empty() {
+        if @app.dig.number(context) % 2 == 0 { @type_keys("vrv") }
+        @type_keys("mj\r\x1b")
+      }
     }
 
     @type_keys("k")
@@ -109,7 +114,7 @@ test "no screen gives away the hidden history" {
   player.type_keys("oc\x1bSn\r?lllll?ey")
 
   expect player.shown.size == screen_count and player.app.dig.is_over()
-  expect player.app.timeline.entries.size >= 8
+  expect player.app.timeline.entries.size >= 8 and not player.app.matches.groups.is_empty()
 }
 
 // All that a keyboard can send, and not just the keys that do something today.

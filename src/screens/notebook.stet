@@ -27,7 +27,7 @@ pub fn draw(edit frame: Frame, app: App) {
     row += 1
   }
 
-  if app.timeline.position(context) is some(index) {
+  if app.entry_for(context) is some(index) {
     entry = app.timeline.entries[index]
     frame.put(
       0,
