@@ -93,6 +93,35 @@ test "from any member, the timeline opens on the group's entry" {
   expect app.screen == :timeline(1)
 }
 
+test "once the timeline is in, the list says which matches are right, and they're fixed" {
+  var app = three_trenches()
+  for (label, chosen) in [("A6", "B6"), ("A6", "C5"), ("A10", "B3")] {
+    _ = toggle(edit app, label, chosen)
+  }
+
+  _ = on(edit app, "A6", "vSy")
+  expect listed(on(edit app, "A6", "m")) == ["✓ B6", "✓ C5"]
+  expect listed(on(edit app, "A10", "m")) == ["✗ B3"]
+  expect listed(on(edit app, "B3", "m")) == ["A3", "✗ A10"]
+
+  _ = on(edit app, each("A3", "A6", "A10"), "m")
+  before = copy app
+  _ = play(edit app, "\r")
+  expect app == before
+}
+
+test "matches make no difference to the score" {
+  var app = three_trenches()
+  for (label, keys) in [("A6", "a4l"), ("A10", "a5"), ("A8", "a1")] {
+    _ = on(edit app, label, keys)
+  }
+
+  var matched = copy app
+  for (label, chosen) in [("B6", "A6"), ("B3", "A10")] { _ = toggle(edit matched, label, chosen) }
+  expect matched.matches.groups.size == 2
+  expect on(edit matched, "A6", "vSy") == on(edit app, "A6", "vSy")
+}
+
 // These layers have names in common, so that the steps often meet.
 const labels: List<Text> = ["A3", "A10", "B3", "A6", "B6", "C5"]
 type Pick = Int where 0 <= it < 6

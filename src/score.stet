@@ -216,6 +216,9 @@ pub fn shown_by(town: Town, context: Context) -> Fact? {
   town.layers[context.layer].evidence_of.map(event => fact_of(town, event))
 }
 
+// Whether a match is right. It earns nothing either way.
+pub fn is_same_layer(one: Context, other: Context) -> Bool { one.layer == other.layer }
+
 // Whether these facts are the events that the entries name, each once, in the player's order.
 spec fn are_named(town: Town, facts: [Fact], entries: [Entry]) -> Bool {
   (every fact in facts { is_true_of(town, fact) and facts.count_of(fact) == 1 })

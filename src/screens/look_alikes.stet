@@ -1,6 +1,8 @@
 // The layers in other trenches that could be the one under the cursor, to match it with.
-import extra/tui { Frame }
+import extra/tui { Frame, Style }
 import /src/app { App }
+import /src/dig { Context }
+import /src/score
 import ./look
 import ./notebook
 
@@ -18,7 +20,11 @@ pub fn draw(edit frame: Frame, app: App, selected: Size) {
   group = app.matches.group(context)
   for row, index in look.window(layers.size, selected, frame.rows - 2 - list_top) {
     other = layers[index]
-    if group.has(other) { frame.put(0, list_top + row, "=", look.heading) }
+    if group.has(other) {
+      (sign, style) = match_sign(app, context, other)
+      frame.put(0, list_top + row, sign, style)
+    }
+
     finds = notebook.finds_note(app.dig, other)
     frame.put(
       2,
@@ -27,4 +33,9 @@ pub fn draw(edit frame: Frame, app: App, selected: Size) {
       if index == selected { look.selected } else { look.plain },
     )
   }
+}
+
+fn match_sign(app: App, context: Context, other: Context) -> (Str, Style) {
+  if not app.is_submitted { return ("=", look.heading) }
+  if score.is_same_layer(context, other) { ("✓", look.good) } else { ("✗", look.bad) }
 }

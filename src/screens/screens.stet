@@ -20,9 +20,11 @@ pub const min_columns = 80
 pub const min_rows = 24
 
 pub fn draw(edit frame: Frame, app: App, warning: Text?) {
-  // Until the timeline is in, nothing works out the score, the replay or a find's story.
+  // Until the timeline is in, nothing works out the score, the replay, a find's story or whether a
+  // match is right.
   claim if app.is_fair() and not app.is_submitted {
     score.shown_by never called
+      and score.is_same_layer never called
       and Town.events_with_evidence never called
       and Town.ground_after never called
       and Town.moves never called
