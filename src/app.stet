@@ -10,6 +10,7 @@ import ./matches { Matches }
 import ./score { Score }
 import ./simulation/simulation
 import ./site { Area, Square }
+import ./strata { Strata }
 import ./timeline { Date, GuessedYear, Margin, Timeline }
 import ./town { EventId, Kind }
 

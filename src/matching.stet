@@ -1,6 +1,8 @@
 // What the player can do in the list of layers that look like the one under the cursor.
 part of app
 
+pub fn App.strata(self) -> Strata { Strata.new(@dig, @matches) }
+
 pub fn App.open_matches(edit self) {
   context = @context() else return @refuse(:not_dug)
   if @dig.look_alikes(context).is_empty() {

@@ -40,6 +40,8 @@ pub fn draw_naming(edit frame: Frame, app: App, context: Context) {
 pub fn draw(edit frame: Frame, app: App, selected: Size) {
   frame.put(0, 1, "YOUR TIMELINE", look.heading)
   frame.append("  oldest first", look.faint)
+  strata = app.strata()
+  notebook.append_loop_warning(edit frame, app.dig, strata)
   entries = app.timeline.entries
   if entries.is_empty() {
     advice = "It's empty. Put the cursor on a layer in a trench wall, and press a to say what happened there."

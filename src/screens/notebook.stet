@@ -2,6 +2,7 @@
 import extra/tui { Frame, Style }
 import /src/app { App }
 import /src/dig { Context, Dig, lab_margin, sample_cost }
+import /src/strata { Strata }
 import /src/timeline
 import ./look
 import ./plan
@@ -50,6 +51,12 @@ pub fn draw_evidence(edit frame: Frame, row: Int, app: App, context: Context) {
   if matches_note(app, context) is some(note) {
     frame.put(5, row + 3, tui.truncate(note, width), look.plain)
   }
+}
+
+// This goes on from the end of a heading.
+pub fn append_loop_warning(edit frame: Frame, dig: Dig, strata: Strata) {
+  looped = strata.looped else return
+  frame.append("  Your matches put {dig.label(looped)} under itself.", look.bad)
 }
 
 fn draw_name(edit frame: Frame, row: Int, dig: Dig, context: Context) {

@@ -1,0 +1,98 @@
+// Digs at random, and works out what follows from the matches in the slowest and plainest way.
+import random { Rng }
+import ./app { App }
+import ./dig { Context, Dig }
+import ./ground { Spot }
+import ./matches { Matches }
+import ./site { Area, Square }
+
+// Opens up to six trenches, digs them unevenly, and samples some of their layers. The last samples
+// are still at the lab.
+pub fn random_dig(seed: Int) -> App {
+  var app = App.new(seed), rng = random.new(seed)
+  for turn in 0..6 {
+    first = Square { x: rng.below(site.width - 2), y: rng.below(site.height) }
+    area = Area { first, last: Square { ..first, x: first.x + rng.below(3) } }
+    if turn > 0 and turn % 2 == 0 { app.dig.end_season() }
+    _ = app.dig.open_trench(area) catch _ { continue }
+    for square in area.squares() {
+      for _ in 0..rng.between(6, 24) {
+        spot = app.dig.dig_spit(square) catch _ { break }
+        if rng.below(6) == 0 {
+          app.dig.send_sample(spot) catch _ {}
+        }
+      }
+    }
+  }
+
+  app
+}
+
+// Makes each right match with a chance of one in `odds`.
+pub fn match_rightly(edit app: App, edit rng: Rng, odds: Int) {
+  for context in app.dig.contexts() {
+    for other in app.dig.look_alikes(context) {
+      if other.layer == context.layer and rng.below(odds) == 0 {
+        try_match(edit app, context, other)
+      }
+    }
+  }
+}
+
+// Makes up to that many wrong matches, and then some right ones.
+pub fn match_carelessly(edit app: App, edit rng: Rng, mistakes: Int) {
+  pairs = app.dig.contexts().flat_map(context => {
+    others = app.dig.look_alikes(context).filter(other => other.layer != context.layer)
+    others.map(other => (context, other))
+  })
+
+  for (one, other) in rng.sample(pairs, min(mistakes, pairs.size)) {
+    try_match(edit app, one, other)
+  }
+
+  match_rightly(edit app, edit rng, odds: 12)
+}
+
+fn try_match(edit app: App, one: Context, other: Context) {
+  if app.matches.shared_trench(one, other) is none { app.matches.join(one, other) }
+}
+
+// `under` has each pair of a lower layer and an upper one.
+pub data Model { matches: Matches, under: Set<(Context, Context)>, looped: Context? }
+
+pub fn Model.new(app: App) -> Model {
+  under = all_chains(app.dig, app.matches)
+  matched = app.matches.groups.flat_map(group => group)
+  looped = matched
+    .filter(context => under.has((context, context)))
+    .min_by(context => (context.trench, app.dig.number(context)))
+  if looped is none { return Model { matches: app.matches, under, looped } }
+  Model { matches: Matches.new(), under: all_chains(app.dig, Matches.new()), looped }
+}
+
+fn all_chains(dig: Dig, matches: Matches) -> Set<(Context, Context)> {
+  var under = Set<(Context, Context)>()
+  for square in site.whole.squares() {
+    column = List
+      .filled_by(dig.town.ground.height(square), level => Spot { square, level })
+      .filter_map(spot => dig.context_at(spot))
+    for level, upper in column {
+      for lower in column[..level].filter(lower => lower != upper) {
+        for one in matches.group(lower) {
+          for other in matches.group(upper) { _ = under.add((one, other)) }
+        }
+      }
+    }
+  }
+
+  contexts = dig.contexts()
+  for middle in contexts {
+    for lower in contexts.filter(lower => under.has((lower, middle))) {
+      for upper in contexts {
+        if under.has((middle, upper)) { _ = under.add((lower, upper)) }
+      }
+    }
+  }
+
+  under
+}
