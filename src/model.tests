@@ -5,6 +5,7 @@ import ./dig { Context, Dig }
 import ./ground { Spot }
 import ./matches { Matches }
 import ./site { Area, Square }
+import ./timeline { Entry }
 
 // Opens up to six trenches, digs them unevenly, and samples some of their layers. The last samples
 // are still at the lab.
@@ -95,4 +96,11 @@ fn all_chains(dig: Dig, matches: Matches) -> Set<(Context, Context)> {
   }
 
   under
+}
+
+pub fn Model.must_follow(self, dig: Dig, entry: Entry, other: Entry) -> Bool {
+  match (dig.layer(entry.context).material, entry.kind) {
+    (:rubble, _) | (:ash, :pottery) => false
+    else => @under.has((other.context, entry.context))
+  }
 }

@@ -1,8 +1,11 @@
 // The player's account of what happened, oldest first. The order is the player's own, and needn't
 // agree with the dates.
+part order
+
 import bytes { Bytes }
 import ./culture { Year }
-import ./dig { Context }
+import ./dig { Context, Dig }
+import ./strata { Strata }
 import ./town { Kind }
 
 // How far out a date may be. A bolder one earns more if it's right.

@@ -9,7 +9,7 @@ import ./notebook
 
 const list_top = 3
 const menu_top = list_top + notebook.evidence_rows + 1
-const detail_rows = 1 + notebook.evidence_rows
+const detail_rows = notebook.evidence_rows + 2
 const scale_left = 44
 
 pub table sign_of(kind: Kind) -> Str {
@@ -55,7 +55,7 @@ pub fn draw(edit frame: Frame, app: App, selected: Size) {
     entry = entries[index]
     layer = app.dig.layer(entry.context)
     number = "{index + 1}".pad_start(2)
-    label = app.dig.label(entry.context).pad_end(5)
+    label = app.dig.label(entry.context).pad_end(4)
     style = if index == selected { look.selected } else { look.plain }
     frame.put(
       0,
@@ -63,6 +63,8 @@ pub fn draw(edit frame: Frame, app: App, selected: Size) {
       "{number} {entry.kind.label.pad_end(17)}{date_text(entry.date).pad_end(10)}{label}",
       style,
     )
+    is_marked = not app.timeline.overtaken_by(index, app.dig, strata).is_empty()
+    if is_marked { frame.append("!", look.alarm) } else { frame.append(" ", style) }
     frame.append(" ", look.plain)
     frame.append(look.pattern(layer.material, 0, 0, 6), look.earth(layer))
     if entry.date is some(date) {
@@ -74,4 +76,9 @@ pub fn draw(edit frame: Frame, app: App, selected: Size) {
   frame.put(0, detail_top, "─".repeat(frame.columns), look.faint)
   frame.put(2, detail_top, " {selected + 1} of {entries.size} ", look.faint)
   notebook.draw_evidence(edit frame, detail_top + 1, app, entries[selected].context)
+  overtaken = app.timeline.overtaken_by(selected, app.dig, strata)
+  if not overtaken.is_empty() {
+    note = "Must follow {overtaken.map(entry => app.dig.label(entry.context)).join(", ")}."
+    frame.put(5, detail_top + detail_rows - 1, tui.truncate(note, frame.columns - 5), look.bad)
+  }
 }

@@ -1,0 +1,109 @@
+// The marks on a timeline that's out of order.
+import random { Rng }
+import ./app { App }
+import ./model { Model }
+import ./sample_dig { on, three_trenches, toggle }
+import ./score
+import ./timeline { Entry }
+import ./town { Kind }
+import ./view { play }
+
+fn six_entries() -> App {
+  var app = three_trenches()
+  for (label, kind) in [("C3", 2), ("B7", 1), ("A8", 1), ("B8", 5), ("A9", 4), ("B9", 4)] {
+    _ = on(edit app, label, "a{kind}")
+  }
+
+  app
+}
+
+// Goes down the timeline, and returns each entry's label, with any mark and what it must follow.
+fn rows(app: App) -> List<Text> {
+  var reading = App { ..app, screen: :timeline(0) }
+  List.filled_by(app.timeline.entries.size, index => {
+    screen = play(edit reading, if index == 0 { "" } else { "j" })
+    line = screen.lines()[3 + index]
+    note = screen.lines().first_where(other => other.contains("Must follow")) else ""
+    "{line[34..35]}{line[30..33]}{note.trim()}".trim()
+  })
+}
+
+test "an entry is marked if it's listed before one whose layer is under its own" {
+  var app = six_entries()
+  expect rows(app) == ["C3", "B7", "!A8 Must follow A9.", "!B8 Must follow B9.", "A9", "B9"]
+
+  for chosen in ["B6", "C5"] { _ = toggle(edit app, "A6", chosen) }
+  expect rows(app)[..3] == ["!C3 Must follow B7, A8, B8, A9, B9.", "B7", "!A8 Must follow A9."]
+
+  // Its notes leave out those that it does follow.
+  _ = on(edit app, "C3", "vJJ")
+  expect rows(app)[2] == "!C3 Must follow B8, A9, B9."
+  expect play(edit app, "Sy").contains("POINTS OUT OF")
+}
+
+test "a pottery that's named from ash needn't follow anything" {
+  var app = six_entries()
+  _ = on(edit app, "B8", "a3")
+  _ = on(edit app, "A8", "a3")
+  expect rows(app) == ["C3", "B7", "!A8 Must follow A9.", "B8", "A9", "B9"]
+}
+
+test "while there's a loop, the order ignores all matches" {
+  var app = six_entries()
+  unmatched = rows(app)
+  for (label, chosen) in [("A6", "B6"), ("A6", "C5"), ("A10", "B3")] {
+    _ = toggle(edit app, label, chosen)
+  }
+
+  expect rows(app) == unmatched
+}
+
+// Names about half of the layers at random, in any order, and dates some of them.
+fn random_timeline(seed: Int) -> App {
+  var app = model.random_dig(seed), rng = random.new(seed)
+  model.match_carelessly(edit app, edit rng, mistakes: seed % 3)
+  contexts = app.dig.contexts()
+  for context in rng.sample(contexts, contexts.size / 2) {
+    app.name_event(context, Kind.all[rng.below(Kind.all.size)])
+    if rng.below(2) == 0 { _ = play(edit app, "lL") }
+  }
+
+  app
+}
+
+test "the marks agree with the model" {
+  app = random_timeline(each(0..20))
+  (strata, expected) = (app.strata(), Model.new(app))
+  entries = app.timeline.entries
+  for index, entry in entries {
+    expect app.timeline.overtaken_by(index, app.dig, strata)
+      == entries[index..].filter(other => expected.must_follow(app.dig, entry, other))
+  }
+}
+
+// Lists a right entry for every layer that's evidence of something, in the events' true order. The
+// entries for one event are in any order.
+fn true_entries(app: App, edit rng: Rng) -> List<Entry> {
+  var contexts = app.dig.contexts()
+  rng.shuffle(edit contexts)
+  dated = contexts.filter_map(context => {
+    fact = try score.shown_by(app.dig.town, context)
+    (fact.year, Entry { context, kind: fact.kind })
+  })
+
+  dated.sorted_by(((year, _)) => year).map(((_, entry)) => entry)
+}
+
+test "if the matches are right, rightly named events in their true order are never marked" {
+  set_time_limit(120s)
+  for seed in 0..200 {
+    var app = model.random_dig(seed), rng = random.new(seed)
+    model.match_rightly(edit app, edit rng, odds: 1 + seed % 4)
+    for entry in true_entries(app, edit rng) { _ = app.timeline.name(entry.context, entry.kind) }
+    strata = app.strata()
+    expect strata.looped is none and app.timeline.entries.size > 0
+    for index in 0..app.timeline.entries.size {
+      expect app.timeline.overtaken_by(index, app.dig, strata) == []
+    }
+  }
+}
