@@ -110,6 +110,7 @@ fn on_timeline(edit app: App, key: Key, selected: Size) {
     :char('+') | :char('=') => app.widen_date(selected, 1)
     :char('u') => app.timeline.set_date(selected, none)
     :char('o') => app.sort_timeline(selected)
+    :char('w') => app.reorder_timeline(selected)
     :char('c') => app.screen = :naming(entry.context)
     :char('r') | :delete => app.remove_entry(selected)
     :enter => app.visit_entry(selected)

@@ -57,6 +57,12 @@ pub fn App.sort_timeline(edit self, index: Size) {
   @screen = :timeline(@timeline.position(context) else panic("sorting loses nothing"))
 }
 
+pub fn App.reorder_timeline(edit self, index: Size) {
+  context = @timeline.entries[index].context
+  @timeline.reorder(@dig, @strata())
+  @screen = :timeline(@timeline.position(context) else panic("reordering loses nothing"))
+}
+
 // Where a date starts out: at the lab's result, or else in the middle of the newest find's years.
 fn App.suggested_date(self, context: Context) -> Date {
   year = if @dig.lab_report(context) is :dated(reading) {

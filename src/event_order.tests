@@ -1,8 +1,8 @@
-// The marks on a timeline that's out of order.
+// The marks on a timeline that's out of order, and the key that mends it.
 import random { Rng }
 import ./app { App }
 import ./model { Model }
-import ./sample_dig { on, three_trenches, toggle }
+import ./sample_dig { listed, on, three_trenches, toggle }
 import ./score
 import ./timeline { Entry }
 import ./town { Kind }
@@ -58,6 +58,19 @@ test "while there's a loop, the order ignores all matches" {
   expect rows(app) == unmatched
 }
 
+test "w puts the entries in an order that the layers allow, and keeps the same one selected" {
+  var app = six_entries()
+  for chosen in ["B6", "C5"] { _ = toggle(edit app, "A6", chosen) }
+  marked = on(edit app, "B8", "v")
+  expect marked.contains("4 of 6") and marked.contains("Press w")
+
+  screen = play(edit app, "w")
+  expect screen.contains("5 of 6") and not screen.contains("!")
+  expect rows(app) == ["B7", "A9", "A8", "B9", "B8", "C3"]
+  expect play(edit app, "Sy").contains("Events +60   Order +44")
+  expect listed(on(edit app, "A6", "m")) == ["✓ B6", "✓ C5"]
+}
+
 // Names about half of the layers at random, in any order, and dates some of them.
 fn random_timeline(seed: Int) -> App {
   var app = model.random_dig(seed), rng = random.new(seed)
@@ -79,6 +92,25 @@ test "the marks agree with the model" {
     expect app.timeline.overtaken_by(index, app.dig, strata)
       == entries[index..].filter(other => expected.must_follow(app.dig, entry, other))
   }
+}
+
+test "w agrees with the model, leaves no mark, and has nothing to do a second time" {
+  var app = random_timeline(each(0..20))
+  expected = Model.new(app)
+  selected = app.timeline.entries.size / 3
+  entry = app.timeline.entries[selected]
+  var left = copy app.timeline.entries, taken = List<Entry>()
+  while left.first_where(one => not left.any(other => expected.must_follow(app.dig, one, other)))
+      is some(next) {
+    taken.push(next)
+    left = left.filter(other => other != next)
+  }
+
+  app.screen = :timeline(selected)
+  screen = play(edit app, "w")
+  expect left.is_empty() and app.timeline.entries == taken and not screen.contains("!")
+  expect app.screen is :timeline(index) and taken[index] == entry
+  expect play(edit app, "w") == screen and app.timeline.entries == taken
 }
 
 // Lists a right entry for every layer that's evidence of something, in the events' true order. The

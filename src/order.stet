@@ -16,3 +16,22 @@ fn Entry.must_follow(self, other: Entry, dig: Dig, strata: Strata) -> Bool {
 pub fn Timeline.overtaken_by(self, index: Size, dig: Dig, strata: Strata) -> List<Entry> {
   @entries[index + 1..].filter(later => @entries[index].must_follow(later, dig, strata))
 }
+
+pub fn Timeline.has_marks(self, dig: Dig, strata: Strata) -> Bool {
+  for index in 0..@entries.size {
+    if not @overtaken_by(index, dig, strata).is_empty() { return true }
+  }
+
+  false
+}
+
+// Repeatedly takes the first remaining entry that needn't follow any remaining one.
+pub fn Timeline.reorder(edit self, dig: Dig, strata: Strata) {
+  var remaining = replace(edit @entries, [])
+  while not remaining.is_empty() {
+    next = remaining.find_where(
+      entry => remaining.all(other => not entry.must_follow(other, dig, strata))
+    ) else panic("no layer is under itself, since matches that make a loop are ignored")
+    @entries.push(remaining.remove(next))
+  }
+}

@@ -345,7 +345,7 @@ test "the handbook opens over any screen, and lists this town's rulers" {
 pub const moves: List<Text> = [
   "h", "j", "k", "l", "hhhhh", "kkkkk", "lllll", "jjjjj", "\t", "\r", "\x1b[3~", "t", "tlll\r",
   "tjjj\r", "d", "DDDDDD", " ", "n", "x", "s", "ey", "a", "a1", "a4v", "a5lv", "a0", "v", "K", "J",
-  "H", "L", "+", "-", "u", "o", "c", "r", "S", "?", "é", "m", "m\r", "mj\rm",
+  "H", "L", "+", "-", "u", "o", "c", "r", "S", "?", "é", "m", "m\r", "mj\rm", "w",
 ]
 
 // Starts a long trench, and spends all but `funds` on small ones along the north of the site.

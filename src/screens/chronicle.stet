@@ -49,6 +49,10 @@ pub fn draw(edit frame: Frame, app: App, selected: Size) {
     return
   }
 
+  if app.timeline.has_marks(app.dig, strata) {
+    frame.put(0, 2, "! is out of order. Press w to mend that.", look.faint)
+  }
+
   look.year_scale(edit frame, scale_left, 2)
   detail_top = frame.rows - 2 - detail_rows
   for row, index in look.window(entries.size, selected, detail_top - list_top) {
