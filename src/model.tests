@@ -104,3 +104,25 @@ pub fn Model.must_follow(self, dig: Dig, entry: Entry, other: Entry) -> Bool {
     else => @under.has((other.context, entry.context))
   }
 }
+
+// Returns the first year and the last.
+pub fn Model.years(self, dig: Dig, context: Context) -> (Int, Int)? {
+  if ["natural gravel", "topsoil"].has(dig.layer(context).name()) { return none }
+  below = @matches.group(context) + dig.contexts().filter(other => @under.has((other, context)))
+  above = @matches.group(context) + dig.contexts().filter(other => @under.has((context, other)))
+
+  var firsts: List<Int> = [0], lasts: List<Int> = [600]
+  for other in below {
+    if dig.lab_report(other) is :dated(year) { firsts.push(year - 30) }
+    for (find, spot) in dig.finds(other) {
+      style = dig.town.finds[find].style else continue
+      if dig.seen(spot)?.is_burrowed == false { firsts.push(style.from) }
+    }
+  }
+
+  for other in above.filter(other => dig.layer(other).material != :ash) {
+    if dig.lab_report(other) is :dated(year) { lasts.push(year + 30) }
+  }
+
+  (try firsts.max(), try lasts.min())
+}

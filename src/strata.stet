@@ -37,6 +37,8 @@ fn follow_walls(dig: Dig, matches: Matches) -> Strata {
   Strata { heads, under }
 }
 
+pub fn Strata.is_same(self, one: Context, other: Context) -> Bool { @heads[one] == @heads[other] }
+
 pub fn Strata.is_under(self, lower: Context, upper: Context) -> Bool {
   @under[@heads[upper]].has(@heads[lower])
 }

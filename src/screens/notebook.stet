@@ -4,6 +4,7 @@ import /src/app { App }
 import /src/dig { Context, Dig, lab_margin, sample_cost }
 import /src/strata { Strata }
 import /src/timeline
+import /src/years
 import ./look
 import ./plan
 
@@ -14,39 +15,43 @@ pub fn draw(edit frame: Frame, app: App) {
     return
   }
 
-  layer = app.dig.layer(context)
-  draw_name(edit frame, top, app.dig, context)
-  var row = look.paragraph(edit frame, 0, top + 1, width, layer.material.texture)
+  // In a small window, the longest notes need the blank row above them too.
+  rows = site_notes(app, context, width).flat_map(((note, style)) => look.wrap(note, width, style))
+  name_row = min(top, frame.rows - 3 - rows.size)
+  draw_name(edit frame, name_row, app.dig, context)
+  for index, runs in rows { frame.put_row(0, name_row + 1 + index, runs) }
+}
+
+fn site_notes(app: App, context: Context, width: Size) -> List<(Text, Style)> {
+  var notes: List<(Text, Style)> = [(app.dig.layer(context).material.texture, look.plain)]
   if app.dig.seen(app.cursor) is some(spit) and spit.is_burrowed {
-    row = look.paragraph(edit frame, 0, row, width, "A burrow runs through it here.")
+    notes.push(("A burrow runs through it here.", look.plain))
   }
 
-  row = look.paragraph(edit frame, 0, row, width, finds_note(app.dig, context), look.evidence)
-  row = look.paragraph(edit frame, 0, row, width, lab_note(app.dig, context), look.evidence)
+  notes.push((finds_note(app.dig, context), look.evidence))
+  notes.push((lab_note(app.dig, context), look.evidence))
+  if years_note(app.dig, app.strata(), context) is some(note) { notes.push(note) }
   if matches_note(app, context) is some(note) {
-    frame.put(0, row, tui.truncate(note, width), look.plain)
-    row += 1
+    notes.push((tui.truncate(note, width), look.plain))
   }
 
   if app.entry_for(context) is some(index) {
     entry = app.timeline.entries[index]
-    frame.put(
-      0,
-      row,
-      "Timeline: {entry.kind.label}, {timeline.date_text(entry.date)}",
-      look.heading,
-    )
+    notes.push(("Timeline: {entry.kind.label}, {timeline.date_text(entry.date)}", look.heading))
   }
+
+  notes
 }
 
 pub const evidence_rows = 4
 
 // The same notes, laid out across the whole screen.
-pub fn draw_evidence(edit frame: Frame, row: Int, app: App, context: Context) {
+pub fn draw_evidence(edit frame: Frame, row: Int, app: App, strata: Strata, context: Context) {
   width = frame.columns - 5
   draw_name(edit frame, row, app.dig, context)
   frame.append("  {finds_note(app.dig, context)}", look.evidence)
   frame.put(5, row + 1, lab_note(app.dig, context), look.evidence)
+  if years_note(app.dig, strata, context) is some((note, style)) { frame.append("  {note}", style) }
   frame.put(5, row + 2, tui.truncate(neighbors_note(app.dig, context), width), look.plain)
   if matches_note(app, context) is some(note) {
     frame.put(5, row + 3, tui.truncate(note, width), look.plain)
@@ -64,6 +69,12 @@ fn draw_name(edit frame: Frame, row: Int, dig: Dig, context: Context) {
   frame.put(0, row, look.pattern(layer.material, 0, 0, 4), look.earth(layer))
   frame.append(" {dig.label(context)} ", look.heading)
   frame.append(layer.name(), Style { bold: true })
+}
+
+fn years_note(dig: Dig, strata: Strata, context: Context) -> (Text, Style)? {
+  span = try years.of_layer(dig, strata, context)
+  if span.is_contradictory() { return ("The dates contradict your matches.", look.bad) }
+  ("Laid between {span.first} and {span.last}.", look.evidence)
 }
 
 fn matches_note(app: App, context: Context) -> Text? {

@@ -1,0 +1,122 @@
+import random
+import ./app { App }
+import ./model { Model }
+import ./sample_dig { on, three_trenches, toggle }
+import ./view { play }
+
+// Returns the line about a layer's years, from the notes on the site.
+fn line_for(edit app: App, label: Str) -> Text {
+  notes = on(edit app, label).lines()[13..22].map(line => "{line.cut('.').0}.")
+  notes.first_where(line => line.starts_with("Laid") or line.starts_with("The dates")) else ""
+}
+
+test "the first year comes from the finds in a layer's group and under it, outside burrows" {
+  var app = three_trenches()
+  expect line_for(edit app, "A6") == "Laid between 144 and 600."
+  _ = toggle(edit app, "A6", "B6")
+  for label in ["A6", "A2"] {
+    expect line_for(edit app, label) == "Laid between 326 and 600."
+  }
+
+  for label in ["A1", "A11"] { expect line_for(edit app, label) == "" }
+
+  expect on(edit app, "A2", "a").contains("Laid between 326 and 600.")
+  expect play(edit app, "9").contains("Laid between 326 and 600.")
+  expect not on(edit app, "A1", "a").contains("Laid")
+}
+
+// Samples A9, B6, B8 and C4, whose results aren't back yet.
+fn sampled() -> App {
+  var app = three_trenches()
+  for label in ["A9", "B6", "B8", "C4"] { _ = on(edit app, label, "s") }
+  app
+}
+
+test "a sample changes no years until it's back" {
+  var app = sampled(), unsampled = three_trenches()
+  for context in app.dig.contexts() {
+    label = app.dig.label(context)
+    expect line_for(edit app, label) == line_for(edit unsampled, label)
+  }
+}
+
+test "lab dates bound the layers around them, but one from ash sets no last year" {
+  var app = sampled()
+  expect play(edit app, "ey").contains("A9 c. 167, B6 c. 369, B8 c. 182, C4 c. 395.")
+  expect line_for(edit app, "A9") == "Laid between 144 and 197."
+  expect line_for(edit app, "B6") == "Laid between 339 and 399."
+  expect line_for(edit app, "C5") == "Laid between 326 and 425."
+  expect line_for(edit app, "B8") == "Laid between 242 and 399."
+
+  for chosen in ["A6", "C5"] { _ = toggle(edit app, "B6", chosen) }
+  for label in ["A6", "B6", "C5"] {
+    expect line_for(edit app, label) == "Laid between 339 and 399."
+  }
+
+  expect line_for(edit app, "A8") == "Laid between 144 and 399."
+
+  for chosen in ["A6", "C5"] { _ = toggle(edit app, "B6", chosen) }
+  expect toggle(edit app, "B3", "A10").contains("= A10")
+  for label in ["A9", "B6"] {
+    expect line_for(edit app, label) == "The dates contradict your matches."
+  }
+}
+
+test "while there's a loop, the years ignore all matches" {
+  var app = three_trenches()
+  _ = toggle(edit app, "A6", "B6")
+  _ = toggle(edit app, "A10", "B3")
+  expect line_for(edit app, "A6") == "Laid between 144 and 600."
+  _ = toggle(edit app, "A10", "B3")
+  expect line_for(edit app, "A6") == "Laid between 326 and 600."
+}
+
+test "the longest notes all fit in a small window" {
+  var app = three_trenches()
+  _ = toggle(edit app, "A6", "B6")
+  _ = on(edit app, "A6", "a7l")
+  lines = on(edit app, "A6").lines().map(line => "{line}")
+  starts = [
+    "stone below?",
+    "A6 pale silt",
+    "Fine and banded",
+    "it.",
+    "A burrow runs",
+    "1 find",
+    "Lab:",
+    "Laid between 326 and 600.",
+    "Matched with B6.",
+    "Timeline: Old stone robbed, 480 ±50",
+  ]
+  for row, start in starts { expect lines[12 + row].contains(start) }
+  expect lines[22] == ""
+}
+
+test "the years agree with the model, with right matches, wrong ones and loops" {
+  var contradictions = 0
+  for seed in 0..40 {
+    var app = model.random_dig(seed), rng = random.new(seed)
+    model.match_carelessly(edit app, edit rng, mistakes: seed % 4)
+    (strata, expected) = (app.strata(), Model.new(app))
+    for context in app.dig.contexts() {
+      years = of_layer(app.dig, strata, context)
+      expect years.map(span => (span.first, span.last)) == expected.years(app.dig, context)
+      if years is some(span) and span.is_contradictory() { contradictions += 1 }
+    }
+  }
+
+  expect contradictions > 0
+}
+
+test "if the matches are right, every layer was laid within its years" {
+  set_time_limit(120s)
+  for seed in 0..200 {
+    var app = model.random_dig(seed), rng = random.new(seed)
+    model.match_rightly(edit app, edit rng, odds: 1 + seed % 4)
+    strata = app.strata()
+    for context in app.dig.contexts() {
+      years = of_layer(app.dig, strata, context) else continue
+      expect years.first <= app.dig.town.events[app.dig.layer(context).laid_by].year <= years.last
+    }
+  }
+}
