@@ -64,6 +64,7 @@ pub fn App.reorder_timeline(edit self, index: Size) {
 }
 
 // Where a date starts out: at the lab's result, or else in the middle of the newest find's years.
+// From there it moves to the nearest year that the layer could have been laid in.
 fn App.suggested_date(self, context: Context) -> Date {
   year = if @dig.lab_report(context) is :dated(reading) {
     reading
@@ -73,7 +74,12 @@ fn App.suggested_date(self, context: Context) -> Date {
     first_guess
   }
 
-  Date { year: on_scale(year / 5 * 5), margin: :loose }
+  var start = on_scale(year / 5 * 5)
+  if years.of_layer(@dig, @strata(), context) is some(span) and not span.is_contradictory() {
+    start = span.nearest(start)
+  }
+
+  Date { year: start, margin: :loose }
 }
 
 fn on_scale(year: Int) -> GuessedYear { year.clamp(0, culture.last_year) }

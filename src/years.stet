@@ -8,6 +8,12 @@ pub data Years { first: Year, last: Year }
 
 pub fn Years.is_contradictory(self) -> Bool { @first > @last }
 
+pub fn Years.nearest(self, year: Year) -> Year {
+  require not @is_contradictory()
+
+  year.clamp(@first, @last)
+}
+
 // Gravel and topsoil have none, since they're from before and after the town.
 pub fn of_layer(dig: Dig, strata: Strata, context: Context) -> Years? {
   if dig.layer(context).material is :gravel | :turf { return none }

@@ -71,6 +71,27 @@ test "while there's a loop, the years ignore all matches" {
   expect line_for(edit app, "A6") == "Laid between 326 and 600."
 }
 
+test "a new date moves up to the first of its layer's years" {
+  var app = three_trenches()
+  _ = toggle(edit app, "A6", "B6")
+  expect on(edit app, "A2", "a9" + each("\x1b[C", "H", "+")).contains("Town deserted    326 ±50")
+
+  // A date that's been set goes where it's put.
+  expect play(edit app, "H").contains("276 ±50")
+}
+
+test "a new date moves down to the last, and stays put if it's inside them or there are none" {
+  var app = sampled()
+  _ = play(edit app, "ey")
+  expect line_for(edit app, "A10") == "Laid between 0 and 197."
+  expect on(edit app, "A10", "a4l").contains("197 ±50   A10")
+  expect on(edit app, "A9", "a4l").contains("165 ±50   A9")
+  expect on(edit app, "A11", "a4l").contains("300 ±50   A11")
+
+  _ = toggle(edit app, "B3", "A10")
+  expect on(edit app, "B6", "a4l").contains("365 ±50   B6")
+}
+
 test "the longest notes all fit in a small window" {
   var app = three_trenches()
   _ = toggle(edit app, "A6", "B6")
