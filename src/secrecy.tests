@@ -6,6 +6,7 @@ import extra/tui { Frame, Key }
 import ./app { App, Page, Screen }
 import ./dig { Context }
 import ./disguise { Disguise }
+import ./sample_dig
 import ./site
 import ./view
 
@@ -216,6 +217,29 @@ test "no clue or lab report tells which of any two layers is older, unless the w
     waiting.type_keys("ey")
     expect waiting.app.notice.contains("From the lab")
   }
+}
+
+fn Player.type_on(edit self, label: Str, keys: Str) {
+  _ = sample_dig.on(edit @app, label)
+  @type_keys(keys)
+}
+
+// No layer of the disguise is in two trenches, so there even the right matches are wrong.
+test "a wrong match is treated just like a right one" {
+  set_time_limit(120s)
+  app = sample_dig.three_trenches()
+  var player = Player { app, size: sizes[0], disguise: Disguise.new(app.dig) }
+  for label in ["C4", "B8", "A9", "B9"] { player.type_on(label, "sa4") }
+  player.type_on("B6", "seym\rj\r")
+  player.type_on("A1", "m\rj\r")
+
+  // B3 is really A3. With A10 it makes a loop, or once B6 is unmatched, contradicts the dates.
+  (keys, is_b6_unmatched) = each(("m\r", false), ("mj\r", false), ("mj\r", true))
+  player.type_on("B3", keys)
+  if is_b6_unmatched { player.type_on("A6", "m\r") }
+  expect (player.app.strata().looped is not none) == (keys == "mj\r" and not is_b6_unmatched)
+  for label in ["A2", "A6", "A8", "A10", "B3", "B6", "C5"] { player.type_on(label, "m\x1ba1lv") }
+  player.type_keys("v" + "k".repeat(9) + "j".repeat(9) + "w" + "k".repeat(9))
 }
 
 test "the disguise does show once the timeline is in" {
