@@ -21,6 +21,7 @@ pub table Page | title: Str {
   dating       | "Dating"
   styles       | "Rulers and styles"
   scoring      | "Scoring"
+  matching     | "Matching"
 }
 
 pub type Screen =

@@ -112,7 +112,7 @@ test "no screen gives away the hidden history" {
   // The last results come back, and each entry is looked at and dated again.
   player.type_keys("eyv" + "k".repeat(player.app.timeline.entries.size))
   for _ in 0..player.app.timeline.entries.size { player.type_keys("u+j") }
-  player.type_keys("woc\x1bSn\r?lllll?ey")
+  player.type_keys("woc\x1bSn\r?llllll?ey")
 
   expect player.shown.size == screen_count and player.app.dig.is_over()
   expect player.app.timeline.entries.size >= 8 and not player.app.matches.groups.is_empty()

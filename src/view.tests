@@ -341,6 +341,17 @@ test "the handbook opens over any screen, and lists this town's rulers" {
   expect play(edit app, "l?") == before
 }
 
+test "the handbook explains matches, order, loops and years, and has room to finish" {
+  var app = App.new(4)
+  keys = play(edit app, "?")
+  expect keys.contains("Match this layer") and keys.contains("reorder the entries")
+  expect keys.contains("marks in the grass.")
+  dating = play(edit app, "ll").lines()[..22].join(" ")
+  expect dating.contains("A layer's notes give its years.") and dating.contains("your matches.")
+  matching = play(edit app, "lll").lines()[..22].join(" ")
+  for words in ["MATCHES", "ORDER", "LOOPS", "ignore them all."] { expect matching.contains(words) }
+}
+
 // Single keys, and runs of them that get random play as far as the deeper screens.
 pub const moves: List<Text> = [
   "h", "j", "k", "l", "hhhhh", "kkkkk", "lllll", "jjjjj", "\t", "\r", "\x1b[3~", "t", "tlll\r",

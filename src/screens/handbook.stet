@@ -35,6 +35,7 @@ pub fn draw(edit frame: Frame, app: App, page: Page) {
     :dating => draw_paragraphs(edit frame, 1, 78, dating_advice())
     :styles => draw_styles(edit frame, app)
     :scoring => draw_paragraphs(edit frame, 1, 78, scoring_rules())
+    :matching => draw_paragraphs(edit frame, 1, 78, matching_rules())
   }
 }
 
@@ -52,8 +53,10 @@ fn draw_keys(edit frame: Frame) {
     ("x", "Examine this layer's finds. That's free."),
     ("s", "Send a sample of this layer to the lab: {dig.sample_cost} crowns."),
     ("e", "End the season. The lab reports, and unspent money is lost."),
+    ("m", "Match this layer with those like it in other trenches."),
     ("a", "Add the event that left this layer to your timeline."),
     ("v", "View the timeline, to order it, date it and submit it."),
+    ("w", "In the timeline, reorder the entries to agree with the layers."),
     ("Enter", "In the timeline, go back to the entry's layer."),
     ("q", "Quit. The dig reopens just as you left it."),
   ]
@@ -108,6 +111,7 @@ fn dating_advice() -> List<Text> {
     "A layer can't be older than the newest find in it. Old finds prove little: heirlooms are kept for generations, and diggers, floods and stone robbers all bring old things up.",
     "The one exception is a burrow, which can take a young find down.",
     "The lab is within {dig.lab_margin} years, and is usually closer. But it dates the seeds or the wood, and a fire's charcoal is as old as the roof that burned.",
+    "A layer's notes give its years. The first is the latest of each find's first year and each lab date less {dig.lab_margin}, from its group and all layers under it, leaving out finds in a burrowed spit. The last is the earliest lab date plus {dig.lab_margin}, from its group and all layers over it, leaving out ash. A new date starts within them. If they cross, the dates contradict your matches.",
   ]
 }
 
@@ -133,5 +137,14 @@ fn scoring_rules() -> List<Text> {
     "ORDER  Each of those is paired with each of the others. Its share is {score.order_points} × (pairs the right way round − pairs the wrong way round) ÷ the number of others, or nothing if that's negative. The shares are added, and the sum is rounded down. One event alone earns nothing. It goes by the order of your list, and ignores your dates.",
     "DATES  You choose each margin: {margins}. A date that misses costs {score.missed_date_penalty}, and no date costs nothing.",
     "MISTAKES  -{score.wrong_penalty} for an entry that names the wrong event, or a layer that's no event. -{score.repeat_penalty} for listing an event again, from another layer or trench.",
+  ]
+}
+
+fn matching_rules() -> List<Text> {
+  [
+    "MATCHES  m lists the layers of the same name in other trenches. Enter joins the chosen layer's group to this one's, or takes that layer out of it. A group has at most one layer from each trench, and shares one timeline entry. Matches are free, and never affect the score. Once you submit they're fixed, and the list shows ✓ if a matched layer is really this one, or else ✗.",
+    "ORDER  One layer is under another if a dug square shows it lower, or a chain of such steps and matches does. An entry must follow every entry whose layer is under its own. But one on rubble, or a pottery named from ash, needn't follow any, since the building is older than that layer.",
+    "The timeline marks with ! each entry that's listed before one that it must follow. w mends that, by repeatedly taking the first remaining entry that needn't follow any remaining one. Matches narrow the years too: see Dating.",
+    "LOOPS  If your matches put a layer under itself, one of them is wrong. Until you mend that, order and years ignore them all.",
   ]
 }
