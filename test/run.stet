@@ -14,8 +14,9 @@ fn wait_for(terminal: net.Conn, edit screen: tui.Pane, text: Str) {
 }
 
 // Starts the game, types the keys, waits for the text, and quits.
-fn sitting(keys: Str, expected: Str) {
+fn sitting(keys: Str, expected: Str, is_second_dig: Bool = false) {
   program = settings.program("PROGRAM") else panic("PROGRAM isn't set")
+  command: exec.Command = if is_second_dig { "{program} second" } else { program }
   options = exec.Start {
     input: :terminal,
     output: :terminal,
@@ -24,7 +25,7 @@ fn sitting(keys: Str, expected: Str) {
     input_permit: exec.any_input(),
   }
 
-  :started(child) = exec.start(program, options) else panic("it didn't start")
+  :started(child) = exec.start(command, options) else panic("it didn't start")
   terminal = Exec.stream(child, :input) else panic("it has no terminal")
   var screen = tui.Pane.new(80, 24, 0)
   wait_for(terminal, edit screen, "The lost town of")
@@ -46,4 +47,13 @@ fn main() {
   sitting("\t" + "hk".repeat(18) + (row + row + "ey").repeat(3), "Writing up")
   sitting("vSy", "POINTS OUT OF")
   sitting("r" + "l".repeat(150), "Year 1400")
+
+  // This spends all the grants on deep trenches of one square. It matches every topsoil,
+  // names every layer, lists each trench's from the top down, and has w turn them round.
+  season = ("t\r" + "d".repeat(16) + "\tl").repeat(7) + "h".repeat(7) + "jey"
+  sitting("h".repeat(9) + season.repeat(4), "Writing up", is_second_dig: true)
+  sitting("n\t" + "k".repeat(16) + "m" + "\rj".repeat(27), "27 of 27", is_second_dig: true)
+  trench = "k".repeat(16) + "a4vj".repeat(16) + "n"
+  sitting("m" + trench.repeat(28) + "v", "Press w", is_second_dig: true)
+  sitting("wSy", "POINTS OUT OF", is_second_dig: true)
 }
