@@ -8,16 +8,39 @@ fn Entry.is_older_than_its_layer(self, dig: Dig) -> Bool {
   material == :rubble or (material == :ash and @kind == :pottery)
 }
 
+spec fn Entry.belongs_after(self, other: Entry, dig: Dig, strata: Strata) -> Bool {
+  layer = dig.town.layers.get(@context.layer) else return false
+  strata.puts_under(other.context, @context)
+    and layer.material != :rubble
+    and not (@kind == :pottery and layer.material == :ash)
+}
+
+// Whether no entry is listed before one that it must follow.
+spec fn is_unmarked(entries: [Entry], dig: Dig, strata: Strata) -> Bool {
+  every later in 0..entries.size {
+    every index in 0..later {
+      not entries[index].belongs_after(entries[later], dig, strata)
+    }
+  }
+}
+
 fn Entry.must_follow(self, other: Entry, dig: Dig, strata: Strata) -> Bool {
+  claim result == @belongs_after(other, dig, strata)
+
   strata.is_under(other.context, @context) and not @is_older_than_its_layer(dig)
 }
 
 // Lists the entries that this one must follow, but is listed before. If there are any, it's marked.
 pub fn Timeline.overtaken_by(self, index: Size, dig: Dig, strata: Strata) -> List<Entry> {
+  claim result
+    == @entries[index + 1..].filter(later => @entries[index].belongs_after(later, dig, strata))
+
   @entries[index + 1..].filter(later => @entries[index].must_follow(later, dig, strata))
 }
 
 pub fn Timeline.has_marks(self, dig: Dig, strata: Strata) -> Bool {
+  claim result == not is_unmarked(@entries, dig, strata)
+
   for index in 0..@entries.size {
     if not @overtaken_by(index, dig, strata).is_empty() { return true }
   }
@@ -27,8 +50,27 @@ pub fn Timeline.has_marks(self, dig: Dig, strata: Strata) -> Bool {
 
 // Repeatedly takes the first remaining entry that needn't follow any remaining one.
 pub fn Timeline.reorder(edit self, dig: Dig, strata: Strata) {
+  claim is_unmarked(@entries, dig, strata)
+  claim is_permutation(@entries, old @entries)
+  claim if is_unmarked(old @entries, dig, strata) { @entries == old @entries }
+
+  spec listed = @entries
+  spec is_settled = is_unmarked(listed, dig, strata)
+    and every entry in listed { not entry.belongs_after(entry, dig, strata) }
   var remaining = replace(edit @entries, [])
   while not remaining.is_empty() {
+    invariant is_unmarked(@entries, dig, strata)
+    invariant every taken in @entries {
+      not taken.belongs_after(taken, dig, strata)
+        and every other in remaining { not taken.belongs_after(other, dig, strata) }
+    }
+
+    invariant every entry: Entry {
+      @entries.count_of(entry) + remaining.count_of(entry) == listed.count_of(entry)
+    }
+
+    invariant if is_settled { @entries + remaining == listed }
+
     next = remaining.find_where(
       entry => remaining.all(other => not entry.must_follow(other, dig, strata))
     ) else panic("no layer is under itself, since matches that make a loop are ignored")

@@ -40,5 +40,14 @@ fn follow_walls(dig: Dig, matches: Matches) -> Strata {
 pub fn Strata.is_same(self, one: Context, other: Context) -> Bool { @heads[one] == @heads[other] }
 
 pub fn Strata.is_under(self, lower: Context, upper: Context) -> Bool {
+  claim result == @puts_under(lower, upper)
+
   @under[@heads[upper]].has(@heads[lower])
+}
+
+pub spec fn Strata.puts_under(self, lower: Context, upper: Context) -> Bool {
+  @heads.get(lower) is some(low)
+    and @heads.get(upper) is some(high)
+    and @under.get(high) is some(below)
+    and below.has(low)
 }
