@@ -232,6 +232,10 @@ pub fn Dig.highest_squares(self, trench: TrenchId) -> List<Square> {
 
 // Lists the spits of a context that have been dug so far.
 pub fn Dig.spots(self, context: Context) -> List<Spot> {
+  claim every spot in result {
+    @town.ground.spits(spot.square).get(spot.level)?.layer == context.layer
+  }
+
   var spots = List<Spot>()
   for square in @trenches[context.trench].area.squares() {
     for level in reverse @floor(square)..@town.ground.height(square) {
@@ -278,11 +282,15 @@ pub fn Dig.all_finds(self) -> Map<FindId, Context> {
 
 // Lists the contexts that have been seen just above this one, or with -1 just below it.
 pub fn Dig.neighbors(self, context: Context, up: Int) -> List<Context> {
+  claim if up == -1 {
+    every lower in result { lower.layer < context.layer }
+  }
+
   var neighbors = List<Context>()
   for spot in @spots(context) {
     level = Size.of(spot.level + up) else continue
     other = @context_at(Spot { ..spot, level }) else continue
-    if other != context { neighbors.push_unique(other) }
+    if other.layer != context.layer { neighbors.push_unique(other) }
   }
 
   neighbors

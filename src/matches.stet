@@ -10,8 +10,21 @@ pub Matches is Bytes
 
 pub fn Matches.new() -> Matches { Matches {} }
 
+// Whether each group really is one layer.
+pub spec fn Matches.are_right(self) -> Bool {
+  every group in @groups {
+    every one in group {
+      every other in group { one.layer == other.layer }
+    }
+  }
+}
+
 // Lists a layer and all those that it's matched with.
 pub fn Matches.group(self, context: Context) -> List<Context> {
+  claim if @are_right() {
+    every member in result { member.layer == context.layer }
+  }
+
   @groups.first_where(group => group.has(context)) else [context]
 }
 
