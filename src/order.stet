@@ -77,3 +77,21 @@ pub fn Timeline.reorder(edit self, dig: Dig, strata: Strata) {
     @entries.push(remaining.remove(next))
   }
 }
+
+// With right matches, rightly named events in their true order are never marked. `events` has the
+// one that each entry names.
+pub proof fn the_truth_is_never_marked(
+  entries: [Entry],
+  events: [EventId],
+  dig: Dig,
+  strata: Strata,
+) {
+  require strata.is_true(), dig.town.has_true_layers(), dig.town.has_layers_in_order()
+  require events.size == entries.size
+  require every at, entry in entries { score.names(dig.town, entry, events[at]) }
+  require every later in 0..events.size {
+    every earlier in 0..later { events[earlier] < events[later] }
+  }
+
+  claim is_unmarked(entries, dig, strata)
+}

@@ -184,7 +184,7 @@ spec fn is_true_of(town: Town, fact: Fact) -> Bool {
 }
 
 // Whether the entry cites a layer from that event, and says what kind of event it was.
-spec fn names(town: Town, entry: Entry, event: EventId) -> Bool {
+pub spec fn names(town: Town, entry: Entry, event: EventId) -> Bool {
   town.layers.get(entry.context.layer) is some(layer)
     and layer.evidence_of == event
     and town.events.get(event) is some(real)

@@ -5,8 +5,9 @@ part order
 import bytes { Bytes }
 import ./culture { Year }
 import ./dig { Context, Dig }
+import ./score
 import ./strata { Strata }
-import ./town { Kind }
+import ./town { EventId, Kind }
 
 // How far out a date may be. A bolder one earns more if it's right.
 pub table Margin | years: Int | points: Int {

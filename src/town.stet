@@ -130,6 +130,21 @@ pub spec fn Town.has_true_layers(self) -> Bool {
   every layer in @layers { is_true_layer(layer, @events) }
 }
 
+pub spec fn Town.year_laid(self, layer: LayerId) -> Year {
+  event = @layers.get(layer)?.laid_by else return 0
+  @events.get(event)?.year else 0
+}
+
+// Whether the layers are numbered as they were laid.
+pub spec fn Town.has_layers_in_order(self) -> Bool {
+  every later in 0..@layers.size {
+    every earlier in 0..later {
+      @layers[earlier].laid_by <= @layers[later].laid_by
+        and @year_laid(earlier) <= @year_laid(later)
+    }
+  }
+}
+
 pub fn Town.new(take culture: Culture) -> Town {
   claim result.is_explained()
 
