@@ -33,6 +33,21 @@ test "replaying the events gives the very ground that's dug" {
   expect town.events.map(event => event.year).is_sorted()
 }
 
+// The proofs about a layer's years and the timeline's marks take this for granted.
+test "layers are numbered as they're laid, and no find's style is later, outside a burrow" {
+  town = run(each(0..40))
+  years = town.layers.map(layer => town.events[layer.laid_by].year)
+  expect town.layers.map(layer => layer.laid_by).is_sorted() and years.is_sorted()
+  for id, layer in town.layers {
+    expect layer.material is :gravel | :turf or 0 <= years[id] <= 600
+  }
+
+  for (find, spot) in buried_finds(town) {
+    style = town.finds[find].style else continue
+    expect town.ground.at(spot).is_burrowed or style.from <= years[town.ground.at(spot).layer]
+  }
+}
+
 test "every square runs from natural gravel up to topsoil" {
   town = run(each(0..40))
   for square in site.whole.squares() {
