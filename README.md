@@ -18,9 +18,12 @@ new folder.
    Press `t`, stretch a line, and press Enter to open a trench.
 2. `d` digs one square and `D` the whole trench. Tab switches between the plan and the wall.
 3. On a layer, `x` examines its finds and `s` sends a sample. `e` ends the season, and the lab reports.
-4. `a` adds the event that left a layer to your timeline. `v` opens the timeline, where you order
-   and date the entries, and `S` submits it.
-5. On the score, `r` plays the replay. Afterward, `x` tells the true story of any find.
+4. `m` matches a layer with those like it in other trenches. Its notes say between which years it
+   was laid, going by the walls, the finds, the lab and your matches.
+5. `a` adds the event that left a layer to your timeline. `v` opens the timeline, where you order
+   and date the entries. `!` marks one that the layers put later, `w` mends that, and `S` submits.
+6. On the score, `r` plays the replay. Afterward, `x` tells the true story of any find, and `m` says
+   which matches were right.
 
 You're judged on every event that still has a layer anywhere on the site. Rarely, in about one town
 in 55, the finds that tell such an event's kind are gone, like a house's loom weights. It still counts.
@@ -50,6 +53,20 @@ too large would end. So a total is never wrong because it overflowed, but that i
 - You get the trench that you asked for, or the next spit down and no other. A sample has no date in
   the season that it's sent, and in the next has one within 30 years of its layer's carbon.
 
+**Matches, order and years**
+- Matching joins just the two layers' groups, and unmatching takes out just the one layer. No layer
+  is in two groups, and no group has two layers from one trench.
+- Right matches never put a layer under itself, or under one that was laid before it. That every
+  layer which is under another is found to be is only tested.
+- If your matches are right, each layer was laid within its years, and rightly named events in their
+  true order, each listed once, are never marked. The proofs assume that layers are numbered as they
+  were laid, and for the years, that the layer is from 0 to 600 and that finds and lab dates are as
+  the handbook says. That every dig is like that is only tested.
+- An entry is marked just when it's listed before one whose layer was found to be under its own,
+  unless it's on rubble or is a pottery named from ash.
+- `w` leaves no mark, loses or alters no entry, and leaves an unmarked timeline as it is. That it
+  always finds an order, and that it's the one that the handbook gives, is only tested.
+
 **The score**
 - The events that you can miss, and that add to the possible points, are just those that still have
   a layer in the ground. If every entry cites such a layer, no other event earns anything, and the
@@ -65,7 +82,8 @@ too large would end. So a total is never wrong because it overflowed, but that i
   the full 10 points each, and order never earns less than nothing. The proof takes the right order
   to have no two events in one year, and that no town has such a pair is only tested.
 - No key leads to the score or the replay until you confirm a submission, and no screen works out a
-  find's story before then. After it, no key changes the timeline or the dig.
+  find's story or calls the check on a match before then. After it, no key changes the timeline, the
+  dig or the matches.
 
 **The save**
 - A saved game's bytes read back as the very same game, and those are the bytes that are written.
@@ -81,7 +99,11 @@ checksum. A saved town isn't compared with its history again when it's opened.
 - That the hidden history doesn't show before you submit. On every screen, keys are pressed in the
   real town and in a made-up one that agrees with it only on what you may know, and every cell and
   color has to match. There, each spit's finds were buried in the opposite order, and layers were
-  laid in another order wherever the walls allow it.
+  laid in another order wherever the walls allow it. Every match is wrong there.
+- That what's under what, loops, marks, `w` and years are just as the handbook says, against a slow
+  model on random digs with right and wrong matches.
+- That a group has one entry at most, that matches don't affect the score, where a new date starts,
+  and that a save from before there were matches opens with none.
 - The order of finds in the tray, the wall's marks and the message after digging.
 - That the screens tell the truth: the wall, the replay's wall, a layer's clues, the lab's date, a
   find's story and the score. The same goes for which action each key asks for.
@@ -99,8 +121,10 @@ checksum. A saved town isn't compared with its history again when it's opened.
 | site, ground, culture, town | The grid, the earth, the people's things, and the record of what happened |
 | simulation/ | Makes a town from a seed |
 | dig, timeline, score | The rules of play |
-| app, editor, review | A game in progress, and what the player can do to it |
+| matches, strata, order, years | Matched layers, what's under what, and the order and years that follow |
+| app, editor, matching, review | A game in progress, and what the player can do to it |
 | controls, screens/, view | Keys and drawing |
 | save, dig_file, main | The saved bytes, the file that holds them, and the command |
 | secrecy.tests, disguise.tests | What the screens mustn't give away |
 | honesty.tests, find_order.tests | What they have to get right |
+| model.tests, sample_dig.tests | A slow model of order and years, and a small dig that tests share |
