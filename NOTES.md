@@ -1,7 +1,10 @@
 # Notes
 
 ## Open questions about the spec
-None.
+- Should the years mark an entry on rubble, or a pottery named from ash? The ticket on years and order
+  makes no exception for them. But the building is older than that layer, so marking it would break
+  rule 8. For now they needn't follow any entry, as with the walls, whatever the rubble is named as.
+  Other entries must still follow them.
 
 ## Rules that must always hold
 1. Everything in the ground was put there by something that happened, and the replay ends with the
@@ -18,6 +21,8 @@ None.
 8. If my matches are right, every layer was laid within its years, and rightly named events in their
    true order are never marked.
 9. `w` leaves no mark, loses or alters no entry, and leaves an unmarked timeline as it is.
+10. The years only add marks: an entry that the walls and my matches mark is marked, whatever they say.
+11. The dates that I give my entries have no say in the marks, or in what `w` does.
 
 ## Other rules
 The handbook in the game gives the prices, the points, and the rules for matches, order and years.
@@ -45,7 +50,10 @@ The handbook in the game gives the prices, the points, and the rules for matches
 - A match that would give a group both two layers from one trench and two entries is refused for
   the trench. Matches can be changed after the last season, until I submit. A dig that was saved
   before there were matches opens with none.
-- A marked entry's notes name only the entries that it must follow and is listed before.
+- A marked entry's notes name only the entries that it must follow and is listed before, in the
+  timeline's order. One that's there only because of the years has "(years)" after it.
+- The order goes by the years that the layers' notes give at that moment. Gravel, topsoil and a layer
+  whose dates contradict my matches have none, so only the walls and the matches place them.
 - While my matches put a layer under itself, groups still share their entries. The warning names the
   first matched layer that's under itself, by trench and then number.
 - A new date moves into the years of the layer that its entry cites, even for rubble or kiln ash. It
