@@ -13,7 +13,7 @@ import ./site { Area, Square }
 import ./strata { Strata }
 import ./timeline { Date, GuessedYear, Margin, Timeline }
 import ./town { EventId, Kind }
-import ./years
+import ./years { Dating }
 
 pub table Page | title: Str {
   keys         | "Keys"

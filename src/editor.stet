@@ -75,7 +75,7 @@ fn App.suggested_date(self, context: Context) -> Date {
   }
 
   var start = on_scale(year / 5 * 5)
-  if years.of_layer(@dig, @strata(), context) is some(span) and not span.is_contradictory() {
+  if @dating().of_layer(context) is some(span) and not span.is_contradictory() {
     start = span.nearest(start)
   }
 

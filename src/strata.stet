@@ -4,9 +4,9 @@ import ./matches { Matches }
 
 pub type Strata {
   // Each layer's group goes by its first member, which is its head.
-  heads: Map<Context, Context>,
+  pub readonly heads: Map<Context, Context>,
   // For each head, the heads of all the groups that are under its own.
-  under: Map<Context, Set<Context>>,
+  pub readonly under: Map<Context, Set<Context>>,
   // The first matched layer that the matches put under itself. If there's one, they're all ignored.
   pub readonly looped: Context? = none,
 }
@@ -79,8 +79,6 @@ fn all_under(just_under: Map<Context, List<Context>>, head: Context) -> Set<Cont
 
   reached
 }
-
-pub fn Strata.is_same(self, one: Context, other: Context) -> Bool { @heads[one] == @heads[other] }
 
 pub fn Strata.is_under(self, lower: Context, upper: Context) -> Bool {
   claim result == @puts_under(lower, upper)

@@ -1,8 +1,10 @@
 // The years within which a layer was laid, going by the finds and lab dates in it and around it.
 import ./culture { Year }
 import ./dig { Context, Dig, lab_margin }
+import ./ground { LayerId }
 import ./site { Square }
 import ./strata { Strata }
+import ./town { Town }
 
 // It includes both of its years.
 pub data Years { first: Year, last: Year }
@@ -35,27 +37,72 @@ spec fn has_honest_clues(dig: Dig) -> Bool {
     }
 }
 
-// Gravel and topsoil have none, since they're from before and after the town.
-pub fn of_layer(dig: Dig, strata: Strata, context: Context) -> Years? {
-  spec laid = dig.town.year_laid(context.layer)
-  spec is_sound = strata.is_true()
-    and dig.town.has_layers_in_order()
-    and has_honest_clues(dig)
-    and 0 <= laid <= 600
-  claim (result is none) == (dig.layer(context).material is :gravel | :turf)
-  claim if is_sound and result is some(years) { years.first <= laid <= years.last }
+// The years of every layer that has been dug, as its notes give them.
+pub type Dating { spans: Map<Context, Years?> }
 
-  if dig.layer(context).material is :gravel | :turf { return none }
-  var first = 0, last = culture.last_year
-  for other in dig.contexts() {
-    invariant if is_sound { first <= laid <= last }
+// Whether it was laid within these years. A year off the scale counts as the scale's nearest end.
+spec fn Years.fit(self, town: Town, layer: LayerId) -> Bool {
+  layer < town.layers.size
+    and @first <= max(town.year_laid(layer), 0)
+    and @last >= min(town.year_laid(layer), 600)
+}
 
-    is_same = strata.is_same(other, context)
-    if is_same or strata.is_under(other, context) { first = max(first, earliest(dig, other)) }
-    if is_same or strata.is_under(context, other) { last = min(last, latest(dig, other)) }
+// Whether each layer was laid within its years.
+pub spec fn Dating.is_true(self, town: Town) -> Bool {
+  every context, span in @spans {
+    if span is some(years) { years.fit(town, context.layer) }
+  }
+}
+
+pub fn Dating.new(dig: Dig, strata: Strata) -> Dating {
+  spec is_sound = strata.is_true() and dig.town.has_layers_in_order() and has_honest_clues(dig)
+  claim if is_sound { result.is_true(dig.town) }
+  claim every context, span in result.spans {
+    (span is none) == (dig.town.layers.get(context.layer)?.material is some(:gravel | :turf))
   }
 
-  Years { first, last }
+  // A group's first year holds for all that are over it, and its last for all that are under it.
+  own = own_years(dig, strata)
+  var narrowed = copy own
+  for upper, below in strata.under {
+    var first = own[upper].first
+    last = own[upper].last
+    for lower in below {
+      first = max(first, own[lower].first)
+      edit span = narrowed[lower]
+      span.last = min(span.last, last)
+    }
+
+    narrowed[upper].first = first
+  }
+
+  var spans = Map<Context, Years?>()
+  for context, head in strata.heads {
+    spans[context] = if dig.layer(context).material is :gravel | :turf {
+      none
+    } else {
+      narrowed[head]
+    }
+  }
+
+  Dating { spans }
+}
+
+// Gravel and topsoil have none, since they're from before and after the town.
+pub fn Dating.of_layer(self, context: Context) -> Years? { @spans[context] }
+
+// For each group's head, the years that the group's own finds and samples allow.
+fn own_years(dig: Dig, strata: Strata) -> Map<Context, Years> {
+  var own = Map<Context, Years>()
+  for context, head in strata.heads {
+    span = own.get(head) else Years { first: 0, last: culture.last_year }
+    own[head] = Years {
+      first: max(span.first, earliest(dig, context)),
+      last: min(span.last, latest(dig, context)),
+    }
+  }
+
+  own
 }
 
 // The first year that a layer's own finds and sample allow. A burrow can bring down a later find.

@@ -4,6 +4,7 @@ import /src/app { App }
 import /src/dig { Context }
 import /src/timeline { date_text }
 import /src/town { Kind }
+import /src/years { Dating }
 import ./look
 import ./notebook
 
@@ -26,7 +27,7 @@ pub table sign_of(kind: Kind) -> Str {
 
 pub fn draw_naming(edit frame: Frame, app: App, context: Context) {
   frame.put(0, 1, "WHAT IS {app.dig.label(context)} EVIDENCE OF?", look.heading)
-  notebook.draw_evidence(edit frame, list_top, app, app.strata(), context)
+  notebook.draw_evidence(edit frame, list_top, app, app.dating(), context)
   for index, kind in Kind.all {
     frame.put(2, menu_top + index, "{index + 1}  ", look.heading)
     frame.append(kind.label.pad_end(19), Style { bold: true })
@@ -49,6 +50,7 @@ pub fn draw(edit frame: Frame, app: App, selected: Size) {
     return
   }
 
+  dating = Dating.new(app.dig, strata)
   if app.timeline.has_marks(app.dig, strata) {
     frame.put(0, 2, "! is out of order. Press w to mend that.", look.faint)
   }
@@ -79,7 +81,7 @@ pub fn draw(edit frame: Frame, app: App, selected: Size) {
 
   frame.put(0, detail_top, "─".repeat(frame.columns), look.faint)
   frame.put(2, detail_top, " {selected + 1} of {entries.size} ", look.faint)
-  notebook.draw_evidence(edit frame, detail_top + 1, app, strata, entries[selected].context)
+  notebook.draw_evidence(edit frame, detail_top + 1, app, dating, entries[selected].context)
   overtaken = app.timeline.overtaken_by(selected, app.dig, strata)
   if not overtaken.is_empty() {
     note = "Must follow {overtaken.map(entry => app.dig.label(entry.context)).join(", ")}."
