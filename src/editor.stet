@@ -59,7 +59,8 @@ pub fn App.sort_timeline(edit self, index: Size) {
 
 pub fn App.reorder_timeline(edit self, index: Size) {
   context = @timeline.entries[index].context
-  @timeline.reorder(@dig, @strata())
+  strata = @strata()
+  @timeline.reorder(@dig, strata, Dating.new(@dig, strata))
   @screen = :timeline(@timeline.position(context) else panic("reordering loses nothing"))
 }
 

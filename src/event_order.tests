@@ -2,7 +2,7 @@
 import random { Rng }
 import ./app { App }
 import ./model { Model }
-import ./sample_dig { listed, on, three_trenches, toggle }
+import ./sample_dig { listed, on, rows, three_trenches, toggle }
 import ./score
 import ./timeline { Entry }
 import ./town { Kind }
@@ -15,17 +15,6 @@ fn six_entries() -> App {
   }
 
   app
-}
-
-// Goes down the timeline, and returns each entry's label, with any mark and what it must follow.
-fn rows(app: App) -> List<Text> {
-  var reading = App { ..app, screen: :timeline(0) }
-  List.filled_by(app.timeline.entries.size, index => {
-    screen = play(edit reading, if index == 0 { "" } else { "j" })
-    line = screen.lines()[3 + index]
-    note = screen.lines().first_where(other => other.contains("Must follow")) else ""
-    "{line[34..35]}{line[30..33]}{note.trim()}".trim()
-  })
 }
 
 test "an entry is marked if it's listed before one whose layer is under its own" {
@@ -86,10 +75,10 @@ fn random_timeline(seed: Int) -> App {
 
 test "the marks agree with the model" {
   app = random_timeline(each(0..20))
-  (strata, expected) = (app.strata(), Model.new(app))
+  (strata, dating, expected) = (app.strata(), app.dating(), Model.new(app))
   entries = app.timeline.entries
   for index, entry in entries {
-    expect app.timeline.overtaken_by(index, app.dig, strata)
+    expect app.timeline.overtaken_by(index, app.dig, strata, dating)
       == entries[index..].filter(other => expected.must_follow(app.dig, entry, other))
   }
 }
@@ -132,10 +121,10 @@ test "if the matches are right, rightly named events in their true order are nev
     var app = model.random_dig(seed), rng = random.new(seed)
     model.match_rightly(edit app, edit rng, odds: 1 + seed % 4)
     for entry in true_entries(app, edit rng) { _ = app.timeline.name(entry.context, entry.kind) }
-    strata = app.strata()
+    (strata, dating) = (app.strata(), app.dating())
     expect strata.looped is none and app.timeline.entries.size > 0
     for index in 0..app.timeline.entries.size {
-      expect app.timeline.overtaken_by(index, app.dig, strata) == []
+      expect app.timeline.overtaken_by(index, app.dig, strata, dating) == []
     }
   }
 }

@@ -58,10 +58,26 @@ fn try_match(edit app: App, one: Context, other: Context) {
   if app.matches.shared_trench(one, other) is none { app.matches.join(one, other) }
 }
 
-// `under` has each pair of a lower layer and an upper one.
-pub data Model { matches: Matches, under: Set<(Context, Context)>, looped: Context? }
+// `under` has each pair of a lower layer and an upper one. `noted` has the years that are in a
+// layer's notes.
+pub data Model {
+  matches: Matches,
+  under: Set<(Context, Context)>,
+  looped: Context?,
+  noted: Map<Context, (Int, Int)> = Map(),
+}
 
 pub fn Model.new(app: App) -> Model {
+  var model = from_walls(app)
+  for context in app.dig.contexts() {
+    (first, last) = model.years(app.dig, context) else continue
+    if first <= last { model.noted[context] = (first, last) }
+  }
+
+  model
+}
+
+fn from_walls(app: App) -> Model {
   under = all_chains(app.dig, app.matches)
   matched = app.matches.groups.flat_map(group => group)
   looped = matched
@@ -101,8 +117,12 @@ fn all_chains(dig: Dig, matches: Matches) -> Set<(Context, Context)> {
 pub fn Model.must_follow(self, dig: Dig, entry: Entry, other: Entry) -> Bool {
   match (dig.layer(entry.context).material, entry.kind) {
     (:rubble, _) | (:ash, :pottery) => false
-    else => @under.has((other.context, entry.context))
+    else => @under.has((other.context, entry.context)) or @ends_before(other.context, entry.context)
   }
+}
+
+pub fn Model.ends_before(self, one: Context, other: Context) -> Bool {
+  @noted.get(one) is some((_, last)) and @noted.get(other) is some((first, _)) and last < first
 }
 
 // Returns the first year and the last.

@@ -91,6 +91,22 @@ pub fn Dating.new(dig: Dig, strata: Strata) -> Dating {
 // Gravel and topsoil have none, since they're from before and after the town.
 pub fn Dating.of_layer(self, context: Context) -> Years? { @spans[context] }
 
+// Whether one layer's last year is before the other's first.
+pub fn Dating.is_before(self, earlier: Context, later: Context) -> Bool {
+  claim result == @puts_before(earlier, later)
+
+  (one, other) = (@of_layer(earlier) else return false, @of_layer(later) else return false)
+
+  // Years that cross aren't in the notes, and would put a layer before itself.
+  one.last < other.first and not one.is_contradictory() and not other.is_contradictory()
+}
+
+pub spec fn Dating.puts_before(self, earlier: Context, later: Context) -> Bool {
+  @spans.get(earlier) is some(some(one))
+    and @spans.get(later) is some(some(other))
+    and one.first <= one.last < other.first <= other.last
+}
+
 // For each group's head, the years that the group's own finds and samples allow.
 fn own_years(dig: Dig, strata: Strata) -> Map<Context, Years> {
   var own = Map<Context, Years>()

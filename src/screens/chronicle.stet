@@ -51,7 +51,7 @@ pub fn draw(edit frame: Frame, app: App, selected: Size) {
   }
 
   dating = Dating.new(app.dig, strata)
-  if app.timeline.has_marks(app.dig, strata) {
+  if app.timeline.has_marks(app.dig, strata, dating) {
     frame.put(0, 2, "! is out of order. Press w to mend that.", look.faint)
   }
 
@@ -69,7 +69,7 @@ pub fn draw(edit frame: Frame, app: App, selected: Size) {
       "{number} {entry.kind.label.pad_end(17)}{date_text(entry.date).pad_end(10)}{label}",
       style,
     )
-    is_marked = not app.timeline.overtaken_by(index, app.dig, strata).is_empty()
+    is_marked = not app.timeline.overtaken_by(index, app.dig, strata, dating).is_empty()
     if is_marked { frame.append("!", look.alarm) } else { frame.append(" ", style) }
     frame.append(" ", look.plain)
     frame.append(look.pattern(layer.material, 0, 0, 6), look.earth(layer))
@@ -81,10 +81,16 @@ pub fn draw(edit frame: Frame, app: App, selected: Size) {
 
   frame.put(0, detail_top, "─".repeat(frame.columns), look.faint)
   frame.put(2, detail_top, " {selected + 1} of {entries.size} ", look.faint)
-  notebook.draw_evidence(edit frame, detail_top + 1, app, dating, entries[selected].context)
-  overtaken = app.timeline.overtaken_by(selected, app.dig, strata)
+  context = entries[selected].context
+  notebook.draw_evidence(edit frame, detail_top + 1, app, dating, context)
+  overtaken = app.timeline.overtaken_by(selected, app.dig, strata, dating)
   if not overtaken.is_empty() {
-    note = "Must follow {overtaken.map(entry => app.dig.label(entry.context)).join(", ")}."
+    labels = overtaken.map(entry => {
+      label = app.dig.label(entry.context)
+      if strata.is_under(entry.context, context) { label } else { "{label} (years)" }
+    })
+
+    note = "Must follow {labels.join(", ")}."
     frame.put(5, detail_top + detail_rows - 1, tui.truncate(note, frame.columns - 5), look.bad)
   }
 }
