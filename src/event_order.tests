@@ -1,10 +1,11 @@
 // The marks on a timeline that's out of order, and the key that mends it.
 import random { Rng }
 import ./app { App }
+import ./dig { Context }
 import ./model { Model }
 import ./sample_dig { listed, on, rows, three_trenches, toggle }
 import ./score
-import ./timeline { Entry }
+import ./timeline { Date, Entry, Margin }
 import ./town { Kind }
 import ./view { play }
 
@@ -102,6 +103,73 @@ test "w agrees with the model, leaves no mark, and has nothing to do a second ti
   expect play(edit app, "w") == screen and app.timeline.entries == taken
 }
 
+test "the notes agree with the model, and add (years) just where the walls don't say so" {
+  set_time_limit(120s)
+  var by_walls = 0, by_years = 0
+  for seed in 0..20 {
+    var app = random_timeline(seed)
+    expected = Model.new(app)
+    entries = copy app.timeline.entries
+    for index, entry in entries {
+      later = entries[index..].filter(other => expected.must_follow(app.dig, entry, other))
+      labels = later.map(other => {
+        is_under = expected.under.has((other.context, entry.context))
+        if is_under { by_walls += 1 } else { by_years += 1 }
+        app.dig.label(other.context) + if is_under { "" } else { " (years)" }
+      })
+
+      app.screen = :timeline(index)
+      note = if labels.is_empty() { "" } else { "Must follow {labels.join(", ")}." }
+      expect play(edit app, "", (300, 24)).lines()[21].trim() == note
+    }
+  }
+
+  expect by_walls > 100 and by_years > 100
+}
+
+test "w finds an order, even where the dates contradict the matches" {
+  set_time_limit(120s)
+  var contradictions = 0
+  for seed in 0..100 {
+    var app = model.random_dig(seed), rng = random.new(seed), contexts = app.dig.contexts()
+    model.match_carelessly(edit app, edit rng, mistakes: 1 + seed % 3)
+    rng.shuffle(edit contexts)
+    for context in contexts { app.name_event(context, :flood) }
+    (strata, dating) = (app.strata(), app.dating())
+    if contexts.any(context => dating.of_layer(context)?.is_contradictory() == true) {
+      contradictions += 1
+    }
+
+    app.reorder_timeline(0)
+    expect not app.timeline.has_marks(app.dig, strata, dating)
+  }
+
+  expect contradictions >= 10
+}
+
+test "the entries' dates have no say in the marks, or in what w does" {
+  seed = each(0..8)
+  var app = random_timeline(seed), redated = copy app, rng = random.new(seed)
+  for index in 0..app.timeline.entries.size {
+    date = Date { year: rng.below(601), margin: Margin.all[rng.below(Margin.all.size)] }
+    redated.timeline.set_date(index, if rng.below(4) == 0 { none } else { date })
+  }
+
+  expect marks(redated) == marks(app)
+  app.reorder_timeline(0)
+  redated.reorder_timeline(0)
+  expect redated.timeline.entries.map(entry => entry.context)
+    == app.timeline.entries.map(entry => entry.context)
+}
+
+// For each entry, the layers of those that it must follow and is listed before.
+fn marks(app: App) -> List<List<Context>> {
+  (strata, dating) = (app.strata(), app.dating())
+  List.filled_by(app.timeline.entries.size, index => {
+    app.timeline.overtaken_by(index, app.dig, strata, dating).map(entry => entry.context)
+  })
+}
+
 // Lists a right entry for every layer that's evidence of something, in the events' true order. The
 // entries for one event are in any order.
 fn true_entries(app: App, edit rng: Rng) -> List<Entry> {
@@ -117,14 +185,26 @@ fn true_entries(app: App, edit rng: Rng) -> List<Entry> {
 
 test "if the matches are right, rightly named events in their true order are never marked" {
   set_time_limit(120s)
+  var late_rubble = 0
   for seed in 0..200 {
     var app = model.random_dig(seed), rng = random.new(seed)
     model.match_rightly(edit app, edit rng, odds: 1 + seed % 4)
     for entry in true_entries(app, edit rng) { _ = app.timeline.name(entry.context, entry.kind) }
     (strata, dating) = (app.strata(), app.dating())
     expect strata.looped is none and app.timeline.entries.size > 0
-    for index in 0..app.timeline.entries.size {
+    for index, entry in app.timeline.entries {
       expect app.timeline.overtaken_by(index, app.dig, strata, dating) == []
+      if app.dig.layer(entry.context).material == :rubble {
+        year = score.shown_by(app.dig.town, entry.context)?.year
+        later = app.timeline.entries[index..].filter(
+          other => score.shown_by(app.dig.town, other.context)?.year != year
+        )
+        late_rubble += later.count(other => dating.is_before(other.context, entry.context))
+      }
     }
   }
+
+  // Some buildings fell in years after those of a later event, and would be marked if rubble
+  // counted.
+  expect late_rubble > 0
 }

@@ -242,6 +242,15 @@ test "a wrong match is treated just like a right one" {
   player.type_keys("v" + "k".repeat(9) + "j".repeat(9) + "w" + "k".repeat(9))
 }
 
+test "the order that the years give comes only from what's been seen" {
+  app = sample_dig.three_trenches()
+  var player = Player { app, size: sizes[0], disguise: Disguise.new(app.dig) }
+  for label in ["B6", "B8", "C9", "A9"] { player.type_on(label, "sa4") }
+  player.type_on("A9", "eyvkkk")
+  expect view.play(edit player.app, "").contains("Must follow B8, C9 (years), A9 (years).")
+  player.type_keys("w")
+}
+
 test "the disguise does show once the timeline is in" {
   var player = Player.new(1, sizes[0])
   player.type_keys("tlll\r" + "D".repeat(10) + "a1S")
