@@ -350,6 +350,7 @@ test "the handbook explains matches, order, loops and years, and has room to fin
   expect dating.contains("A layer's notes give its years.") and dating.contains("your matches.")
   matching = play(edit app, "lll").lines()[..22].join(" ")
   for words in ["MATCHES", "ORDER", "LOOPS", "ignore them all."] { expect matching.contains(words) }
+  expect keys.contains("the layers and years.") and matching.contains("The years count too")
 }
 
 // Single keys, and runs of them that get random play as far as the deeper screens.

@@ -56,7 +56,7 @@ fn draw_keys(edit frame: Frame) {
     ("m", "Match this layer with those like it in other trenches."),
     ("a", "Add the event that left this layer to your timeline."),
     ("v", "View the timeline, to order it, date it and submit it."),
-    ("w", "In the timeline, reorder the entries to agree with the layers."),
+    ("w", "In the timeline, reorder the entries to fit the layers and years."),
     ("Enter", "In the timeline, go back to the entry's layer."),
     ("q", "Quit. The dig reopens just as you left it."),
   ]
@@ -143,7 +143,7 @@ fn scoring_rules() -> List<Text> {
 fn matching_rules() -> List<Text> {
   [
     "MATCHES  m lists the layers of the same name in other trenches. Enter joins the chosen layer's group to this one's, or takes that layer out of it. A group has at most one layer from each trench, and shares one timeline entry. Matches are free, and never affect the score. Once you submit they're fixed, and the list shows ✓ if a matched layer is really this one, or else ✗.",
-    "ORDER  One layer is under another if a dug square shows it lower, or a chain of such steps and matches does. An entry must follow every entry whose layer is under its own. But one on rubble, or a pottery named from ash, needn't follow any, since the building is older than that layer.",
+    "ORDER  One layer is under another if a dug square shows it lower, or a chain of such steps and matches does. An entry must follow every entry whose layer is under its own. The years count too: it must follow every entry whose layer's last year is before its own layer's first. But one on rubble, or a pottery named from ash, needn't follow any, since the building is older than that layer.",
     "The timeline marks with ! each entry that's listed before one that it must follow. w mends that, by repeatedly taking the first remaining entry that needn't follow any remaining one. Matches narrow the years too: see Dating.",
     "LOOPS  If your matches put a layer under itself, one of them is wrong. Until you mend that, order and years ignore them all.",
   ]
