@@ -48,9 +48,11 @@ fn main() {
   sitting("vSy", "POINTS OUT OF")
   sitting("r" + "l".repeat(150), "Year 1400")
 
-  // This spends all the grants on deep trenches of one square. It matches every topsoil,
-  // names every layer, lists each trench's from the top down, and has w turn them round.
-  season = ("t\r" + "d".repeat(16) + "\tl").repeat(7) + "h".repeat(7) + "jey"
+  // This spends all the grants on deep trenches of one square, and what's left on samples, so that
+  // the years order them too. It matches every topsoil, names every layer, lists each trench's from
+  // the top down, and has w turn them round.
+  pit = "t\r" + "d".repeat(16)
+  season = (pit + "\tl").repeat(6) + pit + "kks".repeat(6) + "\t" + "h".repeat(6) + "jey"
   sitting("h".repeat(9) + season.repeat(4), "Writing up", is_second_dig: true)
   sitting("n\t" + "k".repeat(16) + "m" + "\rj".repeat(27), "27 of 27", is_second_dig: true)
   trench = "k".repeat(16) + "a4vj".repeat(16) + "n"
