@@ -31,6 +31,39 @@ fn Entry.must_follow(self, other: Entry, dig: Dig, strata: Strata, dating: Datin
     and not @is_older_than_its_layer(dig)
 }
 
+// The years only add to what the walls say, and can't take a mark away.
+pub proof fn the_walls_still_count(
+  entry: Entry,
+  other: Entry,
+  dig: Dig,
+  strata: Strata,
+  dating: Dating,
+) {
+  require dig.town.layers.get(entry.context.layer) is some(layer)
+    and layer.material != :rubble
+    and not (layer.material == :ash and entry.kind == :pottery)
+  require strata.puts_under(other.context, entry.context)
+
+  claim entry.belongs_after(other, dig, strata, dating)
+}
+
+// The player's dates have no say in which entry must follow which.
+pub proof fn dates_have_no_say(
+  entry: Entry,
+  other: Entry,
+  dig: Dig,
+  strata: Strata,
+  dating: Dating,
+) {
+  claim entry.belongs_after(other, dig, strata, dating)
+    == Entry { ..entry, date: none }.belongs_after(
+      Entry { ..other, date: none },
+      dig,
+      strata,
+      dating,
+    )
+}
+
 // Lists the entries that this one must follow, but is listed before. If there are any, it's marked.
 pub fn Timeline.overtaken_by(
   self,
@@ -106,4 +139,6 @@ pub proof fn the_truth_is_never_marked(
   }
 
   claim is_unmarked(entries, dig, strata, dating)
+
+  years.earlier_years_mean_an_older_layer(dating, dig.town)
 }

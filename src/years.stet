@@ -43,8 +43,8 @@ pub type Dating { spans: Map<Context, Years?> }
 // Whether it was laid within these years. A year off the scale counts as the scale's nearest end.
 spec fn Years.fit(self, town: Town, layer: LayerId) -> Bool {
   layer < town.layers.size
-    and @first <= max(town.year_laid(layer), 0)
-    and @last >= min(town.year_laid(layer), 600)
+    and 0 <= @first <= max(town.year_laid(layer), 0)
+    and min(town.year_laid(layer), 600) <= @last <= 600
 }
 
 // Whether each layer was laid within its years.
@@ -52,6 +52,10 @@ pub spec fn Dating.is_true(self, town: Town) -> Bool {
   every context, span in @spans {
     if span is some(years) { years.fit(town, context.layer) }
   }
+}
+
+spec fn all_fit(spans: Map<Context, Years>, town: Town) -> Bool {
+  every head, span in spans { span.fit(town, head.layer) }
 }
 
 pub fn Dating.new(dig: Dig, strata: Strata) -> Dating {
@@ -65,9 +69,15 @@ pub fn Dating.new(dig: Dig, strata: Strata) -> Dating {
   own = own_years(dig, strata)
   var narrowed = copy own
   for upper, below in strata.under {
+    invariant if is_sound { all_fit(narrowed, dig.town) }
+
     var first = own[upper].first
     last = own[upper].last
     for lower in below {
+      invariant if is_sound {
+        all_fit(narrowed, dig.town) and 0 <= first <= max(dig.town.year_laid(upper.layer), 0)
+      }
+
       first = max(first, own[lower].first)
       edit span = narrowed[lower]
       span.last = min(span.last, last)
@@ -78,6 +88,8 @@ pub fn Dating.new(dig: Dig, strata: Strata) -> Dating {
 
   var spans = Map<Context, Years?>()
   for context, head in strata.heads {
+    invariant if is_sound { Dating { spans }.is_true(dig.town) }
+
     spans[context] = if dig.layer(context).material is :gravel | :turf {
       none
     } else {
@@ -107,10 +119,25 @@ pub spec fn Dating.puts_before(self, earlier: Context, later: Context) -> Bool {
     and one.first <= one.last < other.first <= other.last
 }
 
+pub proof fn earlier_years_mean_an_older_layer(dating: Dating, town: Town) {
+  require dating.is_true(town), town.has_layers_in_order()
+
+  claim every one: Context {
+    every other: Context {
+      if dating.puts_before(one, other) { one.layer < other.layer }
+    }
+  }
+}
+
 // For each group's head, the years that the group's own finds and samples allow.
 fn own_years(dig: Dig, strata: Strata) -> Map<Context, Years> {
+  spec is_sound = strata.is_true() and has_honest_clues(dig)
+  claim if is_sound { all_fit(result, dig.town) }
+
   var own = Map<Context, Years>()
   for context, head in strata.heads {
+    invariant if is_sound { all_fit(own, dig.town) }
+
     span = own.get(head) else Years { first: 0, last: culture.last_year }
     own[head] = Years {
       first: max(span.first, earliest(dig, context)),
