@@ -21,7 +21,8 @@ new folder.
 4. `m` matches a layer with those like it in other trenches. Its notes say between which years it
    was laid, going by the walls, the finds, the lab and your matches.
 5. `a` adds the event that left a layer to your timeline. `v` opens the timeline, where you order
-   and date the entries. `!` marks one that the layers put later, `w` mends that, and `S` submits.
+   and date the entries. `!` marks one that the layers or their years put later, `w` mends that,
+   and `S` submits.
 6. On the score, `r` plays the replay. Afterward, `x` tells the true story of any find, and `m` says
    which matches were right.
 
@@ -60,10 +61,13 @@ too large would end. So a total is never wrong because it overflowed, but that i
   layer which is under another is found to be is only tested.
 - If your matches are right, each layer was laid within its years, and rightly named events in their
   true order, each listed once, are never marked. The proofs assume that layers are numbered as they
-  were laid, and for the years, that the layer is from 0 to 600 and that finds and lab dates are as
-  the handbook says. That every dig is like that is only tested.
-- An entry is marked just when it's listed before one whose layer was found to be under its own,
-  unless it's on rubble or is a pottery named from ash.
+  were laid, that finds and lab dates are as the handbook says, and for the years, that the layer is
+  from 0 to 600. That every dig is like that is only tested.
+- An entry is marked just when it's listed before one whose layer was found to be under its own, or
+  has a last year before its own layer's first, unless it's on rubble or is a pottery named from
+  ash. Gravel and topsoil have no years, and years that contradict your matches don't count.
+- The years never take away a mark that the walls give, and the dates that you give your entries have
+  no say in the marks. That they have none in what `w` does is only tested.
 - `w` leaves no mark, loses or alters no entry, and leaves an unmarked timeline as it is. That it
   always finds an order, and that it's the one that the handbook gives, is only tested.
 
@@ -101,7 +105,7 @@ checksum. A saved town isn't compared with its history again when it's opened.
   color has to match. There, each spit's finds were buried in the opposite order, and layers were
   laid in another order wherever the walls allow it. Every match is wrong there.
 - That what's under what, loops, marks, `w` and years are just as the handbook says, against a slow
-  model on random digs with right and wrong matches.
+  model on random digs with right and wrong matches. So is which entries get "(years)" in the notes.
 - That a group has one entry at most, that matches don't affect the score, where a new date starts,
   and that a save from before there were matches opens with none.
 - The order of finds in the tray, the wall's marks and the message after digging.
