@@ -139,6 +139,4 @@ pub proof fn the_truth_is_never_marked(
   }
 
   claim is_unmarked(entries, dig, strata, dating)
-
-  years.earlier_years_mean_an_older_layer(dating, dig.town)
 }

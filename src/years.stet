@@ -119,16 +119,6 @@ pub spec fn Dating.puts_before(self, earlier: Context, later: Context) -> Bool {
     and one.first <= one.last < other.first <= other.last
 }
 
-pub proof fn earlier_years_mean_an_older_layer(dating: Dating, town: Town) {
-  require dating.is_true(town), town.has_layers_in_order()
-
-  claim every one: Context {
-    every other: Context {
-      if dating.puts_before(one, other) { one.layer < other.layer }
-    }
-  }
-}
-
 // For each group's head, the years that the group's own finds and samples allow.
 fn own_years(dig: Dig, strata: Strata) -> Map<Context, Years> {
   spec is_sound = strata.is_true() and has_honest_clues(dig)
