@@ -32,8 +32,9 @@ in 55, the finds that tell such an event's kind are gone, like a house's loom we
 `?` opens the handbook, which has the other keys, a guide to the layers, and the scoring. `q` quits.
 
 ## What's proved
-Each proof is about the calls that finish. None rules out a panic, which is also how a number that's
-too large would end. So a total is never wrong because it overflowed, but that it fits isn't proved.
+No proof rules out a crash. A number that grew too large would cause one, and never a wrong total.
+The proofs are about the rules behind the screens. Unless a line below speaks of keys or screens,
+it's only tested that each key uses the right rule, and that the screen shows its answer.
 
 **The town, for every seed**
 - Replaying its events gives the very ground that's dug, and nothing that you do alters that town.
@@ -57,17 +58,19 @@ too large would end. So a total is never wrong because it overflowed, but that i
 **Matches, order and years**
 - Matching joins just the two layers' groups, and unmatching takes out just the one layer. No layer
   is in two groups, and no group has two layers from one trench.
-- Right matches never put a layer under itself, or under one that was laid before it. That every
-  layer which is under another is found to be is only tested.
+- Right matches never put a layer under itself, or under one that was laid before it.
 - If your matches are right, each layer was laid within its years, and rightly named events in their
-  true order, each listed once, are never marked. The proofs assume that layers are numbered as they
-  were laid, that finds and lab dates are as the handbook says, and for the years, that the layer is
-  from 0 to 600. That every dig is like that is only tested.
-- An entry is marked just when it's listed before one whose layer was found to be under its own, or
-  has a last year before its own layer's first, unless it's on rubble or is a pottery named from
-  ash. Gravel and topsoil have no years, and years that contradict your matches don't count.
+  true order, each listed once, are never marked. This rests on three things that are only tested:
+  the simulation records its layers oldest first, all but gravel and topsoil were laid between the
+  years 0 and 600, and finds and lab dates are as reliable as the handbook says.
+- An entry is marked just when it's listed before one that it must follow. It must follow an entry
+  whose layer is under its own, or whose layer's years end before its own begin. But an entry on
+  rubble, or a pottery named from ash, needn't follow any. Gravel and topsoil have no years, and
+  years that contradict your matches don't count.
+- The marks go by what the game has worked out about the layers. That it finds every layer that's
+  under another, and narrows the years as far as the handbook says, is only tested.
 - The years never take away a mark that the walls give, and the dates that you give your entries have
-  no say in the marks. That they have none in what `w` does is only tested.
+  no say in the marks. That `w` ignores your dates too is only tested.
 - `w` leaves no mark, loses or alters no entry, and leaves an unmarked timeline as it is. That it
   always finds an order, and that it's the one that the handbook gives, is only tested.
 
@@ -91,9 +94,13 @@ too large would end. So a total is never wrong because it overflowed, but that i
 
 **The save**
 - A saved game's bytes read back as the very same game, and those are the bytes that are written.
-- Nothing is saved until the lock has been taken. Each save looks at the file first, and goes ahead
-  only if that's missing or is a dig that this window opened or saved. That these all use the same
-  folder is only tested. Another program's write in the instant after that look can still be lost.
+- Nothing is saved until the game has taken a lock, to keep other windows out. That it locks the
+  dig's own folder is only tested, and a folder that takes that one's place during play isn't locked.
+- Each save looks at the file first, and goes ahead only if that's missing or is a dig that this
+  window opened or saved. That it looks at the same file that it writes is only tested. Another
+  program's write in the instant after that look can still be lost.
+- It isn't proved that a save goes ahead when it should. If the folder is moved during play, saves
+  can go on failing even after it's put back (see REVIEWS.md).
 
 ## What's checked as it runs
 A layer is never laid over a later one, funds never go below zero, and a save has to match its
