@@ -266,3 +266,61 @@ test "it says so if there's no terminal" with scenarios {
     expect result.exit_code == 1 and result.stderr.contains("can't use the terminal")
   })
 }
+
+// Lays out a trench in town 206, which leaves 145 crowns, and waits until that's saved.
+fn start_trench() -> HostProcess {
+  game = start_game("site --seed 206")
+  game.type_text("t\r")
+  _ = tasks.sleep(1s)
+  game
+}
+
+fn move_folder(from: Path, to: Path) {
+  scenarios.main_host().run_function(() => io.rename(from, to, durable: false))
+}
+
+fn saved_in(folder: Str) -> List<u8> {
+  scenarios.read_file_bytes("{folder}/dig") else panic("there's no dig in {folder}")
+}
+
+fn wait_until_saved(game: HostProcess) {
+  expect becomes_true(2s, () => not screen(game).contains("Not saved"))
+}
+
+test "saving resumes once a folder that was moved is put back" with scenarios {
+  on_a_machine(() => {
+    game = start_trench()
+    move_folder("site", "away")
+    game.type_text("d")
+    wait_to_see(game, "Not saved")
+    _ = tasks.sleep(3s)
+    move_folder("away", "site")
+    wait_until_saved(game)
+
+    game.type_text("dddddeyq")
+    expect game.wait_for_exit(10s) == 0
+    wait_to_see(start_game("site"), "Season 2")
+    app = save.decode(saved_in("site")) else panic("it has just reopened")
+    expect app.dig.depth(app.cursor.square) == 6
+  })
+}
+
+test "saving resumes once the last save is put back in place of another town's" with scenarios {
+  on_a_machine(() => {
+    game = start_trench()
+    move_folder("site", "away")
+    game.type_text("d")
+    wait_to_see(game, "Not saved")
+    (kept, other_town) = (saved_in("away"), save.encode(App.new(12)))
+    scenarios.write_file("away/dig", other_town)
+    move_folder("away", "site")
+    _ = tasks.sleep(2s)
+    expect screen(game).contains("Not saved") and saved_in("site") == other_town
+
+    scenarios.write_file("site/dig", kept)
+    wait_until_saved(game)
+    game.type_text("q")
+    expect game.wait_for_exit(10s) == 0
+    wait_to_see(start_game("site"), "144 crowns")
+  })
+}
