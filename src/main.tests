@@ -6,19 +6,19 @@ import server/scenarios { DiskFault, HostProcess, becomes_true, run_command, sta
 import ./sample_dig
 import ./save
 
-fn on_a_machine(scene: fn()) { scenarios.run(main, autostart: false, scene) }
+pub fn on_a_machine(scene: fn()) { scenarios.run(main, autostart: false, scene) }
 
-fn screen(game: HostProcess) -> Text {
+pub fn screen(game: HostProcess) -> Text {
   var pane = tui.Pane.new(80, 24, 0)
   _ = pane.push(game.terminal_output().bytes)
   pane.frame(0).text()
 }
 
-fn wait_to_see(game: HostProcess, text: Str) {
+pub fn wait_to_see(game: HostProcess, text: Str) {
   expect becomes_true(5s, () => screen(game).contains(text))
 }
 
-fn start_game(arguments: Str) -> HostProcess {
+pub fn start_game(arguments: Str) -> HostProcess {
   game = start_command(arguments, has_terminal: true)
   wait_to_see(game, "The lost town of")
   game
@@ -268,22 +268,22 @@ test "it says so if there's no terminal" with scenarios {
 }
 
 // Lays out a trench in town 206, which leaves 145 crowns, and waits until that's saved.
-fn start_trench() -> HostProcess {
+pub fn start_trench() -> HostProcess {
   game = start_game("site --seed 206")
   game.type_text("t\r")
   _ = tasks.sleep(1s)
   game
 }
 
-fn move_folder(from: Path, to: Path) {
+pub fn move_folder(from: Path, to: Path) {
   scenarios.main_host().run_function(() => io.rename(from, to, durable: false))
 }
 
-fn saved_in(folder: Str) -> List<u8> {
+pub fn saved_in(folder: Str) -> List<u8> {
   scenarios.read_file_bytes("{folder}/dig") else panic("there's no dig in {folder}")
 }
 
-fn wait_until_saved(game: HostProcess) {
+pub fn wait_until_saved(game: HostProcess) {
   expect becomes_true(2s, () => not screen(game).contains("Not saved"))
 }
 
