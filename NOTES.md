@@ -79,6 +79,8 @@ The handbook in the game gives the prices, the points, and the rules for matches
   exits with 1.
 - If the folder is moved or its file is replaced during play, saves fail until that's undone. If
   just the file is deleted, the next save writes it again.
+- However many saves have failed, and for whatever reason, saving resumes once the cause is undone,
+  with no key pressed.
 - A dig can be open in only one window, and `--seed` is refused if the folder holds another town.
 - The replay waits while the handbook is open.
 - In a window under 80 by 24, the keys do nothing but quit.

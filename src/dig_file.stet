@@ -1,11 +1,15 @@
 // The file that a dig is kept in. The lock keeps out a second window, but while the game is open
 // the folder can still be moved, or the file replaced. So each save looks at what it would replace.
-import file_changes { Snapshot }
-import io
+import file_changes { PendingFile, SaveOptions }
+import file_details
+import io { Folder }
 import ./app { App }
 import ./save
 
-// `own` lists what the file can hold if nothing but this window has written to it.
+const file_name = "dig"
+
+// `own` lists what the file can hold if nothing but this window has written to it. The last save
+// that succeeded comes first, and then any that failed and may have been put in place all the same.
 pub type DigFile { own: List<List<u8>> = [] }
   claim every contents in @own { save.decode(contents) is not none }
 
@@ -14,8 +18,6 @@ pub fn DigFile.new() -> DigFile {
 
   DigFile {}
 }
-
-fn path_in(folder: Path) -> Path { "{folder}/dig" }
 
 // Returns none if the file is damaged.
 pub fn DigFile.open(edit self, folder: Path) -> App? {
@@ -30,33 +32,78 @@ pub fn DigFile.open(edit self, folder: Path) -> App? {
 
   claim if fails { @own == old @own }
 
-  saved = io.read(path_in(folder))
+  saved = io.read("{folder}/{file_name}")
   app = try save.decode(saved)
   @own = [saved]
   app
 }
 
 // Fails with :changed if something else has put a file there.
-pub fn DigFile.write(edit self, folder: Path, app: App) {
-  claim never uses files except [files.read, Snapshot.replace_if_unchanged]
+fn DigFile.check_is_own(self, folder: Folder, name: Str) {
+  claim if succeeds {
+    (Folder.read returned _ or Folder.read failed io.Error { reason: :missing, .. })
+      and every Folder.read(_, _, _) returned held {
+        @own.has(held) and save.decode(held) is not none
+      }
+  }
+
+  held = folder.read(name) catch io.Error { reason: :missing, .. } { return }
+  if not @own.has(held) { fail folder.error(name, :changed) }
+}
+
+pub fn DigFile.write(edit self, path: Path, app: App) {
+  claim never uses files except [
+    files.read,
+    Folder.open_to_edit,
+    file_changes.with_uncommitted_file_in,
+    fill,
+    PendingFile.commit_unsynced,
+    Folder.sync,
+  ]
 
   // It replaces only a dig that this window has opened or saved.
-  claim before Snapshot.replace_if_unchanged(seen, _, _, _) {
-    if seen.bytes is some(held) { (old @own).has(held) and save.decode(held) is not none }
+  claim before PendingFile.commit_unsynced(_) {
+    any DigFile.check_is_own(checker, _, _) returned _ { checker.own == old @own }
   }
 
   claim every contents in @own { (old @own).has(contents) or save.decode(contents) == app }
+  claim if fails and not (old @own).is_empty() { @own.first() == (old @own).first() }
   claim if succeeds {
-    any Snapshot.replace_if_unchanged(_, _, saved, _) returned _ { save.decode(saved) == app }
+    PendingFile.commit_unsynced returned _
+      and any fill(_, saved) returned _ { save.decode(saved) == app }
   }
 
-  path = path_in(folder)
-  seen = file_changes.snapshot(path)
-  if seen.bytes is some(held) and not @own.has(held) { fail io.error(path, :changed) }
+  folder = Folder.open_to_edit(path)
+  name = real_name(path)
+  @check_is_own(folder, name)
 
-  // A save that fails may have been written all the same.
   saved = save.encode(app)
-  @own = if seen.bytes is some(held) { [held, saved] } else { [saved] }
-  seen.replace_if_unchanged(path, saved)
+  file_changes.with_uncommitted_file_in(folder, name, SaveOptions { mode: 0o666 }, draft => {
+    fill(draft, saved) catch reason { fail folder.error(name, reason) }
+
+    // That may have been slow, so look again.
+    @check_is_own(folder, name)
+    @own.push_unique(saved)
+    draft.commit_unsynced()
+  })
+
+  // This is in place now, so the earlier saves that failed needn't pile up.
+  @own.truncate(1)
+  @own.push_unique(saved)
+  folder.sync()
   @own = [saved]
+}
+
+fn fill(draft: PendingFile, contents: [u8]) {
+  draft.file.write_at(0, contents)
+  draft.file.sync()
+}
+
+// The dig may be a link to another file in its folder, even one that has been deleted.
+fn real_name(folder: Path) -> Text {
+  file_details.resolve_inside_text(
+    folder, file_name, :follow,
+  ) catch io.Error { reason: :missing, .. } {
+    file_details.link_target("{folder}/{file_name}").utf8_lossy()
+  }
 }

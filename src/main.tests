@@ -1,4 +1,5 @@
 // These tests run the real main on a simulated machine, where waiting takes no time.
+import file_details
 import system { FakeDisk }
 import tasks
 import extra/tui
@@ -323,4 +324,53 @@ test "saving resumes once the last save is put back in place of another town's" 
     expect game.wait_for_exit(10s) == 0
     wait_to_see(start_game("site"), "144 crowns")
   })
+}
+
+test "whichever steps of two saves fail, the next one goes ahead"
+    with Fs, Disk, FileInfo, FileControl = FakeDisk.new() {
+  io.make_folders("site")
+  var state = open_game("site", 5)
+  for step in [each(0..6), each(0..6)] {
+    state.app.end_season()
+    Fs.failing_changes = [step]
+    state.file.write("site", state.app) catch _ {}
+  }
+
+  Fs.failing_changes = []
+  state.file.write("site", state.app)
+  expect save.decode(io.read("site/dig")) == state.app and io.list_names("site") == ["dig"]
+}
+
+test "a dig that's put there during a slow save is left alone" with scenarios {
+  on_a_machine(() => {
+    game = start_trench()
+    other_town = save.encode(App.new(12))
+    scenarios.set_disk_fault(:slow(1s))
+    game.type_text("d")
+    _ = tasks.sleep(750ms)
+    scenarios.write_file("site/dig", other_town)
+    wait_to_see(game, "Not saved")
+    expect saved_in("site") == other_town
+  })
+}
+
+test "a save that's a link stays one, even if what it leads to is deleted"
+    with Fs, Disk, FileInfo, FileControl = FakeDisk.new() {
+  io.make_folders("site")
+  io.save("site/first", save.encode(App.new(5)))
+  file_details.make_symlink("first", "site/dig")
+  var state = open_game("site", none)
+  if each(false, true) { io.remove("site/first") }
+  state.app.end_season()
+  state.file.write("site", state.app)
+  expect file_details.link_target("site/dig") == "first".bytes
+  expect save.decode(io.read("site/first")) == state.app
+}
+
+test "a dig is saved on a disk that can't sync a folder"
+    with Fs, Disk, FileInfo, FileControl = FakeDisk.new() {
+  Fs.can_sync_folders = false
+  io.make_folders("site")
+  app = open_game("site", 5).app
+  expect save.decode(io.read("site/dig")) == app
 }
