@@ -374,3 +374,50 @@ test "a dig is saved on a disk that can't sync a folder"
   app = open_game("site", 5).app
   expect save.decode(io.read("site/dig")) == app
 }
+
+// Moves the folder away, and gives its name to a new one, which may hold a copy of the dig.
+pub fn reuse_name(moved_to: Path, has_copy: Bool) {
+  saved = scenarios.read_file_bytes("site/dig")
+  move_folder("site", moved_to)
+  scenarios.main_host().run_function(() => io.make_folders("site", durable: false))
+  if has_copy and saved is some(contents) { scenarios.write_file("site/dig", contents) }
+}
+
+pub fn is_refused(folder: Str) -> Bool {
+  second = run_command(folder)
+  second.exit_code == 1 and second.stderr.contains("that dig is already open in another window")
+}
+
+test "a window that has saved into a new folder of the same name keeps others out" with scenarios {
+  has_copy = each(true, false)
+  on_a_machine(() => {
+    game = start_trench()
+    reuse_name("away", has_copy)
+    game.type_text("d")
+    expect scenarios.consistently(1s, () => not screen(game).contains("Not saved"))
+    expect is_refused("site")
+
+    game.type_text("dq")
+    expect game.wait_for_exit(10s) == 0
+    wait_to_see(start_game("site"), "143 crowns")
+    wait_to_see(start_game("away"), "145 crowns")
+  })
+}
+
+test "a window doesn't save into a copy of its folder that another has open" with scenarios {
+  on_a_machine(() => {
+    first = start_trench()
+    reuse_name("away", has_copy: true)
+    second = start_game("site")
+    first.type_text("d")
+    wait_to_see(first, "Not saved")
+    expect saved_in("site") == saved_in("away")
+
+    second.type_text("ddq")
+    expect second.wait_for_exit(10s) == 0
+    expect scenarios.consistently(2s, () => screen(first).contains("Not saved"))
+    first.type_text("q")
+    expect first.wait_for_exit(10s) == 1
+    wait_to_see(start_game("site"), "143 crowns")
+  })
+}
