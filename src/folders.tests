@@ -1,8 +1,13 @@
-// Plays the real main while its folder is moved or replaced and its disk fails, in any order.
+// Plays the real main while its folder is moved or replaced and its disk fails, in any order, and
+// in several windows at once.
+import random
 import tasks
-import server/scenarios { DiskFault }
+import server/scenarios { DiskFault, HostProcess }
 import ./app { App }
-import ./main { move_folder, on_a_machine, screen, start_game, start_trench, wait_until_saved }
+import ./main {
+  is_refused, move_folder, on_a_machine, reuse_name, saved_in, screen, start_game, start_trench,
+  wait_until_saved,
+}
 import ./save
 
 // The last of these fails a save that's already in place.
@@ -20,7 +25,7 @@ type StandIn = nothing | plain_file | folder_with_no_dig | another_town
 data Trouble { stand_in: StandIn?, disk: DiskState }
 type Troubles = List<Trouble> where it.size <= 5
 
-fn dig_during(game: scenarios.HostProcess, trouble: Trouble, turn: Int) {
+fn dig_during(game: HostProcess, trouble: Trouble, turn: Int) {
   if trouble.stand_in is some(stand_in) {
     move_folder("site", "away-{turn}")
     match stand_in {
@@ -58,4 +63,96 @@ test "whatever made saves fail, they resume by themselves once it's undone" (tro
     _ = game.wait_for_exit(10s)
     expect screen(start_game("site")) == left
   })
+}
+
+type Step = open | close | dig | dig_in_all | copy_folder | empty_folder | put_back
+
+// `home` is the folder that the window opened or last saved into, and `own` is what it left there.
+data Window { game: HostProcess, home: Size, own: List<u8>, is_saved: Bool = true }
+
+// What each folder should hold. The one that's `named` is at "site", and the rest are set aside.
+data Desk { folders: List<List<u8>?> = [none], named: Size = 0, windows: List<Window> = [] }
+
+fn Desk.add_window(edit self, game: HostProcess) {
+  @windows.push(Window { game, home: @named, own: saved_in("site") })
+  @folders[@named] = @folders[@named] else saved_in("site")
+}
+
+fn Desk.is_open(self) -> Bool { @windows.any(window => window.home == @named) }
+
+fn Desk.may_save(self, window: Window) -> Bool {
+  (window.home == @named or not @is_open())
+    and (@folders[@named] is none or @folders[@named] == window.own)
+}
+
+fn Window.dig(edit self) {
+  @game.type_text("d")
+  @is_saved = false
+}
+
+// `pick` chooses the window or the folder.
+fn Desk.apply(edit self, step: Step, pick: Size) {
+  match step {
+    :open if @is_open() => expect is_refused("site")
+    :open => @add_window(start_game("site --seed 206"))
+    :close | :dig if @windows.is_empty() => {}
+    :close => @windows.remove(pick % @windows.size).game.signal(:kill)
+    :dig => @windows[pick % @windows.size].dig()
+    :dig_in_all => for edit window in @windows { window.dig() }
+    :copy_folder | :empty_folder => {
+      reuse_name("folder-{@named}", has_copy: step == :copy_folder)
+      @folders.push(if step == :copy_folder { @folders[@named] } else { none })
+      @named = @folders.size - 1
+    }
+    :put_back => {
+      move_folder("site", "folder-{@named}")
+      @named = pick % @folders.size
+      move_folder("folder-{@named}", "site")
+    }
+  }
+}
+
+// If any window with unsaved play may save it, just one of them does, and the others warn.
+fn Desk.check_saves(edit self) {
+  _ = tasks.sleep(600ms)
+  savers =
+    @windows.filter(window => not window.is_saved and not screen(window.game).contains("Not saved"))
+  is_due = @windows.any(window => not window.is_saved and @may_save(window))
+  expect savers.size == (if is_due { 1 } else { 0 }) and savers.all(window => @may_save(window))
+
+  for edit window in @windows {
+    if not savers.has(window) { continue }
+    window = Window { game: window.game, home: @named, own: saved_in("site") }
+    @folders[@named] = window.own
+    app = save.decode(window.own) else panic("the save is damaged")
+    expect screen(window.game).contains("{app.dig.funds} crowns")
+  }
+
+  for index, contents in @folders {
+    name = if index == @named { "site" } else { "folder-{index}" }
+    expect scenarios.read_file_bytes("{name}/dig") == contents
+  }
+}
+
+fn check_windows(steps: [(Step, Size)]) {
+  on_a_machine(() => {
+    var desk = Desk {}
+    desk.add_window(start_trench())
+    for (step, pick) in steps {
+      desk.apply(step, pick)
+      desk.check_saves()
+    }
+  })
+}
+
+test "a window saves just when the folder is free, and holds its own dig or none" with scenarios {
+  set_time_limit(120s)
+  var rng = random.new(each(0..16))
+  check_windows(List.filled_by(20, _ => (Step.all[rng.below(Step.all.size)], rng.below(60))))
+}
+
+test "of three windows that would save into a new folder at once, just one does" with scenarios {
+  last = each(Step.copy_folder, Step.empty_folder)
+  steps: List<Step> = [:copy_folder, :open, :copy_folder, :open, last, :dig_in_all, :open]
+  check_windows(steps.map(step => (step, 0)))
 }
