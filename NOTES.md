@@ -13,7 +13,8 @@
 3. Two or more events in the right order earn the full 10 each, however loose my dates are.
 4. Wild guessing costs me points. Adding a real event that I hadn't listed, rightly named, never
    costs as much as a made-up one, wherever I put it and however I date it.
-5. A saved dig reopens exactly as I left it, and a window saves over nothing but its own dig.
+5. A saved dig reopens exactly as I left it. A window never saves over a dig that isn't its own, or
+   into a folder that another window has open.
 6. I can't spend money that I don't have, and I'm never charged for something that's refused.
 7. Until I submit, the screen shows only what I've dug up, or could see from the surface. The
    order in which finds or layers are listed tells me nothing that I haven't seen, and a wrong match
@@ -23,6 +24,8 @@
 9. `w` leaves no mark, loses or alters no entry, and leaves an unmarked timeline as it is.
 10. The years only add marks: an entry that the walls and my matches mark is marked, whatever they say.
 11. The dates that I give my entries have no say in the marks, or in what `w` does.
+12. Whenever my dig's folder is in place, can be written, and holds my own last save, my play gets
+    saved, unless another window has that folder.
 
 ## Other rules
 The handbook in the game gives the prices, the points, and the rules for matches, order and years.
@@ -81,6 +84,9 @@ The handbook in the game gives the prices, the points, and the rules for matches
   just the file is deleted, the next save writes it again.
 - However many saves have failed, and for whatever reason, saving resumes once the cause is undone,
   with no key pressed.
+- A window saves into a folder that has taken its folder's name only if no other window has that
+  open, and it holds no dig, or this window's last save. An older copy doesn't count. From that save
+  on, the window has the new folder and lets go of the old one. Until then, it's the other way round.
 - A dig can be open in only one window, and `--seed` is refused if the folder holds another town.
 - The replay waits while the handbook is open.
 - In a window under 80 by 24, the keys do nothing but quit.

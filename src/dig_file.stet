@@ -1,9 +1,11 @@
-// The file that a dig is kept in. The lock keeps out a second window, but while the game is open
-// the folder can still be moved, or the file replaced. So each save looks at what it would replace.
+// The file that a dig is kept in. A lock on its folder keeps out a second window. But while the
+// game is open, another folder can take that one's name, and the file can be replaced. So each save
+// opens the folder that has the name, and locks, checks and writes through that one handle.
 import file_changes { PendingFile, SaveOptions }
 import file_details
 import io { Folder }
 import ./app { App }
+import ./home { Home }
 import ./save
 
 const file_name = "dig"
@@ -55,15 +57,23 @@ pub fn DigFile.write(edit self, path: Path, app: App) {
   claim never uses files except [
     files.read,
     Folder.open_to_edit,
+    Folder.lock,
     file_changes.with_uncommitted_file_in,
     fill,
     PendingFile.commit_unsynced,
     Folder.sync,
   ]
 
-  // It replaces only a dig that this window has opened or saved.
+  // It writes only in a folder that it has locked.
+  claim before file_changes.with_uncommitted_file_in(written, _, _, _) {
+    any home.lock(locked) returned _ { identical(locked, written) }
+  }
+
+  // It replaces only a dig that this window has opened or saved, and looks at that under the lock.
   claim before PendingFile.commit_unsynced(_) {
-    any DigFile.check_is_own(checker, _, _) returned _ { checker.own == old @own }
+    home.lock returned _ and after home.lock(_) returned _ {
+      any DigFile.check_is_own(checker, _, _) returned _ { checker.own == old @own }
+    }
   }
 
   claim every contents in @own { (old @own).has(contents) or save.decode(contents) == app }
@@ -75,19 +85,23 @@ pub fn DigFile.write(edit self, path: Path, app: App) {
 
   folder = Folder.open_to_edit(path)
   name = real_name(path)
+
+  // This comes before the lock, which would keep a window out of a dig that isn't this one's.
   @check_is_own(folder, name)
+  lock = home.lock(folder)
 
   saved = save.encode(app)
   file_changes.with_uncommitted_file_in(folder, name, SaveOptions { mode: 0o666 }, draft => {
     fill(draft, saved) catch reason { fail folder.error(name, reason) }
 
-    // That may have been slow, so look again.
+    // Look again, now that the folder is locked and the slow part is over.
     @check_is_own(folder, name)
     @own.push_unique(saved)
     draft.commit_unsynced()
   })
 
-  // This is in place now, so the earlier saves that failed needn't pile up.
+  // The save is in place, so the dig is in this folder, and earlier failures needn't pile up.
+  if take lock is some(new_lock) { Home.move_to(new_lock) }
   @own.truncate(1)
   @own.push_unique(saved)
   folder.sync()

@@ -8,6 +8,7 @@ import terminal
 import extra/term_ui as ui
 import ./app { App }
 import ./dig_file { DigFile }
+import ./home { HeldLock, Home }
 import ./view
 
 // Digs up a lost town. The dig is kept in FOLDER, which is ./lost-town unless you name another. To
@@ -29,8 +30,15 @@ type Failure { message: LogLine }
 type State { app: App, file: DigFile, is_saved: Bool = true, save_problem: Text? = none }
 
 // A dig is saved only under the lock, and only by a DigFile, which replaces nothing but its own.
-claim never uses files except [files.read, io.make_folders, io.lock, DigFile.write]
-claim before DigFile.write(_, _, _) { io.lock returned _ }
+claim never uses files except [
+  files.read,
+  io.make_folders,
+  io.Folder.open_to_edit,
+  io.Folder.lock,
+  DigFile.write,
+]
+
+claim before DigFile.write(_, _, _) { io.Folder.lock returned _ }
 
 // Opens the saved dig, or starts one if there's none.
 fn open_game(folder: Path, seed: Int?) -> State {
@@ -69,7 +77,8 @@ fn autosave(folder: Path, edit state: State) {
 
   if not state.is_saved and ui.every("save", save_interval) {
     state.file.write(folder, state.app) catch e {
-      state.save_problem = "Not saved: {e.reason}"
+      reason = if e.reason is :busy { "another window has the folder open" } else { "{e.reason}" }
+      state.save_problem = "Not saved: {reason}"
       return
     }
 
@@ -79,10 +88,7 @@ fn autosave(folder: Path, edit state: State) {
 
 fn play(folder: Path, seed: Int?) -> ui.Ending {
   // Two copies of the game would each save over the other's work.
-  _lock = {
-    io.make_folders(folder)
-    io.lock("{folder}/", 0s)
-  } catch e {
+  home.open(folder) catch e {
     if e.reason is :busy {
       fail Failure { message: "that dig is already open in another window" }
     }
@@ -124,7 +130,10 @@ fn save_last_changes(folder: Path, edit state: State) {
 fn main() -> u8 {
   options = cli.read<Options>("losttown") catch e { return cli.report(e) }
   folder: Path = options.folder?.path() else "lost-town"
-  ending = play(folder, options.seed) catch e { return io.report(1, "losttown: {e.message}") }
+  ending = with Home = HeldLock.new() {
+    play(folder, options.seed) catch e { return io.report(1, "losttown: {e.message}") }
+  }
+
   match ending {
     :quit => 0
     :interrupted => 130  // as a shell reports Ctrl-C

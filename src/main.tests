@@ -7,6 +7,9 @@ import server/scenarios { DiskFault, HostProcess, becomes_true, run_command, sta
 import ./sample_dig
 import ./save
 
+// This is for the tests that save without running main.
+with Home = HeldLock.new()
+
 pub fn on_a_machine(scene: fn()) { scenarios.run(main, autostart: false, scene) }
 
 pub fn screen(game: HostProcess) -> Text {
@@ -410,7 +413,7 @@ test "a window doesn't save into a copy of its folder that another has open" wit
     reuse_name("away", has_copy: true)
     second = start_game("site")
     first.type_text("d")
-    wait_to_see(first, "Not saved")
+    wait_to_see(first, "Not saved: another window has the folder open")
     expect saved_in("site") == saved_in("away")
 
     second.type_text("ddq")
@@ -419,5 +422,24 @@ test "a window doesn't save into a copy of its folder that another has open" wit
     first.type_text("q")
     expect first.wait_for_exit(10s) == 1
     wait_to_see(start_game("site"), "143 crowns")
+  })
+}
+
+test "a save that's under way stays out of a copy that another window opens meanwhile"
+    with scenarios {
+  fault = each(DiskFault.slow(2s), DiskFault.stalled("site/dig"))
+  on_a_machine(() => {
+    first = start_trench()
+    copied = saved_in("site")
+    scenarios.set_disk_fault(fault)
+    first.type_text("d")
+    _ = tasks.sleep(500ms)
+    reuse_name("away", has_copy: true)
+    second = start_command("site", has_terminal: true)
+    _ = tasks.sleep(500ms)
+    scenarios.set_disk_fault(:ok)
+
+    wait_to_see(second, "145 crowns")
+    expect scenarios.consistently(5s, () => saved_in("site") == copied)
   })
 }
