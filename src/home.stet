@@ -34,6 +34,8 @@ pub fn lock(folder: Folder) -> FolderLock? {
 
 // Makes the folder if it's missing, and keeps other windows out of it.
 pub fn open(path: Path) {
+  claim if succeeds { Folder.lock returned _ and Home.move_to returned _ }
+
   io.make_folders(path)
   Home.move_to(FolderLock.new(Folder.open_to_edit(path)))
 }

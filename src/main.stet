@@ -38,7 +38,7 @@ claim never uses files except [
   DigFile.write,
 ]
 
-claim before DigFile.write(_, _, _) { io.Folder.lock returned _ }
+claim before DigFile.write(_, _, _) { home.open returned _ }
 
 // Opens the saved dig, or starts one if there's none.
 fn open_game(folder: Path, seed: Int?) -> State {
