@@ -26,6 +26,7 @@
 11. The dates that I give my entries have no say in the marks, or in what `w` does.
 12. Whenever my dig's folder is in place, can be written, and holds my own last save, my play gets
     saved, unless another window has that folder.
+13. The wall never hides a burrow that I've dug.
 
 ## Other rules
 The handbook in the game gives the prices, the points, and the rules for matches, order and years.
@@ -70,6 +71,10 @@ The handbook in the game gives the prices, the points, and the rules for matches
   3. Bone.
 - Finds that look alike go by their spits: square by square from the north-west, and from the top
   down. A layer's "newest" find is the first dated one in its tray.
+- Every dug, burrowed spit in view shows its whole `()`, even under the cursor. A layer's number
+  that's in the way moves, whole, to the nearest room in its layer, and may push a `()` one column to
+  the right. It covers a find's mark only if there's no other room. If its only room is under the
+  cursor, it isn't shown until the cursor moves.
 - If the money won't cover all of a `D`, it digs as many squares as it can, and says how many.
 - A layer can be sampled once in each trench, and reopening a save doesn't change the result.
 - Samples from the last season come back when it's ended. The timeline can be edited after that.

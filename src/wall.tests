@@ -144,6 +144,20 @@ fn check_wall(app: App, undisturbed: App, size: (Int, Int)) {
   }
 
   for context in app.dig.contexts() {
+    // With no burrow, a layer's first spit has a number, beside where the cursor would go.
+    first = app.dig.spots(context)[0]
+    for row, cells in plain.rows {
+      left = cells.find_where(cell => cell.spot == first) else continue
+      expect plain.numbers.has(Number {
+        row,
+        column: left + 1,
+        digits: "{app.dig.number(context)}",
+        context,
+      })
+
+      break
+    }
+
     hidden = plain.numbers.count(number => number.context == context)
       - shown.numbers.count(number => number.context == context)
     expect hidden == 0 or (hidden == 1 and app.context() == context)

@@ -1,8 +1,10 @@
 // The side of the current trench, with a cell for each spit.
+part wall_numbers
+
 import extra/tui { Frame, Style }
 import /src/app { App }
 import /src/dig { Context, Dig, TrenchId }
-import /src/ground { Spit, Spot }
+import /src/ground { LayerId, Spit, Spot }
 import /src/site { Area, Square }
 import /src/town { Town }
 import ./look
@@ -11,6 +13,7 @@ const top = 2
 const scale_width = 4
 const spit_centimeters = 20
 
+const burrow = "()"
 const hatching = "\u{2571}"
 const undug = Style { color: :rgb(58, 50, 44), background: :rgb(24, 20, 18) }
 
@@ -55,6 +58,11 @@ pub fn Layout.cells(self) -> List<(Spot, Int, Int)> {
   cells
 }
 
+// A spit is at least 4 columns wide, so the cursor, a burrow and the marks for finds never overlap.
+fn Layout.burrow_offset(self) -> Int { @cell_width / 2 - 1 }
+
+fn Layout.max_marks(self) -> Int { max((@cell_width - 2) / 2, 1) }
+
 pub fn draw_heading(edit frame: Frame, layout: Layout, town: Town, title: Str) {
   is_east_west = layout.squares.all(square => square.y == layout.squares[0].y)
   frame.put(layout.left - scale_width, 1, title, look.heading)
@@ -85,10 +93,12 @@ pub fn draw_spit(
   width = layout.cell_width
   for line in row..row + layout.cell_height {
     frame.put(column, line, look.pattern(layer.material, column, line, width), style)
-    if spit.is_burrowed { frame.put(column + width / 2 - 1, line, "()", undug) }
+    if spit.is_burrowed {
+      frame.put(column + layout.burrow_offset(), line, burrow, undug)
+    }
   }
 
-  for index, find in town.listed(spit.finds).first_items(max((width - 2) / 2, 1)) {
+  for index, find in town.listed(spit.finds).first_items(layout.max_marks()) {
     mark = look.find_mark(town.finds[find].form)
     frame.put(column + width - 1 - index, row, mark, Style { ..look.earth(layer, 200), bold: true })
   }
@@ -118,10 +128,6 @@ pub fn draw(edit frame: Frame, left: Size, app: App, id: TrenchId) {
       context = Context { trench: id, layer: spit.layer }
       contrast = if context == selected { 130 } else { 45 }
       draw_spit(edit frame, column, row, layout, town, spit, contrast)
-      if needs_label(app.dig, layout, spot, context) {
-        style = Style { ..look.earth(app.dig.layer(context), 200), bold: true }
-        frame.put(column + 1, row, "{app.dig.number(context)}", style)
-      }
     } else if spot.level < town.ground.height(spot.square) {
       for line in row..row + layout.cell_height {
         frame.put(column, line, hatching.repeat(layout.cell_width), undug)
@@ -130,12 +136,6 @@ pub fn draw(edit frame: Frame, left: Size, app: App, id: TrenchId) {
 
     if spot == app.cursor { frame.put(column, row, "▶", look.pointer) }
   }
-}
 
-// A layer is numbered at its top, wherever it doesn't carry on from the square before.
-fn needs_label(dig: Dig, layout: Layout, spot: Spot, context: Context) -> Bool {
-  if dig.context_at(Spot { ..spot, level: spot.level + 1 }) == context { return false }
-  index = layout.squares.find(spot.square) else panic("the spot is in this trench")
-  before = layout.squares.get(index - 1) else return true
-  dig.context_at(Spot { ..spot, square: before }) != context
+  draw_numbers(edit frame, layout, app)
 }
