@@ -56,6 +56,8 @@ The handbook in the game gives the prices, the points, and the rules for matches
   before there were matches opens with none.
 - A marked entry's notes name only the entries that it must follow and is listed before, in the
   timeline's order. One that's there only because of the years has "(years)" after it.
+- That note takes up to three lines, which break only between entries, and the list gives up the rows
+  for them. If three aren't enough, it names as many as fit, and ends like "E2, E3 and 8 more."
 - The order goes by the years that the layers' notes give at that moment. Gravel, topsoil and a layer
   whose dates contradict my matches have none, so only the walls and the matches place them.
 - While my matches put a layer under itself, groups still share their entries. The warning names the

@@ -10,7 +10,8 @@ import ./notebook
 
 const list_top = 3
 const menu_top = list_top + notebook.evidence_rows + 1
-const detail_rows = notebook.evidence_rows + 2
+const note_left = 5
+const max_note_rows = 3
 const scale_left = 44
 
 pub table sign_of(kind: Kind) -> Str {
@@ -56,7 +57,16 @@ pub fn draw(edit frame: Frame, app: App, selected: Size) {
   }
 
   look.year_scale(edit frame, scale_left, 2)
-  detail_top = frame.rows - 2 - detail_rows
+  context = entries[selected].context
+  labels = app.timeline.overtaken_by(selected, app.dig, strata, dating).map(entry => {
+    label = app.dig.label(entry.context)
+    if strata.is_under(entry.context, context) { label } else { "{label} (years)" }
+  })
+
+  // A long note takes its rows from the list.
+  note = must_follow_note(labels, frame.columns - note_left)
+  note_top = frame.rows - 2 - max(note.size, 1)
+  detail_top = note_top - notebook.evidence_rows - 1
   for row, index in look.window(entries.size, selected, detail_top - list_top) {
     entry = entries[index]
     layer = app.dig.layer(entry.context)
@@ -81,16 +91,39 @@ pub fn draw(edit frame: Frame, app: App, selected: Size) {
 
   frame.put(0, detail_top, "─".repeat(frame.columns), look.faint)
   frame.put(2, detail_top, " {selected + 1} of {entries.size} ", look.faint)
-  context = entries[selected].context
   notebook.draw_evidence(edit frame, detail_top + 1, app, dating, context)
-  overtaken = app.timeline.overtaken_by(selected, app.dig, strata, dating)
-  if not overtaken.is_empty() {
-    labels = overtaken.map(entry => {
-      label = app.dig.label(entry.context)
-      if strata.is_under(entry.context, context) { label } else { "{label} (years)" }
-    })
+  for row, line in note { frame.put(note_left, note_top + row, line, look.bad) }
+}
 
-    note = "Must follow {labels.join(", ")}."
-    frame.put(5, detail_top + detail_rows - 1, tui.truncate(note, frame.columns - 5), look.bad)
+// Returns the note's lines, which break only between labels. It counts those that don't fit.
+fn must_follow_note(labels: [Text], width: Size) -> List<Text> {
+  if labels.is_empty() { return [] }
+  var lines = List<Text>(), line = "Must follow"
+  for index, label in labels {
+    if line.size + " {label},".size > width {
+      if lines.size + 1 == max_note_rows {
+        lines.push(with_count(line, labels.size - index, width))
+        return lines
+      }
+
+      lines.push(replace(edit line, ""))
+    }
+
+    if not line.is_empty() { line.add(" ") }
+    line.add(if index + 1 < labels.size { "{label}," } else { "{label}." })
   }
+
+  lines.push(line)
+  lines
+}
+
+// Ends a full line with the number of labels that are left out, dropping more to make room for it.
+fn with_count(line: Str, left_out: Size, width: Size) -> Text {
+  var named = line.trim_suffix(","), count = left_out
+  while named.size + " and {count} more.".size > width {
+    named = named.cut_last(',').0
+    count += 1
+  }
+
+  "{named} and {count} more."
 }
