@@ -13,13 +13,12 @@ fn wait_for(terminal: net.Conn, edit screen: tui.Pane, text: Str) {
   }
 }
 
-// Starts the game, types the keys, waits for the text, and quits.
-fn sitting(keys: Str, expected: Str, is_second_dig: Bool = false) {
-  program = settings.program("PROGRAM") else panic("PROGRAM isn't set")
-  command: exec.Command = if is_second_dig { "{program} second" } else { program }
+// Types each step's keys and waits for its text, and then types the keys that end the command.
+fn play(command: exec.Command, steps: [(Str, Str)], last_keys: Str) {
   options = exec.Start {
     input: :terminal,
     output: :terminal,
+    error: :terminal,
     rows: 24,
     columns: 80,
     input_permit: exec.any_input(),
@@ -28,17 +27,46 @@ fn sitting(keys: Str, expected: Str, is_second_dig: Bool = false) {
   :started(child) = exec.start(command, options) else panic("it didn't start")
   terminal = Exec.stream(child, :input) else panic("it has no terminal")
   var screen = tui.Pane.new(80, 24, 0)
-  wait_for(terminal, edit screen, "The lost town of")
-  terminal.add(keys.bytes)
-  wait_for(terminal, edit screen, expected)
-  terminal.add("q".bytes)
+  for (keys, expected) in steps {
+    terminal.add(keys.bytes)
+    wait_for(terminal, edit screen, expected)
+  }
+
+  terminal.add(last_keys.bytes)
 
   // Read to the end, since it can't end while the terminal's buffer is full.
   while tasks.limit_waits(10s, () => terminal.next()) is not none {}
   if not exec.wait_for_end(child) is :exited(0) { panic("it didn't end cleanly") }
 }
 
+// Starts the game, types the keys, waits for the text, and quits.
+fn sitting(keys: Str, expected: Str, is_second_dig: Bool = false) {
+  program = settings.program("PROGRAM") else panic("PROGRAM isn't set")
+  command: exec.Command = if is_second_dig { "{program} second" } else { program }
+  play(command, [("", "The lost town of"), (keys, expected)], "q")
+}
+
+// Digs and at once presses Ctrl-Z, in two sittings. The first is killed, and the second resumed.
+fn suspend_under_a_shell() {
+  shell: exec.Command = "bash --norc +o history -i"
+  start = "\"$PROGRAM\" suspended --seed 206\r"
+  kill = "kill -9 %1; while kill -0 %1; do sleep 0.1; done; exit 0\r"
+  play(shell, [(start, "150 crowns"), ("t\rddd", "142 crowns"), ("\x1a", "Stopped")], kill)
+  play(
+    shell,
+    [
+      (start, "142 crowns"),
+      ("d\x1a", "Stopped"),
+      ("fg; exit\r", "141 crowns"),
+      ("d", "140 crowns"),
+    ],
+    "q",
+  )
+}
+
 fn main() {
+  suspend_under_a_shell()
+
   sitting("tlll\rDDDDeyd", "149 crowns")
   sitting("d", "148 crowns")
 
