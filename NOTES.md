@@ -87,6 +87,8 @@ The handbook in the game gives the prices, the points, and the rules for matches
 - A change is saved within a quarter of a second, so a kill or a power cut can lose that much. If a
   save fails, play goes on with a warning in the title bar. If the last one fails, the program
   exits with 1.
+- Ctrl-Z saves any changes before it suspends the game. If that save fails, it still suspends, and
+  warns once it's resumed. A stop signal from another program doesn't wait for a save.
 - If the folder is moved or its file is replaced during play, saves fail until that's undone. If
   just the file is deleted, the next save writes it again.
 - However many saves have failed, and for whatever reason, saving resumes once the cause is undone,

@@ -75,7 +75,14 @@ fn autosave(folder: Path, edit state: State) {
     any DigFile.write(_, _, saved) returned _ { identical(saved, state.app) }
   }
 
-  if not state.is_saved and ui.every("save", save_interval) {
+  // No timer runs while the game is suspended, so it saves at Ctrl-Z, and then passes that key on.
+  var is_suspending = false
+  ui.intercept_keys(event => {
+    if event is :key(:char('z'), :ctrl) { is_suspending = true }
+    false
+  })
+
+  if not state.is_saved and (is_suspending or ui.every("save", save_interval)) {
     state.file.write(folder, state.app) catch e {
       reason = if e.reason is :busy { "another window has the folder open" } else { "{e.reason}" }
       state.save_problem = "Not saved: {reason}"
