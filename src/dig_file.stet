@@ -4,6 +4,7 @@
 import file_changes { PendingFile, SaveOptions }
 import file_details
 import io { Folder }
+import system { OpenFile }
 import ./app { App }
 import ./home { Home }
 import ./save
@@ -109,6 +110,9 @@ pub fn DigFile.write(edit self, path: Path, app: App) {
 }
 
 fn fill(draft: PendingFile, contents: [u8]) {
+  claim before OpenFile.write_at(_, at, written) { at == 0 and written == contents }
+  claim if succeeds { OpenFile.write_at returned _ and OpenFile.sync returned _ }
+
   draft.file.write_at(0, contents)
   draft.file.sync()
 }
