@@ -1,10 +1,7 @@
 # Notes
 
 ## Open questions about the spec
-- Should the years mark an entry on rubble, or a pottery named from ash? The ticket on years and order
-  makes no exception for them. But the building is older than that layer, so marking it would break
-  rule 8. For now they needn't follow any entry, as with the walls, whatever the rubble is named as.
-  Other entries must still follow them.
+None.
 
 ## Rules that must always hold
 1. Everything in the ground was put there by something that happened, and the replay ends with the
@@ -60,6 +57,8 @@ The handbook in the game gives the prices, the points, and the rules for matches
   for them. If three aren't enough, it names as many as fit, and ends like "E2, E3 and 8 more."
 - The order goes by the years that the layers' notes give at that moment. Gravel, topsoil and a layer
   whose dates contradict my matches have none, so only the walls and the matches place them.
+- An entry on rubble, or a pottery named from ash, needn't follow any other, whatever the years say.
+  Other entries must still follow it.
 - While my matches put a layer under itself, groups still share their entries. The warning names the
   first matched layer that's under itself, by trench and then number.
 - A new date moves into the years of the layer that its entry cites, even for rubble or kiln ash. It
@@ -77,6 +76,8 @@ The handbook in the game gives the prices, the points, and the rules for matches
   that's in the way moves, whole, to the nearest room in its layer, and may push a `()` one column to
   the right. It covers a find's mark only if there's no other room. If its only room is under the
   cursor, it isn't shown until the cursor moves.
+- The messages after digging and ending a season keep to one line. The tray and the notes have the rest.
+- The handbook's guide to the layers gives the usual finds for each, so a moved find can make it mislead.
 - If the money won't cover all of a `D`, it digs as many squares as it can, and says how many.
 - A layer can be sampled once in each trench, and reopening a save doesn't change the result.
 - Samples from the last season come back when it's ended. The timeline can be edited after that.
@@ -89,8 +90,8 @@ The handbook in the game gives the prices, the points, and the rules for matches
   exits with 1.
 - Ctrl-Z saves any changes before it suspends the game. If that save fails, it still suspends, and
   warns once it's resumed. A stop signal from another program doesn't wait for a save.
-- If the folder is moved or its file is replaced during play, saves fail until that's undone. If
-  just the file is deleted, the next save writes it again.
+- If the folder is moved and no other takes its name, or its file is replaced, saves fail until that's
+  undone. If just the file is deleted, the next save writes it again.
 - However many saves have failed, and for whatever reason, saving resumes once the cause is undone,
   with no key pressed.
 - A window saves into a folder that has taken its folder's name only if no other window has that

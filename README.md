@@ -10,8 +10,9 @@ and a replay of what really happened.
     tmp/main                      # starts or reopens the dig in ./lost-town
     tmp/main second --seed 12     # digs town 12, and keeps it in ./second
 
-It needs a window of at least 80 by 24. The game saves itself as you play. For a new town, name a
-new folder.
+It needs a window of at least 80 by 24. The game saves itself as you play, and before Ctrl-Z suspends
+it. If a save fails, the title bar says why, and it's tried again until it works. For a new town, name
+a new folder.
 
 ## Playing
 1. Move over the plan with the arrows. Marks in the grass hint at buried stone and filled holes.
@@ -94,13 +95,14 @@ it's only tested that each key uses the right rule, and that the screen shows it
 
 **The save**
 - A saved game's bytes read back as the very same game, and those are the bytes that are written.
-- Nothing is saved until the game has taken a lock, to keep other windows out. That it locks the
-  dig's own folder is only tested, and a folder that takes that one's place during play isn't locked.
-- Each save looks at the file first, and goes ahead only if that's missing or is a dig that this
+- Nothing is saved until the game has taken a lock, to keep other windows out. Each save asks again
+  for the lock on the folder that it writes in, and goes ahead only if it gets a lock or is found to
+  have it already. That this is that very folder's lock, and that it's kept, is only tested.
+- Each save then looks at the file, and goes ahead only if that's missing or is a dig that this
   window opened or saved. That it looks at the same file that it writes is only tested. Another
   program's write in the instant after that look can still be lost.
-- It isn't proved that a save goes ahead when it should. If the folder is moved during play, saves
-  can go on failing even after it's put back (see REVIEWS.md).
+- A save that fails never makes the window forget its last good one. That a save goes ahead when it
+  should is only tested.
 
 ## What's checked as it runs
 A layer is never laid over a later one, funds never go below zero, and a save has to match its
@@ -116,6 +118,8 @@ checksum. A saved town isn't compared with its history again when it's opened.
 - That a group has one entry at most, that matches don't affect the score, where a new date starts,
   and that a save from before there were matches opens with none.
 - The order of finds in the tray, the wall's marks and the message after digging.
+- That the wall shows every burrow whole, and where the layers' numbers move to, on random walls at
+  several window sizes. So are the lines of a long "Must follow".
 - That the screens tell the truth: the wall, the replay's wall, a layer's clues, the lab's date, a
   find's story and the score. The same goes for which action each key asks for.
 - The rest of the simulation, on dozens of towns: it finishes, each square has gravel under it, each
@@ -124,7 +128,9 @@ checksum. A saved town isn't compared with its history again when it's opened.
 - That naming every layer at random scores below an empty timeline, and that the grants pay for
   enough digging.
 - That a change does get saved, and reopens after a quit, a signal, a kill, a power cut or a full
-  disk.
+  disk. That it's saved before Ctrl-Z suspends the game, on any screen, or else there's a warning.
+- That saving resumes by itself after any run of moved folders and failing disks, and which of
+  several windows may save into a folder that has taken the dig's name.
 
 ## Where things are
 | In src/ | |
@@ -135,7 +141,8 @@ checksum. A saved town isn't compared with its history again when it's opened.
 | matches, strata, order, years | Matched layers, what's under what, and the order and years that follow |
 | app, editor, matching, review | A game in progress, and what the player can do to it |
 | controls, screens/, view | Keys and drawing |
-| save, dig_file, main | The saved bytes, the file that holds them, and the command |
+| save, dig_file, home, main | The saved bytes, their file, the lock on its folder, and the command |
+| folders.tests, suspend.tests | Saving while folders move, disks fail and the game is suspended |
 | secrecy.tests, disguise.tests | What the screens mustn't give away |
-| honesty.tests, find_order.tests | What they have to get right |
+| honesty.tests, find_order.tests, wall.tests, must_follow.tests | What they have to get right |
 | model.tests, sample_dig.tests | A slow model of order and years, and a small dig that tests share |
