@@ -12,11 +12,11 @@ import ./app { App }
 import ./culture { Thing }
 import ./dig { Context, Dig }
 import ./ground { LayerId, Spot }
+import ./keyboard { play }
 import ./matches { Matches }
 import ./site { Square }
 import ./timeline { Timeline }
 import ./town { Kind, Layer, Material, Town }
-import ./view
 
 pub type Disguise { town: Frozen<Town>, layers: Map<Context, LayerId> }
 
@@ -166,7 +166,7 @@ fn is_seen_under(known: Dig, lower: Context, upper: Context) -> Bool {
 
 test "a disguise can turn round any two layers whose order the wall doesn't show" {
   var game = App.new(each(0..4)), turned = 0
-  _ = view.play(edit game, "tlllll\r" + "D".repeat(30))
+  _ = play(edit game, "tlllll\r" + "D".repeat(30))
   contexts = game.dig.trenches[0].layers.map(layer => Context { trench: 0, layer })
   for earliest in contexts {
     layers = Disguise.new(game.dig, earliest).layers

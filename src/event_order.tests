@@ -2,12 +2,13 @@
 import random { Rng }
 import ./app { App }
 import ./dig { Context }
+import ./keyboard { play }
 import ./model { Model }
-import ./sample_dig { listed, on, rows, three_trenches, toggle }
+import ./sample_dig { on, rows, three_trenches, toggle }
 import ./score
+import ./screen_text { match_rows }
 import ./timeline { Date, Entry, Margin }
 import ./town { Kind }
-import ./view { play }
 
 fn six_entries() -> App {
   var app = three_trenches()
@@ -58,7 +59,7 @@ test "w puts the entries in an order that the layers allow, and keeps the same o
   expect screen.contains("5 of 6") and not screen.contains("!")
   expect rows(app) == ["B7", "A9", "A8", "B9", "B8", "C3"]
   expect play(edit app, "Sy").contains("Events +60   Order +44")
-  expect listed(on(edit app, "A6", "m")) == ["✓ B6", "✓ C5"]
+  expect match_rows(on(edit app, "A6", "m")) == ["✓ B6", "✓ C5"]
 }
 
 // Names about half of the layers at random, in any order, and dates some of them.

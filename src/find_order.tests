@@ -4,10 +4,11 @@ import ./app { App }
 import ./culture { Form, Period, Thing }
 import ./dig { Dig }
 import ./ground { Spot }
+import ./keyboard { play }
+import ./screen_text { tray_rows }
 import ./screens/look
 import ./site { Square }
 import ./town { Layer, Town }
-import ./view { play, tray_rows }
 
 // There are few styles and few spits, so that they're often shared.
 type Pick = Int where 0 <= it <= 1

@@ -5,11 +5,12 @@ import ./app { App }
 import ./culture { Thing }
 import ./dig { Context, Dig }
 import ./ground { FindId, Ground, Spit, Spot }
+import ./keyboard { play, render }
+import ./screen_text { tray_notes }
 import ./screens/look
 import ./site { Square }
 import ./timeline { Entry }
 import ./town { Town }
-import ./view { play, render }
 
 // The whole wall fits in this window, with a row for each spit.
 const tall = (80, 39)
@@ -66,13 +67,6 @@ fn dug_spots(app: App) -> List<Spot> {
 // Groups those by layer.
 fn dug_layers(app: App) -> Map<Size, List<Spot>> {
   dug_spots(app).group_by(spot => app.dig.town.ground.at(spot).layer)
-}
-
-// Returns the text beside the picture in the tray, as one line.
-fn tray_notes(screen: Str) -> Text {
-  rule = screen.lines().find_where(line => line.starts_with("──")) else panic("it isn't the tray")
-  lines = screen.lines()[rule + 2..22].map(line => line.char_list().filter_map(char => "{char}"))
-  lines.map(chars => chars[min(15, chars.size)..].join("")).join(" ").words().list().join(" ")
 }
 
 fn expected_story(town: Town, find: FindId) -> Text {

@@ -1,15 +1,16 @@
 // Matching layers, by the keys and on the screen.
 import ./app { App }
 import ./controls
-import ./sample_dig { layer, listed, on, three_trenches, toggle }
+import ./keyboard { play }
+import ./sample_dig { layer, on, three_trenches, toggle }
+import ./screen_text { match_rows }
 import ./timeline { Entry }
-import ./view { play }
 
 test "m lists the layers of the same name in other trenches, with their finds and lab notes" {
   var app = three_trenches()
   _ = on(edit app, "B6", "s")
   screen = on(edit app, "A6", "m")
-  expect listed(screen) == ["B6", "C5"]
+  expect match_rows(screen) == ["B6", "C5"]
   expect screen.lines().any(line => {
     line.starts_with("  B6    1 find, the newest from 326-") and line.ends_with("the season ends.")
   })
@@ -22,25 +23,25 @@ test "m lists the layers of the same name in other trenches, with their finds an
 
 test "matching is free, and unmatching takes out only the chosen layer" {
   var app = three_trenches()
-  expect listed(on(edit app, "A6", "m\r")) == ["= B6", "C5"]
-  expect listed(play(edit app, "\x1b[B\r")) == ["= B6", "= C5"]
+  expect match_rows(on(edit app, "A6", "m\r")) == ["= B6", "C5"]
+  expect match_rows(play(edit app, "\x1b[B\r")) == ["= B6", "= C5"]
   screen = on(edit app, "B6")
   expect screen.contains("Matched with A6, C5.") and screen.contains("93 crowns")
   expect on(edit app, "C5", "a").contains("Matched with A6, B6.")
   expect play(edit app, "4").contains("Matched with A6, B6.")
 
-  expect listed(toggle(edit app, "A6", "B6")) == ["B6", "= C5"]
+  expect match_rows(toggle(edit app, "A6", "B6")) == ["B6", "= C5"]
   expect not on(edit app, "B6").contains("Matched with")
   expect on(edit app, "A6").contains("Matched with C5.")
 }
 
 test "a group can't have two layers from one trench" {
   var app = three_trenches()
-  expect listed(on(edit app, "B3", "m")) == ["A3", "A10"]
+  expect match_rows(on(edit app, "B3", "m")) == ["A3", "A10"]
   _ = toggle(edit app, "B3", "A3")
   screen = toggle(edit app, "B3", "A10")
   expect screen.contains("The group already has a layer from trench A.")
-  expect listed(screen) == ["= A3", "A10"]
+  expect match_rows(screen) == ["= A3", "A10"]
 
   // Nor can it come in with the chosen layer's group.
   expect toggle(edit app, "A10", "B3").contains("already has a layer from trench A.")
@@ -50,7 +51,7 @@ test "a long list scrolls, and a long line of matches is cut short" {
   var app = App.new(206)
   _ = play(edit app, "h".repeat(9) + "t\rd\tl".repeat(18) + "m")
   screen = play(edit app, "\rj".repeat(17))
-  expect screen.contains("17 of 17") and listed(screen).last() == "= Q1"
+  expect screen.contains("17 of 17") and match_rows(screen).last() == "= Q1"
   expect screen.contains("Matched with A1, B1, ") and screen.contains("…")
   expect on(edit app, "R1").contains("\nMatched with A1, B1, C1, D1, E1, F1, …")
 }
@@ -77,10 +78,10 @@ test "a match that would give a group two entries is refused until one is remove
   _ = on(edit app, "C5", "a4")
   screen = toggle(edit app, "C5", each("A6", "B6"))
   expect screen.contains("can't have two timeline entries. Remove C5's or A6's first.")
-  expect listed(screen) == ["A6", "B6"]
+  expect match_rows(screen) == ["A6", "B6"]
 
   _ = on(edit app, each("A6", "C5"), "vr")
-  expect listed(toggle(edit app, "C5", "A6")) == ["= A6", "= B6"]
+  expect match_rows(toggle(edit app, "C5", "A6")) == ["= A6", "= B6"]
 }
 
 test "from any member, the timeline opens on the group's entry" {
@@ -100,9 +101,9 @@ test "once the timeline is in, the list says which matches are right, and they'r
   }
 
   _ = on(edit app, "A6", "vSy")
-  expect listed(on(edit app, "A6", "m")) == ["✓ B6", "✓ C5"]
-  expect listed(on(edit app, "A10", "m")) == ["✗ B3"]
-  expect listed(on(edit app, "B3", "m")) == ["A3", "✗ A10"]
+  expect match_rows(on(edit app, "A6", "m")) == ["✓ B6", "✓ C5"]
+  expect match_rows(on(edit app, "A10", "m")) == ["✗ B3"]
+  expect match_rows(on(edit app, "B3", "m")) == ["A3", "✗ A10"]
 
   _ = on(edit app, each("A3", "A6", "A10"), "m")
   before = copy app

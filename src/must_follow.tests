@@ -1,9 +1,9 @@
 // The "Must follow" note, when it's too long for one line.
 import random
 import ./app { App }
+import ./keyboard { play }
 import ./model { Model }
 import ./sample_dig { on, toggle }
-import ./view { play }
 
 // Digs that many trenches of one square in town 206, down to the gravel.
 fn dug(trenches: Int) -> App {

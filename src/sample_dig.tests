@@ -2,7 +2,7 @@
 import ./app { App }
 import ./controls
 import ./dig { Context }
-import ./view { play }
+import ./keyboard { play }
 
 const down_to_gravel: Text = "t\r" + "d".repeat(25)
 pub const dig_three_trenches: Text = down_to_gravel + ("\thh" + down_to_gravel).repeat(2)
@@ -25,15 +25,6 @@ pub fn on(edit app: App, label: Str, keys: Str = "") -> Text {
   app.cursor = app.dig.spots(layer(app, label))[0]
   app.trench = layer(app, label).trench
   play(edit app, keys)
-}
-
-// Returns the rows of the list of matches, each as its mark and its label.
-pub fn listed(screen: Str) -> List<Text> {
-  lines = screen.lines()[..22]
-  rule = lines.find_where(line => line.starts_with("──")) else panic("it isn't the list")
-  lines[rule + 1..].filter(line => not line.is_empty()).map(line => {
-    "{line.char_list()[..8].map(char => "{char}").join("").trim()}"
-  })
 }
 
 // Presses Enter on `chosen` in the list for `label`, and returns the screen.

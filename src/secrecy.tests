@@ -6,9 +6,9 @@ import extra/tui { Frame, Key }
 import ./app { App, Page, Screen }
 import ./dig { Context }
 import ./disguise { Disguise }
+import ./keyboard { moves, next_frame, play }
 import ./sample_dig
 import ./site
-import ./view
 
 type Player {
   app: App,
@@ -23,15 +23,17 @@ fn Player.new(seed: Int, size: (Int, Int)) -> Player {
   Player { app, size, disguise: Disguise.new(app.dig) }
 }
 
-fn render(edit app: App, key: Key, size: (Int, Int)) -> Frame {
+// This sends the key itself, since a lone Escape can't be told from the start of another key's
+// text.
+fn frame_after(edit app: App, key: Key, size: (Int, Int)) -> Frame {
   var session = ui.Session.new(size)
   session.send_event(:key(key, :plain))
-  session.render((edit provider) => with ui.View = edit provider { _ = view.show(edit app) })
+  next_frame(edit session, edit app)
 }
 
 fn Player.press(edit self, key: Key) {
   before = copy @app
-  real = render(edit @app, key, @size)
+  real = frame_after(edit @app, key, @size)
   if @app.is_submitted { return }
 
   // The disguise has to agree on whatever this key has just uncovered.
@@ -40,7 +42,7 @@ fn Player.press(edit self, key: Key) {
   }
 
   var twin = @disguise.of(before, @app.dig.season)
-  disguised = render(edit twin, key, @size)
+  disguised = frame_after(edit twin, key, @size)
   expect disguised.text() == real.text()
   expect disguised.runs() == real.runs()
 
@@ -179,7 +181,7 @@ test "random play never gives away the hidden history" {
   var player = Player.new(seed, sizes[0]), rng = random.new(seed)
   for _ in 0..100 {
     if rng.below(5) == 0 { player.press(:escape) }
-    player.type_keys(view.moves[rng.below(view.moves.size)])
+    player.type_keys(moves[rng.below(moves.size)])
   }
 
   expect not player.app.is_submitted
@@ -191,19 +193,19 @@ test "town 4's ash doesn't tell which of the two layers on it is the older" {
   ash = Context { trench: 0, layer: player.app.dig.trenches[0].layers[9] }
   player.app.cursor = player.app.dig.spots(ash)[0]
   player.type_keys("a")
-  screen = view.play(edit player.app, "")
+  screen = play(edit player.app, "")
   expect screen.contains("A10 dark ash") and screen.contains("Older than A7, A9. Younger than A11.")
 }
 
 test "no clue or lab report tells which of any two layers is older, unless the wall shows it" {
   set_time_limit(120s)
   var player = Player.new(each(0..4), sizes[0])
-  _ = view.play(edit player.app, "tlllll\r" + "D".repeat(30) + "ey")
+  _ = play(edit player.app, "tlllll\r" + "D".repeat(30) + "ey")
   dig = copy player.app.dig
   contexts = dig.trenches[0].layers.map(layer => Context { trench: 0, layer })
   for context in contexts {
     player.app.cursor = dig.spots(context)[0]
-    _ = view.play(edit player.app, "s")
+    _ = play(edit player.app, "s")
   }
 
   for earliest in contexts {
@@ -247,7 +249,7 @@ test "the order that the years give comes only from what's been seen" {
   var player = Player { app, size: sizes[0], disguise: Disguise.new(app.dig) }
   for label in ["B6", "B8", "C9", "A9"] { player.type_on(label, "sa4") }
   player.type_on("A9", "eyvkkk")
-  expect view.play(edit player.app, "").contains("Must follow B8, C9 (years), A9 (years).")
+  expect play(edit player.app, "").contains("Must follow B8, C9 (years), A9 (years).")
   player.type_keys("w")
 }
 
@@ -255,6 +257,6 @@ test "the disguise does show once the timeline is in" {
   var player = Player.new(1, sizes[0])
   player.type_keys("tlll\r" + "D".repeat(10) + "a1S")
   var twin = player.disguise.of(player.app, player.app.dig.season)
-  expect render(edit twin, :char('y'), player.size).text()
-    != render(edit player.app, :char('y'), player.size).text()
+  expect frame_after(edit twin, :char('y'), player.size).text()
+    != frame_after(edit player.app, :char('y'), player.size).text()
 }

@@ -1,10 +1,10 @@
 import random
 import ./app { App }
+import ./keyboard { play }
 import ./model { Model }
 import ./sample_dig { on, three_trenches, toggle }
 import ./site
 import ./town { Layer, Material, Town }
-import ./view { play }
 
 test "what's under what agrees with the model, with right matches, wrong ones and loops" {
   var loops = 0

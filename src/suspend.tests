@@ -3,9 +3,9 @@ import random
 import tasks
 import server/scenarios { DiskFault }
 import ./app { App }
+import ./keyboard { moves, play }
 import ./main { on_a_machine, saved_in, screen, start_trench, suspend, wait_until_saved }
 import ./save
-import ./view { moves, play }
 
 test "a suspended game has saved all that was played, or else warns once it's resumed"
     with scenarios {

@@ -1,22 +1,13 @@
-// A Session runs the view with no terminal.
+// What each key does, and what the screen then shows.
 import random
 import extra/tui
 import ./culture
 import ./dig
 import ./ground
+import ./keyboard { moves, next_frame, play }
 import ./save
+import ./screen_text { tray_rows }
 import ./site
-
-// Types the keys, and returns the text that's then on the screen.
-pub fn play(edit app: App, keys: Str, size: (Int, Int) = (80, 24)) -> Text {
-  render(edit app, keys, size).text()
-}
-
-pub fn render(edit app: App, keys: Str, size: (Int, Int)) -> tui.Frame {
-  var session = ui.Session.new(size)
-  session.send_keys(keys, uses_alt: false)
-  session.render((edit provider) => with ui.View = edit provider { _ = show(edit app) })
-}
 
 test "the cursor moves over the plan, and stops at its edges" {
   var app = App.new(1)
@@ -175,16 +166,6 @@ test "the tray lists a layer's finds, with the years that each could be from" {
   expect play(edit app, "x" + "k".repeat(30) + "x").contains("Nothing has come out of A1")
 }
 
-// Lists the tray's rows from the top, each as its find's name and years.
-pub fn tray_rows(screen: Str) -> List<Text> {
-  lines = screen.lines()[4..]
-  rule = lines.find_where(line => line.starts_with("──")) else panic("it isn't the tray")
-  lines[..rule].filter(line => not line.is_empty()).map(line => {
-    chars = line.char_list()[2..37].map(char => "{char}")
-    chars.join("").words().list().join(" ")
-  })
-}
-
 test "town 34's floor lists its newest find first, though that was buried last" {
   var app = App.new(34)
   screen = play(edit app, "t\r" + "d".repeat(10))
@@ -276,7 +257,7 @@ test "the replay plays by itself to the end, even for a player who dug nothing" 
   var app = App.new(1), session = ui.Session.new((80, 24))
   session.send_keys("vSyr")
   for _ in 0..app.dig.town.events.size + 2 {
-    _ = session.render((edit provider) => with ui.View = edit provider { _ = show(edit app) })
+    _ = next_frame(edit session, edit app)
     session.advance(replay_step)
   }
 
@@ -288,8 +269,7 @@ fn watch(edit app: App, keys: Str, steps: Int) -> Text {
   var session = ui.Session.new((80, 24)), screen = ""
   session.send_keys("vSyr" + keys, uses_alt: false)
   for _ in 0..=steps {
-    screen =
-      session.render((edit provider) => with ui.View = edit provider { _ = show(edit app) }).text()
+    screen = next_frame(edit session, edit app).text()
     session.advance(replay_step)
   }
 
@@ -352,13 +332,6 @@ test "the handbook explains matches, order, loops and years, and has room to fin
   for words in ["MATCHES", "ORDER", "LOOPS", "ignore them all."] { expect matching.contains(words) }
   expect keys.contains("the layers and years.") and matching.contains("The years count too")
 }
-
-// Single keys, and runs of them that get random play as far as the deeper screens.
-pub const moves: List<Text> = [
-  "h", "j", "k", "l", "hhhhh", "kkkkk", "lllll", "jjjjj", "\t", "\r", "\x1b[3~", "t", "tlll\r",
-  "tjjj\r", "d", "DDDDDD", " ", "n", "x", "s", "ey", "a", "a1", "a4v", "a5lv", "a0", "v", "K", "J",
-  "H", "L", "+", "-", "u", "o", "c", "r", "S", "?", "é", "m", "m\r", "mj\rm", "w",
-]
 
 // Starts a long trench, and spends all but `funds` on small ones along the north of the site.
 fn app_with_funds(funds: Int) -> App {

@@ -5,13 +5,13 @@ import ./app { App }
 import ./culture { Form }
 import ./dig { Context, Dig }
 import ./ground { Spot }
+import ./keyboard { play }
 import ./sample_dig { on }
 import ./screens/look
 import ./screens/plan
 import ./screens/screens
 import ./screens/wall { Layout }
 import ./site { Area, Square }
-import ./view { play }
 
 test "town 0's long trench shows all of its burrow, and the numbers beside it" {
   var app = App.new(0)

@@ -1,9 +1,9 @@
 // How the layers' years put the timeline in order.
 import ./app { App }
+import ./keyboard { play }
 import ./sample_dig { on, rows, three_trenches, toggle }
 import ./timeline { Date }
 import ./town { Kind }
-import ./view { play }
 
 // The results aren't back yet.
 fn sampled() -> App {

@@ -1,8 +1,8 @@
 import random
 import ./app { App }
+import ./keyboard { play }
 import ./model { Model }
 import ./sample_dig { on, three_trenches, toggle }
-import ./view { play }
 
 // Returns the line about a layer's years, from the notes on the site.
 fn line_for(edit app: App, label: Str) -> Text {
