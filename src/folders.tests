@@ -1,14 +1,133 @@
 // Plays the real main while its folder is moved or replaced and its disk fails, in any order, and
 // in several windows at once.
+import io
 import random
 import tasks
-import server/scenarios { DiskFault, HostProcess }
+import server/scenarios { DiskFault, HostProcess, run_command, start_command }
 import ./app { App }
-import ./main {
-  is_refused, move_folder, on_a_machine, reuse_name, saved_in, screen, start_game, start_trench,
+import ./machine {
+  on_a_machine, saved_in, screen, start_digging, start_game, start_trench, wait_to_see,
   wait_until_saved,
 }
 import ./save
+
+fn move_folder(from: Path, to: Path) {
+  scenarios.main_host().run_function(() => io.rename(from, to, durable: false))
+}
+
+// Moves the folder away, and gives its name to a new one, which may hold a copy of the dig.
+fn reuse_name(moved_to: Path, has_copy: Bool) {
+  saved = scenarios.read_file_bytes("site/dig")
+  move_folder("site", moved_to)
+  scenarios.main_host().run_function(() => io.make_folders("site", durable: false))
+  if has_copy and saved is some(contents) { scenarios.write_file("site/dig", contents) }
+}
+
+fn is_refused(folder: Str) -> Bool {
+  second = run_command(folder)
+  second.exit_code == 1 and second.stderr.contains("that dig is already open in another window")
+}
+
+test "a second copy is kept out of a dig that's open" with scenarios {
+  on_a_machine(() => {
+    first = start_digging()
+    second = run_command("site")
+    expect second.exit_code == 1 and second.stderr.contains("already open")
+    first.type_text("d")
+    wait_to_see(first, "148 crowns")
+  })
+}
+
+test "saving resumes once a folder that was moved is put back" with scenarios {
+  on_a_machine(() => {
+    game = start_trench()
+    move_folder("site", "away")
+    game.type_text("d")
+    wait_to_see(game, "Not saved")
+    _ = tasks.sleep(3s)
+    move_folder("away", "site")
+    wait_until_saved(game)
+
+    game.type_text("dddddeyq")
+    expect game.wait_for_exit(10s) == 0
+    wait_to_see(start_game("site"), "Season 2")
+    app = save.decode(saved_in("site")) else panic("it has just reopened")
+    expect app.dig.depth(app.cursor.square) == 6
+  })
+}
+
+test "saving resumes once the last save is put back in place of another town's" with scenarios {
+  on_a_machine(() => {
+    game = start_trench()
+    move_folder("site", "away")
+    game.type_text("d")
+    wait_to_see(game, "Not saved")
+    (kept, other_town) = (saved_in("away"), save.encode(App.new(12)))
+    scenarios.write_file("away/dig", other_town)
+    move_folder("away", "site")
+    _ = tasks.sleep(2s)
+    expect screen(game).contains("Not saved") and saved_in("site") == other_town
+
+    scenarios.write_file("site/dig", kept)
+    wait_until_saved(game)
+    game.type_text("q")
+    expect game.wait_for_exit(10s) == 0
+    wait_to_see(start_game("site"), "144 crowns")
+  })
+}
+
+test "a window that has saved into a new folder of the same name keeps others out" with scenarios {
+  has_copy = each(true, false)
+  on_a_machine(() => {
+    game = start_trench()
+    reuse_name("away", has_copy)
+    game.type_text("d")
+    expect scenarios.consistently(1s, () => not screen(game).contains("Not saved"))
+    expect is_refused("site")
+
+    game.type_text("dq")
+    expect game.wait_for_exit(10s) == 0
+    wait_to_see(start_game("site"), "143 crowns")
+    wait_to_see(start_game("away"), "145 crowns")
+  })
+}
+
+test "a window doesn't save into a copy of its folder that another has open" with scenarios {
+  on_a_machine(() => {
+    first = start_trench()
+    reuse_name("away", has_copy: true)
+    second = start_game("site")
+    first.type_text("d")
+    wait_to_see(first, "Not saved: another window has the folder open")
+    expect saved_in("site") == saved_in("away")
+
+    second.type_text("ddq")
+    expect second.wait_for_exit(10s) == 0
+    expect scenarios.consistently(2s, () => screen(first).contains("Not saved"))
+    first.type_text("q")
+    expect first.wait_for_exit(10s) == 1
+    wait_to_see(start_game("site"), "143 crowns")
+  })
+}
+
+test "a save that's under way stays out of a copy that another window opens meanwhile"
+    with scenarios {
+  fault = each(DiskFault.slow(2s), DiskFault.stalled("site/dig"))
+  on_a_machine(() => {
+    first = start_trench()
+    copied = saved_in("site")
+    scenarios.set_disk_fault(fault)
+    first.type_text("d")
+    _ = tasks.sleep(500ms)
+    reuse_name("away", has_copy: true)
+    second = start_command("site", has_terminal: true)
+    _ = tasks.sleep(500ms)
+    scenarios.set_disk_fault(:ok)
+
+    wait_to_see(second, "145 crowns")
+    expect scenarios.consistently(5s, () => saved_in("site") == copied)
+  })
+}
 
 // The last of these fails a save that's already in place.
 table DiskState     | fault: DiskFault {

@@ -1,42 +1,18 @@
-// These tests run the real main on a simulated machine, where waiting takes no time.
+// Starting, ending and reopening the game, and saving it to a file that changes or a disk that
+// fails.
 import file_details
 import system { FakeDisk }
 import tasks
-import extra/tui
-import server/scenarios { DiskFault, HostProcess, becomes_true, run_command, start_command }
+import server/scenarios { becomes_true, run_command }
+import ./machine {
+  leave_screen, on_a_machine, saved_in, screen, start_digging, start_game, start_trench,
+  wait_to_see,
+}
 import ./sample_dig
 import ./save
 
 // This is for the tests that save without running main.
 with Home = HeldLock.new()
-
-pub fn on_a_machine(scene: fn()) { scenarios.run(main, autostart: false, scene) }
-
-pub fn screen(game: HostProcess) -> Text {
-  var pane = tui.Pane.new(80, 24, 0)
-  _ = pane.push(game.terminal_output().bytes)
-  pane.frame(0).text()
-}
-
-pub fn wait_to_see(game: HostProcess, text: Str) {
-  expect becomes_true(5s, () => screen(game).contains(text))
-}
-
-pub fn start_game(arguments: Str) -> HostProcess {
-  game = start_command(arguments, has_terminal: true)
-  wait_to_see(game, "The lost town of")
-  game
-}
-
-fn start_digging() -> HostProcess {
-  game = start_game("site --seed 5")
-  game.type_text("tlll\rDDDDeyd")
-  wait_to_see(game, "149 crowns")
-  game
-}
-
-// This puts the terminal back as it was before the game.
-const leave_screen = "\x1b[?1049l"
 
 type Exit = quit | control_c | terminated | killed | power_cut
 
@@ -71,16 +47,6 @@ test "a game that's left in the list of matches reopens just so" with scenarios 
     game.type_text("q")
     expect game.wait_for_exit(10s) == 0
     expect screen(start_game("site")) == left
-  })
-}
-
-test "a second copy is kept out of a dig that's open" with scenarios {
-  on_a_machine(() => {
-    first = start_digging()
-    second = run_command("site")
-    expect second.exit_code == 1 and second.stderr.contains("already open")
-    first.type_text("d")
-    wait_to_see(first, "148 crowns")
   })
 }
 
@@ -271,64 +237,6 @@ test "it says so if there's no terminal" with scenarios {
   })
 }
 
-// Lays out a trench in town 206, which leaves 145 crowns, and waits until that's saved.
-pub fn start_trench() -> HostProcess {
-  game = start_game("site --seed 206")
-  game.type_text("t\r")
-  _ = tasks.sleep(1s)
-  game
-}
-
-pub fn move_folder(from: Path, to: Path) {
-  scenarios.main_host().run_function(() => io.rename(from, to, durable: false))
-}
-
-pub fn saved_in(folder: Str) -> List<u8> {
-  scenarios.read_file_bytes("{folder}/dig") else panic("there's no dig in {folder}")
-}
-
-pub fn wait_until_saved(game: HostProcess) {
-  expect becomes_true(2s, () => not screen(game).contains("Not saved"))
-}
-
-test "saving resumes once a folder that was moved is put back" with scenarios {
-  on_a_machine(() => {
-    game = start_trench()
-    move_folder("site", "away")
-    game.type_text("d")
-    wait_to_see(game, "Not saved")
-    _ = tasks.sleep(3s)
-    move_folder("away", "site")
-    wait_until_saved(game)
-
-    game.type_text("dddddeyq")
-    expect game.wait_for_exit(10s) == 0
-    wait_to_see(start_game("site"), "Season 2")
-    app = save.decode(saved_in("site")) else panic("it has just reopened")
-    expect app.dig.depth(app.cursor.square) == 6
-  })
-}
-
-test "saving resumes once the last save is put back in place of another town's" with scenarios {
-  on_a_machine(() => {
-    game = start_trench()
-    move_folder("site", "away")
-    game.type_text("d")
-    wait_to_see(game, "Not saved")
-    (kept, other_town) = (saved_in("away"), save.encode(App.new(12)))
-    scenarios.write_file("away/dig", other_town)
-    move_folder("away", "site")
-    _ = tasks.sleep(2s)
-    expect screen(game).contains("Not saved") and saved_in("site") == other_town
-
-    scenarios.write_file("site/dig", kept)
-    wait_until_saved(game)
-    game.type_text("q")
-    expect game.wait_for_exit(10s) == 0
-    wait_to_see(start_game("site"), "144 crowns")
-  })
-}
-
 test "whichever steps of two saves fail, the next one goes ahead"
     with Fs, Disk, FileInfo, FileControl = FakeDisk.new() {
   io.make_folders("site")
@@ -376,100 +284,4 @@ test "a dig is saved on a disk that can't sync a folder"
   io.make_folders("site")
   app = open_game("site", 5).app
   expect save.decode(io.read("site/dig")) == app
-}
-
-// Moves the folder away, and gives its name to a new one, which may hold a copy of the dig.
-pub fn reuse_name(moved_to: Path, has_copy: Bool) {
-  saved = scenarios.read_file_bytes("site/dig")
-  move_folder("site", moved_to)
-  scenarios.main_host().run_function(() => io.make_folders("site", durable: false))
-  if has_copy and saved is some(contents) { scenarios.write_file("site/dig", contents) }
-}
-
-pub fn is_refused(folder: Str) -> Bool {
-  second = run_command(folder)
-  second.exit_code == 1 and second.stderr.contains("that dig is already open in another window")
-}
-
-test "a window that has saved into a new folder of the same name keeps others out" with scenarios {
-  has_copy = each(true, false)
-  on_a_machine(() => {
-    game = start_trench()
-    reuse_name("away", has_copy)
-    game.type_text("d")
-    expect scenarios.consistently(1s, () => not screen(game).contains("Not saved"))
-    expect is_refused("site")
-
-    game.type_text("dq")
-    expect game.wait_for_exit(10s) == 0
-    wait_to_see(start_game("site"), "143 crowns")
-    wait_to_see(start_game("away"), "145 crowns")
-  })
-}
-
-test "a window doesn't save into a copy of its folder that another has open" with scenarios {
-  on_a_machine(() => {
-    first = start_trench()
-    reuse_name("away", has_copy: true)
-    second = start_game("site")
-    first.type_text("d")
-    wait_to_see(first, "Not saved: another window has the folder open")
-    expect saved_in("site") == saved_in("away")
-
-    second.type_text("ddq")
-    expect second.wait_for_exit(10s) == 0
-    expect scenarios.consistently(2s, () => screen(first).contains("Not saved"))
-    first.type_text("q")
-    expect first.wait_for_exit(10s) == 1
-    wait_to_see(start_game("site"), "143 crowns")
-  })
-}
-
-test "a save that's under way stays out of a copy that another window opens meanwhile"
-    with scenarios {
-  fault = each(DiskFault.slow(2s), DiskFault.stalled("site/dig"))
-  on_a_machine(() => {
-    first = start_trench()
-    copied = saved_in("site")
-    scenarios.set_disk_fault(fault)
-    first.type_text("d")
-    _ = tasks.sleep(500ms)
-    reuse_name("away", has_copy: true)
-    second = start_command("site", has_terminal: true)
-    _ = tasks.sleep(500ms)
-    scenarios.set_disk_fault(:ok)
-
-    wait_to_see(second, "145 crowns")
-    expect scenarios.consistently(5s, () => saved_in("site") == copied)
-  })
-}
-
-// Presses Ctrl-Z. On this machine the game would carry on by itself, so it's stopped as soon as it
-// has given the terminal back. test/run.stet suspends it under a real shell.
-pub fn suspend(game: HostProcess) {
-  before = game.terminal_output().count(leave_screen)
-  game.type_text("\x1a")
-  for _ in 0..10_000 {
-    if game.terminal_output().count(leave_screen) > before { break }
-    _ = tasks.sleep(1ms)
-  }
-
-  expect game.terminal_output().ends_with(leave_screen)
-  game.signal(:stop)
-}
-
-test "moves made just before Ctrl-Z outlast a kill while the game is suspended" with scenarios {
-  on_a_machine(() => {
-    game = start_trench()
-    game.type_text("ddd")
-    _ = tasks.sleep(100ms)
-    suspend(game)
-    _ = tasks.sleep(2s)
-
-    game.signal(:kill)
-    _ = game.wait_for_exit(10s)
-    wait_to_see(start_game("site"), "142 crowns")
-    app = save.decode(saved_in("site")) else panic("it has just reopened")
-    expect app.dig.depth(app.cursor.square) == 3
-  })
 }

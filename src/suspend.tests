@@ -1,11 +1,44 @@
 // Suspends the real main at any moment, on any screen, and whatever state the disk is in.
 import random
 import tasks
-import server/scenarios { DiskFault }
+import server/scenarios { DiskFault, HostProcess }
 import ./app { App }
 import ./keyboard { moves, play }
-import ./main { on_a_machine, saved_in, screen, start_trench, suspend, wait_until_saved }
+import ./machine {
+  leave_screen, on_a_machine, saved_in, screen, start_game, start_trench, wait_to_see,
+  wait_until_saved,
+}
 import ./save
+
+// Presses Ctrl-Z. On this machine the game would carry on by itself, so it's stopped as soon as it
+// has given the terminal back. test/run.stet suspends it under a real shell.
+fn suspend(game: HostProcess) {
+  before = game.terminal_output().count(leave_screen)
+  game.type_text("\x1a")
+  for _ in 0..10_000 {
+    if game.terminal_output().count(leave_screen) > before { break }
+    _ = tasks.sleep(1ms)
+  }
+
+  expect game.terminal_output().ends_with(leave_screen)
+  game.signal(:stop)
+}
+
+test "moves made just before Ctrl-Z outlast a kill while the game is suspended" with scenarios {
+  on_a_machine(() => {
+    game = start_trench()
+    game.type_text("ddd")
+    _ = tasks.sleep(100ms)
+    suspend(game)
+    _ = tasks.sleep(2s)
+
+    game.signal(:kill)
+    _ = game.wait_for_exit(10s)
+    wait_to_see(start_game("site"), "142 crowns")
+    app = save.decode(saved_in("site")) else panic("it has just reopened")
+    expect app.dig.depth(app.cursor.square) == 3
+  })
+}
 
 test "a suspended game has saved all that was played, or else warns once it's resumed"
     with scenarios {
