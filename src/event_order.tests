@@ -1,5 +1,5 @@
 // The marks on a timeline that's out of order, and the key that mends it.
-import random { Rng }
+import random
 import ./app { App }
 import ./dig { Context }
 import ./keyboard { play }
@@ -78,10 +78,9 @@ fn random_timeline(seed: Int) -> App {
 test "the marks agree with the model" {
   app = random_timeline(each(0..20))
   (strata, dating, expected) = (app.strata(), app.dating(), Model.new(app))
-  entries = app.timeline.entries
-  for index, entry in entries {
+  for index in 0..app.timeline.entries.size {
     expect app.timeline.overtaken_by(index, app.dig, strata, dating)
-      == entries[index..].filter(other => expected.must_follow(app.dig, entry, other))
+      == expected.overtaken_by(app, index)
   }
 }
 
@@ -110,14 +109,10 @@ test "the notes agree with the model, and add (years) just where the walls don't
   for seed in 0..20 {
     var app = random_timeline(seed)
     expected = Model.new(app)
-    entries = copy app.timeline.entries
-    for index, entry in entries {
-      later = entries[index..].filter(other => expected.must_follow(app.dig, entry, other))
-      labels = later.map(other => {
-        is_under = expected.under.has((other.context, entry.context))
-        if is_under { by_walls += 1 } else { by_years += 1 }
-        app.dig.label(other.context) + if is_under { "" } else { " (years)" }
-      })
+    for index in 0..app.timeline.entries.size {
+      labels = expected.must_follow_labels(app, index)
+      by_years += labels.count(label => label.ends_with("(years)"))
+      by_walls += labels.count(label => not label.ends_with("(years)"))
 
       app.screen = :timeline(index)
       note = if labels.is_empty() { "" } else { "Must follow {labels.join(", ")}." }
@@ -171,26 +166,20 @@ fn marks(app: App) -> List<List<Context>> {
   })
 }
 
-// Lists a right entry for every layer that's evidence of something, in the events' true order. The
-// entries for one event are in any order.
-fn true_entries(app: App, edit rng: Rng) -> List<Entry> {
-  var contexts = app.dig.contexts()
-  rng.shuffle(edit contexts)
-  dated = contexts.filter_map(context => {
-    fact = try score.shown_by(app.dig.town, context)
-    (fact.year, Entry { context, kind: fact.kind })
-  })
-
-  dated.sorted_by(((year, _)) => year).map(((_, entry)) => entry)
-}
-
 test "if the matches are right, rightly named events in their true order are never marked" {
   set_time_limit(120s)
   var late_rubble = 0
   for seed in 0..200 {
     var app = model.random_dig(seed), rng = random.new(seed)
     model.match_rightly(edit app, edit rng, odds: 1 + seed % 4)
-    for entry in true_entries(app, edit rng) { _ = app.timeline.name(entry.context, entry.kind) }
+
+    // The entries for one event are in any order.
+    var contexts = app.dig.contexts()
+    rng.shuffle(edit contexts)
+    for entry in model.true_timeline(app.dig.town, contexts, has_repeats: true) {
+      _ = app.timeline.name(entry.context, entry.kind)
+    }
+
     (strata, dating) = (app.strata(), app.dating())
     expect strata.looped is none and app.timeline.entries.size > 0
     for index, entry in app.timeline.entries {

@@ -6,6 +6,8 @@ import ./culture { Thing }
 import ./dig { Context, Dig }
 import ./ground { FindId, Ground, Spit, Spot }
 import ./keyboard { play, render }
+import ./model
+import ./sample_dig { dug_out }
 import ./screen_text { tray_notes }
 import ./screens/look
 import ./site { Square }
@@ -14,14 +16,6 @@ import ./town { Town }
 
 // The whole wall fits in this window, with a row for each spit.
 const tall = (80, 39)
-
-// Digs a trench of four squares down to the gravel.
-fn dug_out(seed: Int) -> App {
-  var app = App.new(seed)
-  _ = play(edit app, "tlll\r" + "D".repeat(30))
-  expect trench_squares(app).all(square => app.dig.is_bottomed(square))
-  app
-}
 
 fn trench_squares(app: App) -> List<Square> { app.dig.trenches[0].area.squares() }
 
@@ -183,20 +177,9 @@ test "the lab's date on the screen is near the layer's own, but is rough" {
   expect errors.size >= 10
 }
 
-// Lists a right entry for each event that the trench shows, oldest first.
-fn right_entries(app: App) -> List<Entry> {
-  town = app.dig.town
-  var events = Map<Size, Size>()
-  for layer, _ in dug_layers(app) { events[town.layers[layer].evidence_of else continue] = layer }
-  events.keys().sorted().map(event => Entry {
-    context: Context { trench: 0, layer: events[event] },
-    kind: town.events[event].kind else panic("it left evidence"),
-  })
-}
-
 test "the score on the screen is for the list as it was ordered, whatever its dates" {
   var app = dug_out(1)
-  entries = right_entries(app)
+  entries = model.true_timeline(app.dig.town, app.dig.contexts())
 
   // The order is right, but the dates run backward and all miss. Then comes one wrong entry.
   for entry in entries {
@@ -217,7 +200,7 @@ test "the score on the screen is for the list as it was ordered, whatever its da
 test "the oldest event, added at the end, costs less than a made-up one" {
   var app = App.new(8)
   _ = play(edit app, "tlllllll\r" + "D".repeat(30))
-  entries = right_entries(app)
+  entries = model.true_timeline(app.dig.town, app.dig.contexts())
   made_up = Entry { context: Context { trench: 0, layer: 0 }, kind: :flood }
   (added, total, parts): (List<Entry>, Int, Str) = each(
     ([], 200, "Events +100   Order +100   Dates 0   Mistakes 0"),

@@ -1,11 +1,13 @@
-// Digs at random, and works out what follows from the matches in the slowest and plainest way.
+// Digs at random, and works out the true timeline, and what follows from the matches, in the
+// slowest and plainest way.
 import random { Rng }
 import ./app { App }
 import ./dig { Context, Dig }
 import ./ground { Spot }
 import ./matches { Matches }
 import ./site { Area, Square }
-import ./timeline { Entry }
+import ./timeline { Date, Entry, Margin }
+import ./town { Town }
 
 // Opens up to six trenches, digs them unevenly, and samples some of their layers. The last samples
 // are still at the lab.
@@ -121,6 +123,20 @@ pub fn Model.must_follow(self, dig: Dig, entry: Entry, other: Entry) -> Bool {
   }
 }
 
+// Lists the entries that the one at `index` must follow, and is listed before.
+pub fn Model.overtaken_by(self, app: App, index: Size) -> List<Entry> {
+  entries = app.timeline.entries
+  entries[index..].filter(other => @must_follow(app.dig, entries[index], other))
+}
+
+// Names those as the entry's note should.
+pub fn Model.must_follow_labels(self, app: App, index: Size) -> List<Text> {
+  @overtaken_by(app, index).map(other => {
+    is_under = @under.has((other.context, app.timeline.entries[index].context))
+    app.dig.label(other.context) + if is_under { "" } else { " (years)" }
+  })
+}
+
 pub fn Model.ends_before(self, one: Context, other: Context) -> Bool {
   @noted.get(one) is some((_, last)) and @noted.get(other) is some((first, _)) and last < first
 }
@@ -145,4 +161,25 @@ pub fn Model.years(self, dig: Dig, context: Context) -> (Int, Int)? {
   }
 
   (try firsts.max(), try lasts.min())
+}
+
+// Names each event that these layers show, rightly and in the true order. It cites the first such
+// layer, or with `has_repeats` all of them. With no margin, the entries are undated.
+pub fn true_timeline(
+  town: Town,
+  contexts: [Context],
+  margin: Margin? = none,
+  has_repeats: Bool = false,
+) -> List<Entry> {
+  var entries = List<Entry>()
+  for id, event in town.events {
+    for context in contexts.filter(context => town.layers[context.layer].evidence_of == id) {
+      kind = event.kind else panic("it left evidence")
+      date = margin.map(size => Date { year: event.year, margin: size })
+      entries.push(Entry { context, kind, date })
+      if not has_repeats { break }
+    }
+  }
+
+  entries
 }

@@ -8,7 +8,7 @@ import ./sample_dig { on, toggle }
 // Digs that many trenches of one square in town 206, down to the gravel.
 fn dug(trenches: Int) -> App {
   var app = sample_dig.three_trenches()
-  for _ in 3..trenches { _ = play(edit app, "\thht\r" + "d".repeat(25)) }
+  for _ in 3..trenches { sample_dig.add_trench(edit app) }
   app
 }
 
@@ -100,14 +100,9 @@ test "a note names all the entries that fit, counts the rest, and hides nothing 
   var shapes = Set<(Size, Bool)>()
   for seed, size in [(80, 24), (81, 24), (82, 25), (83, 30), (87, 24), (120, 44)] {
     var app = jumbled_timeline(seed)
-    (expected, entries) = (Model.new(app), copy app.timeline.entries)
-    for index, entry in entries {
-      later = entries[index..].filter(other => expected.must_follow(app.dig, entry, other))
-      labels = later.map(other => {
-        is_under = expected.under.has((other.context, entry.context))
-        app.dig.label(other.context) + if is_under { "" } else { " (years)" }
-      })
-
+    (expected, count) = (Model.new(app), app.timeline.entries.size)
+    for index in 0..count {
+      labels = expected.must_follow_labels(app, index)
       app.screen = :timeline(index)
       screen = play(edit app, "", size)
       note = note_in(screen)
@@ -117,7 +112,7 @@ test "a note names all the entries that fit, counts the rest, and hides nothing 
       // The menu that names an event has the same four rows about the layer.
       top = size.1 - 7 - max(note.size, 1)
       lines = screen.lines()
-      expect lines[top].contains(" {index + 1} of {entries.size} ")
+      expect lines[top].contains(" {index + 1} of {count} ")
       expect lines[top + 1..top + 5].map(line => line.trim_end())
         == play(edit app, "c", size).lines()[3..7].map(line => line.trim_end())
       expect lines[3..top].any(line => line.trim_start().starts_with("{index + 1} Flood"))

@@ -1,4 +1,5 @@
-// Three trenches of one square in town 206, and the keys that work on their layers by label.
+// Digs that tests share, chiefly three trenches of one square in town 206, and the keys that work
+// on their layers by label.
 import ./app { App }
 import ./controls
 import ./dig { Context }
@@ -11,6 +12,25 @@ pub fn three_trenches() -> App {
   var app = App.new(206)
   _ = play(edit app, dig_three_trenches)
   expect app.dig.funds == 93
+  app
+}
+
+// Digs one more, two squares west of the last.
+pub fn add_trench(edit app: App) { _ = play(edit app, "\thh" + down_to_gravel) }
+
+// Samples those layers of the three trenches. The results aren't back yet.
+pub fn sampled(labels: [Str]) -> App {
+  var app = three_trenches()
+  for label in labels { _ = on(edit app, label, "s") }
+  expect app.dig.funds == 93 - 8 * labels.size
+  app
+}
+
+// Digs a trench of four squares down to the gravel, in any town.
+pub fn dug_out(seed: Int) -> App {
+  var app = App.new(seed)
+  _ = play(edit app, "tlll\r" + "D".repeat(30))
+  expect app.dig.trenches[0].area.squares().all(square => app.dig.is_bottomed(square))
   app
 }
 

@@ -1,5 +1,6 @@
 import random
 import ./dig { Dig }
+import ./model { true_timeline }
 import ./simulation/simulation
 import ./site { Area, Square }
 import ./timeline { Margin }
@@ -12,32 +13,15 @@ fn surviving_layers(town: Town) -> List<Context> {
   Set.of(layers).keys().sorted().map(layer => Context { trench: 0, layer })
 }
 
-// One right entry for each event that can be found, in order. With no margin, they're undated.
-fn true_timeline(town: Town, margin: Margin?) -> List<Entry> {
-  layers = surviving_layers(town)
-  var entries = List<Entry>()
-  for id, event in town.events {
-    context = layers.first_where(found => town.layers[found.layer].evidence_of == id) else continue
-    kind = event.kind else panic("it has a kind")
-    entries.push(Entry {
-      context,
-      kind,
-      date: margin.map(size => Date { year: event.year, margin: size }),
-    })
-  }
-
-  entries
-}
-
 test "full marks can be had from what's in the ground, even if some events left nothing" {
   town = simulation.run(each(0..20))
-  score = judge(town, true_timeline(town, :close))
+  score = judge(town, true_timeline(town, surviving_layers(town), :close))
   expect score.tally.total() == score.possible and score.missed.is_empty()
 }
 
 test "an event that left no evidence changes nobody's score" {
   var town = simulation.run(2)
-  entries = true_timeline(town, :loose)[3..9]
+  entries = true_timeline(town, surviving_layers(town), :loose)[3..9]
   before = judge(town, entries)
 
   _ = town.begin(1500, :flood, "It leaves no silt.")
@@ -59,7 +43,7 @@ test "an event that left no evidence changes nobody's score" {
 test "the right order earns in full with loose dates, wrong ones or none" {
   town = simulation.run(each(0..5))
   date: Date? = each(none, Date { year: 300, margin: :vague }, Date { year: 0, margin: :close })
-  entries = true_timeline(town, none).map(entry => Entry { ..entry, date })
+  entries = true_timeline(town, surviving_layers(town)).map(entry => Entry { ..entry, date })
   expect judge(town, entries).tally.order() == 10 * entries.size
   expect judge(town, entries.reversed()).tally.order() == 0
 }
@@ -96,7 +80,7 @@ test "a date earns by how bold it is, up to the very edge of its margin" {
 
 test "a wrong or repeated entry costs the same wherever it's put" {
   town = simulation.run(3)
-  entries = true_timeline(town, :fair)
+  entries = true_timeline(town, surviving_layers(town), :fair)
   total = judge(town, entries).tally.total()
   at = each(1..entries.size)
   gravel = Context { trench: 0, layer: 0 }
@@ -124,7 +108,7 @@ test "adding a real event never costs as much as a made-up one, wherever it's pu
   date: Date?,
 ) {
   town = simulation.run(seed)
-  var rng = random.new(seed), others = true_timeline(town, :fair)
+  var rng = random.new(seed), others = true_timeline(town, surviving_layers(town), :fair)
   real = Entry { ..others.remove(rng.below(others.size)), date }
   made_up = Entry { context: Context { trench: 0, layer: 0 }, kind: :flood }
 

@@ -5,6 +5,7 @@ import ./culture
 import ./dig
 import ./ground
 import ./keyboard { moves, next_frame, play }
+import ./sample_dig
 import ./save
 import ./screen_text { tray_rows }
 import ./site
@@ -117,8 +118,7 @@ test "what lies in undug ground makes no difference to the screen" {
 
 // Digs trench A to the gravel, and leaves the cursor on a layer of yard soil.
 fn app_on_soil() -> App {
-  var app = App.new(1)
-  _ = play(edit app, "tlll\r" + "D".repeat(30))
+  var app = sample_dig.dug_out(1)
   while app.dig.town.layer_at(app.cursor).material != :soil { controls.press(edit app, :up) }
   app
 }

@@ -29,7 +29,7 @@ test "town 0's long trench shows all of its burrow, and the numbers beside it" {
 }
 
 // Digs a line of a town to the gravel, with burrows in just the spits that `is_burrowed` picks.
-fn dug_out(start: App, line: Area, is_burrowed: fn(Spot) -> Bool) -> App {
+fn burrowed_trench(start: App, line: Area, is_burrowed: fn(Spot) -> Bool) -> App {
   var town = copy start.dig.town.value
   for square in line.squares() {
     spits = start.dig.town.ground.spits(square)
@@ -181,8 +181,8 @@ test "every burrow shows whole, and the numbers hide something only if they have
 
   // Badgers are rarer than this, but then they'd seldom crowd the numbers.
   odds = 1 + seed % 3
-  var app = dug_out(start, line, _ => rng.below(odds) == 0)
-  var undisturbed = dug_out(start, line, _ => false)
+  var app = burrowed_trench(start, line, _ => rng.below(odds) == 0)
+  var undisturbed = burrowed_trench(start, line, _ => false)
   for context in rng.sample(app.dig.contexts(), 4) {
     (app.cursor, undisturbed.cursor) = (app.dig.spots(context)[0], app.dig.spots(context)[0])
     for size in sizes { check_wall(app, undisturbed, size) }

@@ -1,20 +1,14 @@
 // How the layers' years put the timeline in order.
 import ./app { App }
 import ./keyboard { play }
-import ./sample_dig { on, rows, three_trenches, toggle }
+import ./sample_dig { on, rows, sampled, toggle }
 import ./timeline { Date }
 import ./town { Kind }
 
-// The results aren't back yet.
-fn sampled() -> App {
-  var app = three_trenches()
-  for label in ["A9", "B6", "B8", "C4", "C9"] { _ = on(edit app, label, "s") }
-  expect app.dig.funds == 53
-  app
-}
+const five_samples: [Str; 5] = ["A9", "B6", "B8", "C4", "C9"]
 
 fn dated() -> App {
-  var app = sampled()
+  var app = sampled(five_samples)
   _ = play(edit app, "ey")
   expect app.notice.ends_with("A9 c. 167, B6 c. 369, B8 c. 182, C4 c. 395, C9 c. 235.")
   app
@@ -34,7 +28,7 @@ fn rows_after_w(edit app: App) -> List<Text> {
 }
 
 test "a mark comes when the lab reports, and stays however the entries are dated" {
-  var app = sampled()
+  var app = sampled(five_samples)
   name(edit app, [("B8", :fire), ("A9", :flood)])
   expect rows(app) == ["B8", "A9"]
 
@@ -105,7 +99,7 @@ test "only the walls place gravel and topsoil" {
 }
 
 test "years that share just one year say nothing, and years that share none do" {
-  var app = sampled()
+  var app = sampled(five_samples)
   _ = on(edit app, "C9", "hht\r" + "d".repeat(25))
   for label in ["A7", "A10", "D11"] { _ = on(edit app, label, "s") }
   expect app.dig.funds == 8

@@ -2,7 +2,7 @@ import random
 import ./app { App }
 import ./keyboard { play }
 import ./model { Model }
-import ./sample_dig { on, three_trenches, toggle }
+import ./sample_dig { on, sampled, three_trenches, toggle }
 
 // Returns the line about a layer's years, from the notes on the site.
 fn line_for(edit app: App, label: Str) -> Text {
@@ -25,15 +25,10 @@ test "the first year comes from the finds in a layer's group and under it, outsi
   expect not on(edit app, "A1", "a").contains("Laid")
 }
 
-// Samples A9, B6, B8 and C4, whose results aren't back yet.
-fn sampled() -> App {
-  var app = three_trenches()
-  for label in ["A9", "B6", "B8", "C4"] { _ = on(edit app, label, "s") }
-  app
-}
+const four_samples: [Str; 4] = ["A9", "B6", "B8", "C4"]
 
 test "a sample changes no years until it's back" {
-  var app = sampled(), unsampled = three_trenches()
+  var app = sampled(four_samples), unsampled = three_trenches()
   for context in app.dig.contexts() {
     label = app.dig.label(context)
     expect line_for(edit app, label) == line_for(edit unsampled, label)
@@ -41,7 +36,7 @@ test "a sample changes no years until it's back" {
 }
 
 test "lab dates bound the layers around them, but one from ash sets no last year" {
-  var app = sampled()
+  var app = sampled(four_samples)
   expect play(edit app, "ey").contains("A9 c. 167, B6 c. 369, B8 c. 182, C4 c. 395.")
   expect line_for(edit app, "A9") == "Laid between 144 and 197."
   expect line_for(edit app, "B6") == "Laid between 339 and 399."
@@ -81,7 +76,7 @@ test "a new date moves up to the first of its layer's years" {
 }
 
 test "a new date moves down to the last, and stays put if it's inside them or there are none" {
-  var app = sampled()
+  var app = sampled(four_samples)
   _ = play(edit app, "ey")
   expect line_for(edit app, "A10") == "Laid between 0 and 197."
   expect on(edit app, "A10", "a4l").contains("197 ±50   A10")
