@@ -1,5 +1,5 @@
-// Buries any finds in any order, and reads back each list of them that the player is shown. The
-// towns that seeds give seldom have styles that tie, so these tests make up their own.
+// Reads back each list of finds that the player is shown. The towns that seeds give seldom have
+// styles that tie, so most of these tests bury finds of their own, in any order.
 import ./app { App }
 import ./culture { Form, Period, Thing }
 import ./dig { Dig }
@@ -9,6 +9,40 @@ import ./screen_text { tray_rows }
 import ./screens/look
 import ./site { Square }
 import ./town { Layer, Town }
+
+test "town 34's floor lists its newest find first, though that was buried last" {
+  var app = App.new(34)
+  screen = play(edit app, "t\r" + "d".repeat(10))
+  expect screen.contains("Found: loom weight, coin of Osric, Corded sherd,")
+  expect screen.contains("▶8======♦▾●▲")
+
+  rows: List<Text> = [
+    "loom weight no date",
+    "coin of Osric 222-269",
+    "Corded sherd 165-250",
+    "Beetle brooch 157-270",
+  ]
+  expect tray_rows(play(edit app, "x")) == rows
+  expect tray_rows(play(edit app, "xvSyvx")) == rows
+}
+
+test "town 8's deep fill lists its finds by their styles, and not spit by spit" {
+  var app = App.new(8)
+  _ = play(edit app, "t\r" + "d".repeat(30))
+  while app.context().map(context => app.dig.label(context)) != "A9" { _ = play(edit app, "k") }
+
+  // The tray has room for 11 rows, so it has to scroll to show the last two.
+  rows = tray_rows(play(edit app, "x")) + tray_rows(play(edit app, "j".repeat(12))).last_items(2)
+  expected: List<(Int, Text)> = [
+    (2, "coin of Berun 228-263"),
+    (5, "Dimpled sherd 211-328"),
+    (1, "Otter brooch 202-412"),
+    (1, "coin of Runa 198-227"),
+    (1, "coin of Vesna 31-73"),
+    (3, "butchered bone no date"),
+  ]
+  expect rows == expected.flat_map(((count, row)) => List.filled(count, row))
+}
 
 // There are few styles and few spits, so that they're often shared.
 type Pick = Int where 0 <= it <= 1

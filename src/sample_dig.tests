@@ -53,14 +53,3 @@ pub fn toggle(edit app: App, label: Str, chosen: Str) -> Text {
     else panic("{chosen} isn't like {label}")
   on(edit app, label, "m" + "j".repeat(row) + "\r")
 }
-
-// Goes down the timeline, and returns each entry's label, with any mark and what it must follow.
-pub fn rows(app: App) -> List<Text> {
-  var reading = App { ..app, screen: :timeline(0) }
-  List.filled_by(app.timeline.entries.size, index => {
-    screen = play(edit reading, if index == 0 { "" } else { "j" })
-    line = screen.lines()[3 + index].replace("±", "+")  // The columns below count bytes.
-    note = screen.lines().first_where(other => other.contains("Must follow")) else ""
-    "{line[34..35]}{line[30..33]}{note.trim()}".trim()
-  })
-}

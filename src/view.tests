@@ -7,7 +7,6 @@ import ./ground
 import ./keyboard { moves, next_frame, play }
 import ./sample_dig
 import ./save
-import ./screen_text { tray_rows }
 import ./site
 
 test "the cursor moves over the plan, and stops at its edges" {
@@ -164,40 +163,6 @@ test "the tray lists a layer's finds, with the years that each could be from" {
 
   expect play(edit app, "j".repeat(50)).contains("{things.size} of {things.size}")
   expect play(edit app, "x" + "k".repeat(30) + "x").contains("Nothing has come out of A1")
-}
-
-test "town 34's floor lists its newest find first, though that was buried last" {
-  var app = App.new(34)
-  screen = play(edit app, "t\r" + "d".repeat(10))
-  expect screen.contains("Found: loom weight, coin of Osric, Corded sherd,")
-  expect screen.contains("▶8======♦▾●▲")
-
-  rows: List<Text> = [
-    "loom weight no date",
-    "coin of Osric 222-269",
-    "Corded sherd 165-250",
-    "Beetle brooch 157-270",
-  ]
-  expect tray_rows(play(edit app, "x")) == rows
-  expect tray_rows(play(edit app, "xvSyvx")) == rows
-}
-
-test "town 8's deep fill lists its finds by their styles, and not spit by spit" {
-  var app = App.new(8)
-  _ = play(edit app, "t\r" + "d".repeat(30))
-  while app.context().map(context => app.dig.label(context)) != "A9" { _ = play(edit app, "k") }
-
-  // The tray has room for 11 rows, so it has to scroll to show the last two.
-  rows = tray_rows(play(edit app, "x")) + tray_rows(play(edit app, "j".repeat(12))).last_items(2)
-  expected: List<(Int, Text)> = [
-    (2, "coin of Berun 228-263"),
-    (5, "Dimpled sherd 211-328"),
-    (1, "Otter brooch 202-412"),
-    (1, "coin of Runa 198-227"),
-    (1, "coin of Vesna 31-73"),
-    (3, "butchered bone no date"),
-  ]
-  expect rows == expected.flat_map(((count, row)) => List.filled(count, row))
 }
 
 test "an entry is added from the wall, and then dated, moved, changed and removed" {
