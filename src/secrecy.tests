@@ -4,9 +4,9 @@ import random
 import extra/term_ui as ui
 import extra/tui { Frame, Key }
 import ./app { App, Page, Screen }
-import ./dig { Context }
+import ./dig { Context, Dig }
 import ./disguise { Disguise }
-import ./keyboard { moves, next_frame, play }
+import ./keyboard { moves, next_frame, play, render }
 import ./sample_dig
 import ./site
 
@@ -185,6 +185,18 @@ test "random play never gives away the hidden history" {
   }
 
   expect not player.app.is_submitted
+}
+
+// A Player's twin inherits the real game's state at each key. This one has its own from the start,
+// so it would show a secret that a new game, or its dig, had made a note of.
+test "a game that's started in the disguise comes to the same screen" {
+  seed = each(0..5)
+  keys = "tlllll\rDDDDDD"
+  var app = App.new(seed)
+  real = render(edit app, keys)
+
+  var twin = App { ..App.new(seed), dig: Dig.new(seed, Disguise.new(app.dig).town.value) }
+  expect render(edit twin, keys).runs() == real.runs()
 }
 
 test "town 4's ash doesn't tell which of the two layers on it is the older" {

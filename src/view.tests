@@ -81,40 +81,6 @@ test "the wall scrolls to keep the cursor in view" {
   expect app.dig.depth(app.cursor.square) > 20 and screen.lines()[21].contains("▶")
 }
 
-test "what lies in undug ground makes no difference to the screen" {
-  seed = each(0..5)
-  keys = "tlllll\rDDDDDD"
-  var app = App.new(seed)
-  before = play(edit app, keys)
-
-  var town = copy app.dig.town.value
-  coin = town.add_find(culture.Thing { form: :coin, made: 1, style: none })
-  for square in site.whole.squares() {
-    // Below the reach of both the spade and the grass's roots, every layer becomes gravel.
-    spits = app.dig.town.ground.spits(square)
-    for _ in spits { town.change(:strip(square)) }
-    for level, spit in spits {
-      spot = ground.Spot { square, level }
-      town.change(
-        :lay(
-          square,
-          if level < min(app.dig.floor(square), spits.size - 9) { 0 } else { spit.layer },
-        )
-      )
-      for find in spit.finds { town.change(:put(spot, find, :dropped)) }
-      if spit.is_burrowed { town.change(:burrow(spot)) }
-    }
-
-    for level in 0..app.dig.floor(square) {
-      town.change(:put(ground.Spot { square, level }, coin, :dropped))
-      town.change(:burrow(ground.Spot { square, level }))
-    }
-  }
-
-  var salted = App { ..App.new(seed), dig: dig.Dig.new(seed, town) }
-  expect play(edit salted, keys) == before
-}
-
 // Digs trench A to the gravel, and leaves the cursor on a layer of yard soil.
 fn app_on_soil() -> App {
   var app = sample_dig.dug_out(1)
