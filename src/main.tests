@@ -147,6 +147,21 @@ test "a game that's stopped in the middle of a slow save still knows that save a
   })
 }
 
+test "a seed that isn't a number is refused" with scenarios {
+  on_a_machine(() => {
+    result = run_command("site --seed x")
+    expect result.exit_code == 2 and result.stderr.contains("--seed has to be an integer")
+  })
+}
+
+test "a plain file can't be the folder, and is left alone" with scenarios {
+  scenarios.run(main, autostart: false, files: [("site", "shopping list")], () => {
+    result = run_command("site --seed 206")
+    expect result.exit_code == 1 and result.stderr.contains("can't use the folder")
+    expect scenarios.read_file("site") == "shopping list"
+  })
+}
+
 test "a file that isn't a dig is left alone" with scenarios {
   scenarios.run(main, autostart: false, files: [("site/dig", "shopping list")], () => {
     result = run_command("site")

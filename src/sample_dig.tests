@@ -8,6 +8,12 @@ import ./keyboard { play }
 const down_to_gravel: Text = "t\r" + "d".repeat(25)
 pub const dig_three_trenches: Text = down_to_gravel + ("\thh" + down_to_gravel).repeat(2)
 
+pub fn one_trench() -> App {
+  var app = App.new(206)
+  _ = play(edit app, down_to_gravel)
+  app
+}
+
 pub fn three_trenches() -> App {
   var app = App.new(206)
   _ = play(edit app, dig_three_trenches)

@@ -5,10 +5,13 @@ pub fn rule_row(screen: Str) -> Size {
   screen.lines().find_where(line => line.starts_with("──")) else panic("the screen has no list")
 }
 
-// Returns those columns of a line, with each run of spaces as one.
+// Returns the text on one line, with each run of spaces as one.
+pub fn squeezed(text: Str) -> Text { text.words().list().join(" ") }
+
+// Does that for some of a line's columns.
 fn words_in(line: Str, from: Size, to: Size) -> Text {
   chars = line.pad_end(to).char_list()[from..to].map(char => "{char}")
-  chars.join("").words().list().join(" ")
+  squeezed(chars.join(""))
 }
 
 // Lists the rows of the list of matches, each as its sign and its label.

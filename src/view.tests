@@ -5,8 +5,9 @@ import ./culture
 import ./dig
 import ./ground
 import ./keyboard { moves, next_frame, play }
-import ./sample_dig
+import ./sample_dig { on, one_trench, three_trenches }
 import ./save
+import ./screen_text { rule_row, squeezed, tray_notes, tray_rows }
 import ./site
 
 test "the cursor moves over the plan, and stops at its edges" {
@@ -16,12 +17,38 @@ test "the cursor moves over the plan, and stops at its edges" {
   expect screen.lines()[2].starts_with("≈ []")
 }
 
+test "the note under the plan says what the grass hints at" {
+  var app = App.new(206)
+  for (keys, note) in [
+    ("", "The grass is parched, as it is over buried stone."),
+    ("j", "Plain grass."),
+    ("j", "The grass is lush, as it is over a filled hole."),
+  ] {
+    under_plan = play(edit app, keys).lines()[14..16].map(line => line.first_bytes(38))
+    expect squeezed(under_plan.join(" ")).starts_with(note)
+  }
+}
+
 test "a trench is laid out, and dug a spit at a time" {
   var app = App.new(1)
   expect play(edit app, "d").contains("There's no trench here")
   expect play(edit app, "tlllk").contains("A trench of 4 squares")
   expect play(edit app, "\r").contains("Trench A is laid out")
   expect play(edit app, "d").contains("New: A1, topsoil.") and app.dig.funds == 144
+}
+
+test "t also finishes a trench, and Space digs only its highest squares" {
+  var app = App.new(206)
+  laid_out = play(edit app, "tllt")
+  expect laid_out.contains("Trench A is laid out.") and laid_out.contains("145 crowns")
+
+  squares = app.dig.trenches[0].area.squares()
+  highest = squares.max_by(square => app.dig.town.ground.height(square))
+  dug = play(edit app, " ")
+  expect dug.contains("New: A1, topsoil.") and dug.contains("144 crowns") and squares.size == 3
+  for square in squares {
+    expect app.dig.depth(square) == if square == highest { 1 } else { 0 }
+  }
 }
 
 test "a trench that's canceled or refused costs nothing" {
@@ -131,6 +158,17 @@ test "the tray lists a layer's finds, with the years that each could be from" {
   expect play(edit app, "x" + "k".repeat(30) + "x").contains("Nothing has come out of A1")
 }
 
+test "the tray warns of a find that lay by a burrow, and of no other" {
+  var app = one_trench()
+  silt = on(edit app, "A6", "x")
+  expect silt.contains(" 1 of 1 ") and tray_rows(silt) == ["Eel-band sherd 445-517"]
+  expect tray_notes(silt)
+    .ends_with("This one lay by a burrow, so it may have come down from a later layer.")
+
+  undisturbed = on(edit app, "A9", "x")
+  expect undisturbed.contains(" 1 of 2 ") and not undisturbed.contains("burrow")
+}
+
 test "an entry is added from the wall, and then dated, moved, changed and removed" {
   var app = app_on_soil()
   expect play(edit app, "v").contains("It's empty")
@@ -148,6 +186,14 @@ test "an entry is added from the wall, and then dated, moved, changed and remove
   expect play(edit app, "rr").contains("It's empty")
 }
 
+test "a margin stops at its widest and its narrowest, and Delete removes the entry" {
+  var app = one_trench()
+  _ = on(edit app, "A9", "a4")
+  for margin in [50, 100, 100] { expect play(edit app, "=").contains(" 200 ±{margin} ") }
+  for margin in [50, 25, 10, 10] { expect play(edit app, "-").contains(" 200 ±{margin} ") }
+  expect play(edit app, "\x1b[3~").contains("It's empty.")
+}
+
 test "submitting shows the score, and ends both the digging and the editing" {
   var app = app_on_soil()
   expect play(edit app, "a4S").contains("Submit this timeline?")
@@ -160,6 +206,52 @@ test "submitting shows the score, and ends both the digging and the editing" {
   expect play(edit app, "va").contains("Your timeline is in")
   expect play(edit app, "t").contains("The last season is over")
   expect play(edit app, "v").contains("POINTS OUT OF")
+}
+
+// Submits a right entry, a repeat, a wrong one, and one on a layer that's no event.
+fn submitted_with_mistakes() -> App {
+  var app = three_trenches()
+  for (label, keys) in [("A6", "a4"), ("B6", "a4"), ("A9", "a5"), ("A4", "a1Sy")] {
+    _ = on(edit app, label, keys)
+  }
+
+  app
+}
+
+test "the score says how each entry fared, and then what was missed" {
+  var app = submitted_with_mistakes()
+  screen = play(edit app, "")
+  lines = screen.lines().map(line => squeezed(line))
+  expect lines[0].ends_with("Town 206, submitted")
+  expect lines[1] == "-25 POINTS OUT OF 660 The Academy files it under fiction."
+  expect lines[4]
+    == "You named 1 of the 22 events that left evidence. Not counted: 2 that left none."
+  expect lines[rule_row(screen)].contains(" 1 of 25 ")
+  expect lines[6..11] == [
+    "✓ Flood undated A6 +10 Right. It was in 364.",
+    "= Flood undated B6 -5 Listed already. It was in 364.",
+    "✗ Fire undated A9 -15 No: flood in 163.",
+    "✗ House built undated A4 -15 No event left that layer.",
+    "House built Missed. It was in 87.",
+  ]
+}
+
+test "Enter on a layer that's no event opens the replay, paused, where that layer was laid" {
+  var app = submitted_with_mistakes(), session = ui.Session.new((80, 24))
+  session.send_keys("jjj\r")
+  opened = next_frame(edit session, edit app).text()
+  expect opened.contains("Year 446") and opened.contains("Space play")
+
+  session.advance(3s)
+  expect next_frame(edit session, edit app).text() == opened
+}
+
+test "a player who dug nothing scores 0, and is shown the middle of town" {
+  var app = App.new(206)
+  expect squeezed(play(edit app, "vSy"))
+    .contains(" 0 POINTS OUT OF 660 The town keeps its secrets.")
+  replay = squeezed(play(edit app, "r "))
+  expect replay.contains("Year 47 ") and replay.contains("THE MIDDLE OF TOWN west → east")
 }
 
 test "the replay tells every event in turn, and what the player made of it" {
