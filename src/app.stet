@@ -1,6 +1,6 @@
 // A game in progress: the dig, and where the player is looking. This module knows nothing about
 // keys or drawing.
-part editor, matching, review
+part timeline_editor, match_editor, review
 
 import bytes { Bytes }
 import ./culture
@@ -13,7 +13,7 @@ import ./site { Area, Square }
 import ./strata { Strata }
 import ./timeline { Date, GuessedYear, Margin, Timeline }
 import ./town { EventId, Kind }
-import ./years { Dating }
+import ./years { LayerYears }
 
 pub table Page | title: Str {
   keys         | "Keys"

@@ -8,7 +8,13 @@ fn Entry.is_older_than_its_layer(self, dig: Dig) -> Bool {
   material == :rubble or (material == :ash and @kind == :pottery)
 }
 
-spec fn Entry.belongs_after(self, other: Entry, dig: Dig, strata: Strata, dating: Dating) -> Bool {
+spec fn Entry.belongs_after(
+  self,
+  other: Entry,
+  dig: Dig,
+  strata: Strata,
+  dating: LayerYears,
+) -> Bool {
   layer = dig.town.layers.get(@context.layer) else return false
   (strata.puts_under(other.context, @context) or dating.puts_before(other.context, @context))
     and layer.material != :rubble
@@ -16,7 +22,7 @@ spec fn Entry.belongs_after(self, other: Entry, dig: Dig, strata: Strata, dating
 }
 
 // Whether no entry is listed before one that it must follow.
-spec fn is_unmarked(entries: [Entry], dig: Dig, strata: Strata, dating: Dating) -> Bool {
+spec fn is_unmarked(entries: [Entry], dig: Dig, strata: Strata, dating: LayerYears) -> Bool {
   every later in 0..entries.size {
     every index in 0..later {
       not entries[index].belongs_after(entries[later], dig, strata, dating)
@@ -24,7 +30,7 @@ spec fn is_unmarked(entries: [Entry], dig: Dig, strata: Strata, dating: Dating) 
   }
 }
 
-fn Entry.must_follow(self, other: Entry, dig: Dig, strata: Strata, dating: Dating) -> Bool {
+fn Entry.must_follow(self, other: Entry, dig: Dig, strata: Strata, dating: LayerYears) -> Bool {
   claim result == @belongs_after(other, dig, strata, dating)
 
   (strata.is_under(other.context, @context) or dating.is_before(other.context, @context))
@@ -37,7 +43,7 @@ pub proof fn the_walls_still_count(
   other: Entry,
   dig: Dig,
   strata: Strata,
-  dating: Dating,
+  dating: LayerYears,
 ) {
   require dig.town.layers.get(entry.context.layer) is some(layer)
     and layer.material != :rubble
@@ -53,7 +59,7 @@ pub proof fn dates_have_no_say(
   other: Entry,
   dig: Dig,
   strata: Strata,
-  dating: Dating,
+  dating: LayerYears,
 ) {
   claim entry.belongs_after(other, dig, strata, dating)
     == Entry { ..entry, date: none }.belongs_after(
@@ -70,7 +76,7 @@ pub fn Timeline.overtaken_by(
   index: Size,
   dig: Dig,
   strata: Strata,
-  dating: Dating,
+  dating: LayerYears,
 ) -> List<Entry> {
   claim result == @entries[index + 1..].filter(
     later => @entries[index].belongs_after(later, dig, strata, dating)
@@ -79,7 +85,7 @@ pub fn Timeline.overtaken_by(
   @entries[index + 1..].filter(later => @entries[index].must_follow(later, dig, strata, dating))
 }
 
-pub fn Timeline.has_marks(self, dig: Dig, strata: Strata, dating: Dating) -> Bool {
+pub fn Timeline.has_marks(self, dig: Dig, strata: Strata, dating: LayerYears) -> Bool {
   claim result == not is_unmarked(@entries, dig, strata, dating)
 
   for index in 0..@entries.size {
@@ -90,7 +96,7 @@ pub fn Timeline.has_marks(self, dig: Dig, strata: Strata, dating: Dating) -> Boo
 }
 
 // Repeatedly takes the first remaining entry that needn't follow any remaining one.
-pub fn Timeline.reorder(edit self, dig: Dig, strata: Strata, dating: Dating) {
+pub fn Timeline.reorder(edit self, dig: Dig, strata: Strata, dating: LayerYears) {
   claim is_unmarked(@entries, dig, strata, dating)
   claim is_permutation(@entries, old @entries)
   claim if is_unmarked(old @entries, dig, strata, dating) { @entries == old @entries }
@@ -128,7 +134,7 @@ pub proof fn the_truth_is_never_marked(
   events: [EventId],
   dig: Dig,
   strata: Strata,
-  dating: Dating,
+  dating: LayerYears,
 ) {
   require strata.is_true(), dating.is_true(dig.town)
   require dig.town.has_true_layers(), dig.town.has_layers_in_order()

@@ -12,7 +12,7 @@ pub fn App.score(self) -> Score { score.judge(@dig.town, @timeline.entries) }
 
 pub fn App.select_result(edit self, index: Int) {
   result = @score()
-  if 0 <= index < result.marks.size + result.missed.size { @screen = :results(index) }
+  if 0 <= index < result.outcomes.size + result.missed.size { @screen = :results(index) }
 }
 
 // Shows an event of the replay, which stops playing when it reaches the last one.

@@ -1,4 +1,4 @@
-// Marks a timeline against what really happened.
+// Scores a timeline against what really happened.
 import ./culture { Year }
 import ./dig { Context }
 import ./ground { LayerId }
@@ -18,13 +18,14 @@ pub const full_points = 30
 // Something that really happened.
 pub data Fact { event: EventId, kind: Kind, year: Year }
 
-pub type Mark =
+// How an entry fared.
+pub type Outcome =
   | right(Fact, date_points: Int)
   | repeated(Fact)
   | wrong(Fact?)  // with what the layer really shows, if anything
 
 // What the entry earned or lost, apart from its share of the points for order.
-pub fn Mark.points(self) -> Int {
+pub fn Outcome.points(self) -> Int {
   claim result == exact_points(self)
 
   match self {
@@ -34,8 +35,8 @@ pub fn Mark.points(self) -> Int {
   }
 }
 
-spec fn exact_points(mark: Mark) -> Int {
-  match mark {
+spec fn exact_points(outcome: Outcome) -> Int {
+  match outcome {
     :right(_, for_date) => 10 + for_date
     :repeated(_) => -5
     :wrong(_) => -15
@@ -45,12 +46,13 @@ spec fn exact_points(mark: Mark) -> Int {
 pub type Tally {
   // The events that have been rightly named, in the player's order.
   pub readonly found: List<Fact> = [],
-  pub readonly dating: Int = 0,
+  // The points that their dates have earned or lost.
+  pub readonly for_dates: Int = 0,
   pub readonly penalties: Int = 0,
 }
 
 // Scores an entry, where `shown` is the event that its layer is really evidence of.
-pub fn Tally.add(edit self, shown: Fact?, kind: Kind, date: Date?) -> Mark {
+pub fn Tally.add(edit self, shown: Fact?, kind: Kind, date: Date?) -> Outcome {
   spec is_right = shown is some(fact) and fact.kind == kind
   spec is_new = shown is some(fact) and not (old @found).has(fact)
 
@@ -65,17 +67,19 @@ pub fn Tally.add(edit self, shown: Fact?, kind: Kind, date: Date?) -> Mark {
     @found == old @found
   }
 
-  // The mark that the player is shown is the one that was counted.
+  // The outcome that the player is shown is the one that was counted.
   claim (result is :wrong(_)) == not is_right
   claim (result is :right(_, _)) == (is_right and is_new)
-  claim @naming() + @dating - @penalties
-    == (old self).naming() + old @dating - old @penalties + exact_points(result)
+  claim @naming() + @for_dates - @penalties
+    == (old self).naming() + old @for_dates - old @penalties + exact_points(result)
   claim if result is :right(fact, points) {
     shown == fact and points == exact_date_points(date, fact.year)
   }
 
   // Even with the wrong date, naming an event earns more than the date loses.
-  claim if is_right and is_new { @naming() + @dating > (old self).naming() + old @dating }
+  claim if is_right and is_new {
+    @naming() + @for_dates > (old self).naming() + old @for_dates
+  }
 
   if shown is not some(fact) or fact.kind != kind {
     @penalties += wrong_penalty
@@ -89,7 +93,7 @@ pub fn Tally.add(edit self, shown: Fact?, kind: Kind, date: Date?) -> Mark {
 
   points = date_points(date, fact.year)
   @found.push(fact)
-  @dating += points
+  @for_dates += points
   :right(fact, points)
 }
 
@@ -159,21 +163,21 @@ spec fn is_in_order(facts: [Fact]) -> Bool {
 pub fn Tally.total(self) -> Int {
   claim result == @exact_total()
 
-  @naming() + @order() + @dating - @penalties
+  @naming() + @order() + @for_dates - @penalties
 }
 
 // A spec's arithmetic can't overflow, so a claim that uses this holds of every tally.
 spec fn Tally.exact_total(self) -> Int {
-  10 * @found.size + exact_order(@found) + @dating - @penalties
+  10 * @found.size + exact_order(@found) + @for_dates - @penalties
 }
 
-// `marks` has one for each entry. `missed` are the events that left evidence and weren't named.
-pub data Score { tally: Tally, marks: List<Mark>, missed: List<Fact>, possible: Int }
+// `outcomes` has one for each entry. `missed` are the events that left evidence and weren't named.
+pub data Score { tally: Tally, outcomes: List<Outcome>, missed: List<Fact>, possible: Int }
 
-// Returns the event behind a line of the results, which list the marks and then what was missed.
+// Returns the event behind a line of the results, which list the outcomes and then what was missed.
 pub fn Score.fact_at(self, line: Size) -> Fact? {
-  mark = @marks.get(line) else return @missed[line - @marks.size]
-  match mark {
+  outcome = @outcomes.get(line) else return @missed[line - @outcomes.size]
+  match outcome {
     :right(fact, _) | :repeated(fact) => fact
     :wrong(shown) => shown
   }
@@ -230,8 +234,8 @@ spec fn are_named(town: Town, facts: [Fact], entries: [Entry]) -> Bool {
 }
 
 // The first entry to name an event is right, and its date is judged against that event's.
-spec fn is_fair_mark(town: Town, earlier: [Entry], entry: Entry, mark: Mark) -> Bool {
-  match mark {
+spec fn is_fair_outcome(town: Town, earlier: [Entry], entry: Entry, outcome: Outcome) -> Bool {
+  match outcome {
     :right(fact, points) => is_true_of(town, fact)
       and names(town, entry, fact.event)
       and not named_events(town, earlier).has(fact.event)
@@ -245,10 +249,13 @@ spec fn is_fair_mark(town: Town, earlier: [Entry], entry: Entry, mark: Mark) -> 
 pub fn judge(town: Town, entries: [Entry]) -> Score {
   spec found = result.tally.found
   claim are_named(town, found, entries)
-  claim result.marks.size == entries.size
-  claim every at, entry in entries { is_fair_mark(town, entries[..at], entry, result.marks[at]) }
+  claim result.outcomes.size == entries.size
+  claim every at, entry in entries {
+    is_fair_outcome(town, entries[..at], entry, result.outcomes[at])
+  }
+
   claim result.tally.exact_total()
-    == result.marks.sum(mark => exact_points(mark)) + exact_order(found)
+    == result.outcomes.sum(outcome => exact_points(outcome)) + exact_order(found)
 
   // The events that are missed are those that left evidence, and that no entry names.
   claim every fact in result.missed { is_true_of(town, fact) }
@@ -265,15 +272,18 @@ pub fn judge(town: Town, entries: [Entry]) -> Score {
       and result.tally.exact_total() <= result.possible
   }
 
-  var tally = Tally {}, marks = List<Mark>()
+  var tally = Tally {}, outcomes = List<Outcome>()
   for done, entry in entries {
-    invariant are_named(town, tally.found, entries[..done]) and marks.size == done
-    invariant every at in 0..done { is_fair_mark(town, entries[..at], entries[at], marks[at]) }
-    invariant tally.dating <= 10 * tally.found.size and tally.penalties >= 0
-    invariant 10 * tally.found.size + tally.dating - tally.penalties
-      == marks.sum(mark => exact_points(mark))
+    invariant are_named(town, tally.found, entries[..done]) and outcomes.size == done
+    invariant every at in 0..done {
+      is_fair_outcome(town, entries[..at], entries[at], outcomes[at])
+    }
 
-    marks.push(tally.add(shown_by(town, entry.context), entry.kind, entry.date))
+    invariant tally.for_dates <= 10 * tally.found.size and tally.penalties >= 0
+    invariant 10 * tally.found.size + tally.for_dates - tally.penalties
+      == outcomes.sum(outcome => exact_points(outcome))
+
+    outcomes.push(tally.add(shown_by(town, entry.context), entry.kind, entry.date))
   }
 
   evident = town.events_with_evidence().map(event => fact_of(town, event))
@@ -285,7 +295,7 @@ pub fn judge(town: Town, entries: [Entry]) -> Score {
     pigeonhole(tally.found, fact => fact.event, town.events_with_evidence())
   }
 
-  Score { tally, marks, missed, possible: full_points * evident.size }
+  Score { tally, outcomes, missed, possible: full_points * evident.size }
 }
 
 // However the entries are dated, their order earns the same.
@@ -337,12 +347,12 @@ pub proof fn truth_costs_less_than_fiction(
     }
   }
 
-  // It earns at least 7, leaves the other marks alone, and takes at most 20 from the order.
+  // It earns at least 7, leaves the other outcomes alone, and takes at most 20 from the order.
   if judge(town, others) returns before {
     if judge(town, entries) returns after {
       place = named_events(town, entries[..at]).size
       one_more_event(town, entries, at, event)
-      one_more_mark(town, entries, at, event, before.marks, after.marks)
+      one_more_outcome(town, entries, at, event, before.outcomes, after.outcomes)
       prove after.tally.found.without(place) == before.tally.found
       one_more_in_order(after.tally.found, place)
     }
@@ -378,23 +388,25 @@ proof fn never_named(town: Town, entries: [Entry], event: EventId) {
   claim not named_events(town, entries).has(event)
 }
 
-spec fn are_fair_marks(town: Town, entries: [Entry], marks: [Mark]) -> Bool {
-  marks.size == entries.size
-    and every at, entry in entries { is_fair_mark(town, entries[..at], entry, marks[at]) }
+spec fn are_fair_outcomes(town: Town, entries: [Entry], outcomes: [Outcome]) -> Bool {
+  outcomes.size == entries.size
+    and every at, entry in entries { is_fair_outcome(town, entries[..at], entry, outcomes[at]) }
 }
 
-proof fn one_more_mark(
+proof fn one_more_outcome(
   town: Town,
   entries: [Entry],
   at: Int,
   event: EventId,
-  before: [Mark],
-  after: [Mark],
+  before: [Outcome],
+  after: [Outcome],
 ) {
   require names_alone(town, entries, at, event)
-  require are_fair_marks(town, entries.without(at), before), are_fair_marks(town, entries, after)
+  require are_fair_outcomes(town, entries.without(at), before),
+    are_fair_outcomes(town, entries, after)
 
-  claim after.sum(mark => exact_points(mark)) >= before.sum(mark => exact_points(mark)) + 7
+  claim after.sum(outcome => exact_points(outcome))
+    >= before.sum(outcome => exact_points(outcome)) + 7
 
   // The new entry earns 10 less at most 3, and those before and after it earn what they did.
   never_named(town, entries[..at], event)
@@ -407,7 +419,7 @@ proof fn one_more_mark(
     one_more_event(town, entries[..index + 1], at, event)
   }
 
-  sum_without(after, at, mark => exact_points(mark))
+  sum_without(after, at, outcome => exact_points(outcome))
 }
 
 // Each of n shares loses at most 10 / n to its new pair, and as much again to the larger divisor.

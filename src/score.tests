@@ -13,7 +13,7 @@ fn surviving_layers(town: Town) -> List<Context> {
   Set.of(layers).keys().sorted().map(layer => Context { trench: 0, layer })
 }
 
-test "full marks can be had from what's in the ground, even if some events left nothing" {
+test "full points can be had from what's in the ground, even if some events left nothing" {
   town = simulation.run(each(0..20))
   score = judge(town, true_timeline(town, surviving_layers(town), :close))
   expect score.tally.total() == score.possible and score.missed.is_empty()
@@ -130,9 +130,10 @@ test "naming every layer at random, or all the same, scores below an empty timel
     Entry { context, kind: Kind.all[rng.below(9)], date }
   })
 
-  marked = judge(town, wild)
-  expect marked.marks.sum(mark => mark.points()) + marked.tally.order() == marked.tally.total()
-  expect marked.tally.total() < 0 and judge(town, []).tally.total() == 0
+  judged = judge(town, wild)
+  expect judged.outcomes.sum(outcome => outcome.points()) + judged.tally.order()
+    == judged.tally.total()
+  expect judged.tally.total() < 0 and judge(town, []).tally.total() == 0
   for kind in Kind.all {
     expect judge(town, layers.map(context => Entry { context, kind })).tally.total() < 0
   }

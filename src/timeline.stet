@@ -8,7 +8,7 @@ import ./dig { Context, Dig }
 import ./score
 import ./strata { Strata }
 import ./town { EventId, Kind }
-import ./years { Dating }
+import ./years { LayerYears }
 
 // How far out a date may be. A bolder one earns more if it's right.
 pub table Margin | years: Int | points: Int {

@@ -38,7 +38,7 @@ spec fn has_honest_clues(dig: Dig) -> Bool {
 }
 
 // The years of every layer that has been dug, as its notes give them.
-pub type Dating { spans: Map<Context, Years?> }
+pub type LayerYears { spans: Map<Context, Years?> }
 
 // Whether it was laid within these years. A year off the scale counts as the scale's nearest end.
 spec fn Years.fit(self, town: Town, layer: LayerId) -> Bool {
@@ -48,7 +48,7 @@ spec fn Years.fit(self, town: Town, layer: LayerId) -> Bool {
 }
 
 // Whether each layer was laid within its years.
-pub spec fn Dating.is_true(self, town: Town) -> Bool {
+pub spec fn LayerYears.is_true(self, town: Town) -> Bool {
   every context, span in @spans {
     if span is some(years) { years.fit(town, context.layer) }
   }
@@ -58,7 +58,7 @@ spec fn all_fit(spans: Map<Context, Years>, town: Town) -> Bool {
   every head, span in spans { span.fit(town, head.layer) }
 }
 
-pub fn Dating.new(dig: Dig, strata: Strata) -> Dating {
+pub fn LayerYears.new(dig: Dig, strata: Strata) -> LayerYears {
   spec is_sound = strata.is_true() and dig.town.has_layers_in_order() and has_honest_clues(dig)
   claim if is_sound { result.is_true(dig.town) }
   claim every context, span in result.spans {
@@ -88,7 +88,7 @@ pub fn Dating.new(dig: Dig, strata: Strata) -> Dating {
 
   var spans = Map<Context, Years?>()
   for context, head in strata.heads {
-    invariant if is_sound { Dating { spans }.is_true(dig.town) }
+    invariant if is_sound { LayerYears { spans }.is_true(dig.town) }
 
     spans[context] = if dig.layer(context).material is :gravel | :turf {
       none
@@ -97,14 +97,14 @@ pub fn Dating.new(dig: Dig, strata: Strata) -> Dating {
     }
   }
 
-  Dating { spans }
+  LayerYears { spans }
 }
 
 // Gravel and topsoil have none, since they're from before and after the town.
-pub fn Dating.of_layer(self, context: Context) -> Years? { @spans[context] }
+pub fn LayerYears.of_layer(self, context: Context) -> Years? { @spans[context] }
 
 // Whether one layer's last year is before the other's first.
-pub fn Dating.is_before(self, earlier: Context, later: Context) -> Bool {
+pub fn LayerYears.is_before(self, earlier: Context, later: Context) -> Bool {
   claim result == @puts_before(earlier, later)
 
   (one, other) = (@of_layer(earlier) else return false, @of_layer(later) else return false)
@@ -113,7 +113,7 @@ pub fn Dating.is_before(self, earlier: Context, later: Context) -> Bool {
   one.last < other.first and not one.is_contradictory() and not other.is_contradictory()
 }
 
-pub spec fn Dating.puts_before(self, earlier: Context, later: Context) -> Bool {
+pub spec fn LayerYears.puts_before(self, earlier: Context, later: Context) -> Bool {
   @spans.get(earlier) is some(some(one))
     and @spans.get(later) is some(some(other))
     and one.first <= one.last < other.first <= other.last

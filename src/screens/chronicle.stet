@@ -4,7 +4,7 @@ import /src/app { App }
 import /src/dig { Context }
 import /src/timeline { date_text }
 import /src/town { Kind }
-import /src/years { Dating }
+import /src/years { LayerYears }
 import ./look
 import ./notebook
 
@@ -51,7 +51,7 @@ pub fn draw(edit frame: Frame, app: App, selected: Size) {
     return
   }
 
-  dating = Dating.new(app.dig, strata)
+  dating = LayerYears.new(app.dig, strata)
   if app.timeline.has_marks(app.dig, strata, dating) {
     frame.put(0, 2, "! is out of order. Press w to mend that.", look.faint)
   }

@@ -3,7 +3,7 @@ import extra/tui { Frame, Style }
 import /src/app { App }
 import /src/dig { Context }
 import /src/score
-import /src/years { Dating }
+import /src/years { LayerYears }
 import ./look
 import ./notebook
 
@@ -15,7 +15,7 @@ pub fn draw(edit frame: Frame, app: App, selected: Size) {
   frame.put(0, 1, "LAYERS LIKE {app.dig.label(context)}", look.heading)
   strata = app.strata()
   notebook.append_loop_warning(edit frame, app.dig, strata)
-  notebook.draw_evidence(edit frame, notes_top, app, Dating.new(app.dig, strata), context)
+  notebook.draw_evidence(edit frame, notes_top, app, LayerYears.new(app.dig, strata), context)
 
   layers = app.dig.look_alikes(context)
   frame.put(0, list_top - 1, "─".repeat(frame.columns), look.faint)

@@ -4,7 +4,7 @@ import /src/app { App }
 import /src/dig { Context, Dig, lab_margin, sample_cost }
 import /src/strata { Strata }
 import /src/timeline
-import /src/years { Dating }
+import /src/years { LayerYears }
 import ./look
 import ./plan
 
@@ -46,7 +46,7 @@ fn site_notes(app: App, context: Context, width: Size) -> List<(Text, Style)> {
 pub const evidence_rows = 4
 
 // The same notes, laid out across the whole screen.
-pub fn draw_evidence(edit frame: Frame, row: Int, app: App, dating: Dating, context: Context) {
+pub fn draw_evidence(edit frame: Frame, row: Int, app: App, dating: LayerYears, context: Context) {
   width = frame.columns - 5
   draw_name(edit frame, row, app.dig, context)
   frame.append("  {finds_note(app.dig, context)}", look.evidence)
@@ -71,7 +71,7 @@ fn draw_name(edit frame: Frame, row: Int, dig: Dig, context: Context) {
   frame.append(layer.name(), Style { bold: true })
 }
 
-fn years_note(dating: Dating, context: Context) -> (Text, Style)? {
+fn years_note(dating: LayerYears, context: Context) -> (Text, Style)? {
   span = try dating.of_layer(context)
   if span.is_contradictory() { return ("The dates contradict your matches.", look.bad) }
   ("Laid between {span.first} and {span.last}.", look.evidence)

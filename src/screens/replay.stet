@@ -109,8 +109,8 @@ pub fn verdict(app: App, event: EventId) -> Text {
     return "✗ This left evidence, and you missed it."
   }
 
-  for index, mark in result.marks {
-    if mark is :right(fact, _) and fact.event == event {
+  for index, outcome in result.outcomes {
+    if outcome is :right(fact, _) and fact.event == event {
       entry = app.timeline.entries[index]
       return "✓ You found this in {app.dig.label(entry.context)}: {entry.kind.label}, {timeline.date_text(entry.date)}."
     }

@@ -1,7 +1,7 @@
 // The score, with a line for each entry and for each event that was missed.
 import extra/tui { Frame, Style }
 import /src/app { App }
-import /src/score { Mark, Score }
+import /src/score { Outcome, Score }
 import /src/timeline { date_text }
 import /src/town { Town }
 import ./look
@@ -18,9 +18,9 @@ table verdict(percent: Int) -> Str {
   else     => "The Academy files it under fiction."
 }
 
-// Returns the mark's sign, its style, and what really happened.
-fn describe(mark: Mark) -> (Str, Style, Text) {
-  match mark {
+// Returns the outcome's sign, its style, and what really happened.
+fn describe(outcome: Outcome) -> (Str, Style, Text) {
+  match outcome {
     :right(fact, _) => ("✓", look.good, "Right. It was in {fact.year}.")
     :repeated(fact) => ("=", look.heading, "Listed already. It was in {fact.year}.")
     :wrong(some(fact)) => ("✗", look.bad, "No: {fact.kind.label.lower_ascii()} in {fact.year}.")
@@ -36,7 +36,7 @@ fn draw_totals(edit frame: Frame, town: Town, result: Score) {
   tally = result.tally
   frame.put(0, 1, "{tally.total()} POINTS OUT OF {result.possible}  ", look.heading)
   frame.append(verdict((100 * tally.total()).floor_div(result.possible)), Style { bold: true })
-  parts = "Events {signed(tally.naming())}   Order {signed(tally.order())}   Dates {signed(tally.dating)}   Mistakes {-tally.penalties}"
+  parts = "Events {signed(tally.naming())}   Order {signed(tally.order())}   Dates {signed(tally.for_dates)}   Mistakes {-tally.penalties}"
   frame.put(0, 3, parts, look.evidence)
 
   evident = tally.found.size + result.missed.size
@@ -56,21 +56,21 @@ pub fn draw(edit frame: Frame, app: App, selected: Size) {
   result = app.score()
   draw_totals(edit frame, app.dig.town, result)
 
-  count = result.marks.size + result.missed.size
+  count = result.outcomes.size + result.missed.size
   detail_top = frame.rows - 2 - detail_rows
   for row, index in look.window(count, selected, detail_top - list_top) {
     style = if index == selected { look.selected } else { look.plain }
-    if result.marks.get(index) is some(mark) {
+    if result.outcomes.get(index) is some(outcome) {
       entry = app.timeline.entries[index]
-      (sign, color, truth) = describe(mark)
+      (sign, color, truth) = describe(outcome)
       frame.put(0, list_top + row, "{sign} ", color)
       frame.append(
         "{entry.kind.label.pad_end(17)}{date_text(entry.date).pad_end(10)}{app.dig.label(entry.context).pad_end(5)}",
         style,
       )
-      frame.append("{signed(mark.points()).pad_start(5)}  {truth}", color)
+      frame.append("{signed(outcome.points()).pad_start(5)}  {truth}", color)
     } else {
-      fact = result.missed[index - result.marks.size]
+      fact = result.missed[index - result.outcomes.size]
       frame.put(2, list_top + row, fact.kind.label.pad_end(32), Style { ..style, dim: true })
       frame.append("       Missed. It was in {fact.year}.", look.faint)
     }

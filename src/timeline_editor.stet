@@ -60,7 +60,7 @@ pub fn App.sort_timeline(edit self, index: Size) {
 pub fn App.reorder_timeline(edit self, index: Size) {
   context = @timeline.entries[index].context
   strata = @strata()
-  @timeline.reorder(@dig, strata, Dating.new(@dig, strata))
+  @timeline.reorder(@dig, strata, LayerYears.new(@dig, strata))
   @screen = :timeline(@timeline.position(context) else panic("reordering loses nothing"))
 }
 

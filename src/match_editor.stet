@@ -3,7 +3,7 @@ part of app
 
 pub fn App.strata(self) -> Strata { Strata.new(@dig, @matches) }
 
-pub fn App.dating(self) -> Dating { Dating.new(@dig, @strata()) }
+pub fn App.dating(self) -> LayerYears { LayerYears.new(@dig, @strata()) }
 
 pub fn App.open_matches(edit self) {
   context = @context() else return @refuse(:not_dug)
