@@ -1,5 +1,7 @@
 // The excavation: its trenches, its seasons and its money. Digging never changes the town's ground.
 // It only records how far down the player has seen.
+part dig_proofs
+
 import bytes { Bytes }
 import random
 import ./culture { Period, Year }
@@ -345,19 +347,6 @@ pub type LabReport = not_sent | waiting | dated(Year)
 pub fn Dig.lab_report(self, context: Context) -> LabReport {
   sample = @samples.first_where(sample => sample.context == context) else return :not_sent
   if sample.sent < @season { :dated(sample.reading) } else { :waiting }
-}
-
-// A sample that's paid for has no date this season, and next season has the right layer's.
-pub fn sample_comes_back(take dig: Dig, spot: Spot) -> Bool {
-  claim result
-
-  var later = dig
-  later.send_sample(spot) catch _ { return true }
-  context = later.context_at(spot) else return false
-  year = later.town.layers[context.layer].carbon_year else return false
-  if later.lab_report(context) != :waiting { return false }
-  later.end_season() catch _ { return false }
-  later.lab_report(context) is :dated(reading) and year - 30 <= reading <= year + 30
 }
 
 // Lists the results that came back at the start of this season.

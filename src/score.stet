@@ -1,4 +1,6 @@
 // Scores a timeline against what really happened.
+part score_spec, score_proofs
+
 import ./culture { Year }
 import ./dig { Context }
 import ./ground { LayerId }
@@ -32,14 +34,6 @@ pub fn Outcome.points(self) -> Int {
     :right(_, for_date) => event_points + for_date
     :repeated(_) => -repeat_penalty
     :wrong(_) => -wrong_penalty
-  }
-}
-
-spec fn exact_points(outcome: Outcome) -> Int {
-  match outcome {
-    :right(_, for_date) => 10 + for_date
-    :repeated(_) => -5
-    :wrong(_) => -15
   }
 }
 
@@ -104,11 +98,6 @@ fn date_points(date: Date?, year: Year) -> Int {
   if guess.covers(year) { guess.margin.points } else { -missed_date_penalty }
 }
 
-spec fn exact_date_points(date: Date?, year: Year) -> Int {
-  guess = date else return 0
-  if (guess.year - year).abs() <= guess.margin.years { guess.margin.points } else { -3 }
-}
-
 pub fn Tally.naming(self) -> Int { event_points * @found.size }
 
 // Each event has its own share, so one that's misplaced takes only a little from each of the
@@ -133,42 +122,10 @@ pub fn Tally.order(self) -> Int {
   order_points * leads / others
 }
 
-// Of a fact's pairs with the others, those the right way round less those the wrong way round.
-spec fn lead(earlier: [Fact], year: Year, later: [Fact]) -> Int {
-  earlier.sum(fact => if fact.year < year { 1 } else { -1 })
-    + later.sum(fact => if year < fact.year { 1 } else { -1 })
-}
-
-// Adds up the leads of the first `count` facts, leaving out any that's negative.
-spec fn total_lead(facts: [Fact], count: Int) -> Int {
-  claim if 0 <= count <= facts.size { 0 <= result <= count * (facts.size - 1) }
-
-  if not 0 < count <= facts.size { return 0 }
-  at = count - 1
-  total_lead(facts, at) + max(lead(facts[..at], facts[at].year, facts[count..]), 0)
-}
-
-spec fn exact_order(facts: [Fact]) -> Int {
-  claim 0 <= result <= 10 * facts.size
-
-  if facts.size < 2 { 0 } else { 10 * total_lead(facts, facts.size) / (facts.size - 1) }
-}
-
-spec fn is_in_order(facts: [Fact]) -> Bool {
-  every later in 0..facts.size {
-    every earlier in 0..later { facts[earlier].year < facts[later].year }
-  }
-}
-
 pub fn Tally.total(self) -> Int {
   claim result == @exact_total()
 
   @naming() + @order() + @for_dates - @penalties
-}
-
-// A spec's arithmetic can't overflow, so a claim that uses this holds of every tally.
-spec fn Tally.exact_total(self) -> Int {
-  10 * @found.size + exact_order(@found) + @for_dates - @penalties
 }
 
 // `outcomes` has one for each entry. `missed` are the events that left evidence and weren't named.
@@ -181,32 +138,6 @@ pub fn Score.fact_at(self, line: Size) -> Fact? {
     :right(fact, _) | :repeated(fact) => fact
     :wrong(shown) => shown
   }
-}
-
-spec fn is_true_of(town: Town, fact: Fact) -> Bool {
-  town.events.get(fact.event) is some(event) and event.kind == fact.kind and event.year == fact.year
-}
-
-// Whether the entry cites a layer from that event, and says what kind of event it was.
-pub spec fn names(town: Town, entry: Entry, event: EventId) -> Bool {
-  town.layers.get(entry.context.layer) is some(layer)
-    and layer.evidence_of == event
-    and town.events.get(event) is some(real)
-    and real.kind == entry.kind
-}
-
-// The layer is still somewhere in the ground, as any that was dug is.
-spec fn survives(town: Town, layer: LayerId) -> Bool {
-  any square: Square { town.ground.has_layer(square, layer) }
-}
-
-// The events that the entries name, in the order of their first mentions. It reads no date.
-spec fn named_events(town: Town, entries: [Entry]) -> [EventId] {
-  last = entries.last() else return []
-  earlier = named_events(town, entries[..entries.size - 1])
-  layer = town.layers.get(last.context.layer) else return earlier
-  event = layer.evidence_of else return earlier
-  if names(town, last, event) and not earlier.has(event) { earlier + [event] } else { earlier }
 }
 
 fn fact_of(town: Town, event: EventId) -> Fact {
@@ -222,29 +153,6 @@ pub fn shown_by(town: Town, context: Context) -> Fact? {
 
 // Whether a match is right. It earns nothing either way.
 pub fn is_same_layer(one: Context, other: Context) -> Bool { one.layer == other.layer }
-
-// Whether these facts are the events that the entries name, each once, in the player's order.
-spec fn are_named(town: Town, facts: [Fact], entries: [Entry]) -> Bool {
-  (every fact in facts { is_true_of(town, fact) and facts.count_of(fact) == 1 })
-    and facts.map(fact => fact.event) == named_events(town, entries)
-    and every event: EventId {
-      (any fact in facts { fact.event == event })
-        == any entry in entries { names(town, entry, event) }
-    }
-}
-
-// The first entry to name an event is right, and its date is judged against that event's.
-spec fn is_fair_outcome(town: Town, earlier: [Entry], entry: Entry, outcome: Outcome) -> Bool {
-  match outcome {
-    :right(fact, points) => is_true_of(town, fact)
-      and names(town, entry, fact.event)
-      and not named_events(town, earlier).has(fact.event)
-      and points == exact_date_points(entry.date, fact.year)
-    :repeated(fact) =>
-      names(town, entry, fact.event) and named_events(town, earlier).has(fact.event)
-    :wrong(_) => not any event: EventId { names(town, entry, event) }
-  }
-}
 
 pub fn judge(town: Town, entries: [Entry]) -> Score {
   spec found = result.tally.found
@@ -296,160 +204,4 @@ pub fn judge(town: Town, entries: [Entry]) -> Score {
   }
 
   Score { tally, outcomes, missed, possible: full_points * evident.size }
-}
-
-// However the entries are dated, their order earns the same.
-pub proof fn dates_have_no_say_in_order(town: Town, entries: [Entry], redated: [Entry]) {
-  require redated.size == entries.size
-  require every at, entry in entries {
-    redated[at].context == entry.context and redated[at].kind == entry.kind
-  }
-
-  claim if judge(town, entries) returns one {
-    if judge(town, redated) returns other {
-      one.tally.found == other.tally.found
-        and exact_order(one.tally.found) == exact_order(other.tally.found)
-    }
-  }
-
-  same_events(town, entries, redated)
-}
-
-proof fn same_events(town: Town, entries: [Entry], redated: [Entry]) {
-  require redated.size == entries.size
-  require every at, entry in entries {
-    redated[at].context == entry.context and redated[at].kind == entry.kind
-  }
-
-  claim named_events(town, redated) == named_events(town, entries)
-
-  if entries.size > 0 {
-    same_events(town, entries[..entries.size - 1], redated[..redated.size - 1])
-  }
-}
-
-// Adding a real event that no other entry names costs less than the 15 that a made-up one does,
-// wherever it's put and however it's dated. `entries` has it at `at`, and `others` are the rest.
-pub proof fn truth_costs_less_than_fiction(
-  town: Town,
-  entries: [Entry],
-  at: Size,
-  others: [Entry],
-  event: EventId,
-) {
-  require at < entries.size and others == entries.without(at)
-  require names(town, entries[at], event)
-  require every other in others { not names(town, other, event) }
-
-  claim if judge(town, others) returns before {
-    if judge(town, entries) returns after {
-      after.tally.exact_total() > before.tally.exact_total() - 15
-    }
-  }
-
-  // It earns at least 7, leaves the other outcomes alone, and takes at most 20 from the order.
-  if judge(town, others) returns before {
-    if judge(town, entries) returns after {
-      place = named_events(town, entries[..at]).size
-      one_more_event(town, entries, at, event)
-      one_more_outcome(town, entries, at, event, before.outcomes, after.outcomes)
-      prove after.tally.found.without(place) == before.tally.found
-      one_more_in_order(after.tally.found, place)
-    }
-  }
-}
-
-// Whether the entry at `at` names the event, and no other entry does.
-spec fn names_alone(town: Town, entries: [Entry], at: Int, event: EventId) -> Bool {
-  0 <= at < entries.size
-    and every index, entry in entries { names(town, entry, event) == (index == at) }
-}
-
-// The event takes one place among those that are named, and the others keep their order.
-proof fn one_more_event(town: Town, entries: [Entry], at: Int, event: EventId) {
-  require names_alone(town, entries, at, event)
-
-  spec place = named_events(town, entries[..at]).size
-  spec named = named_events(town, entries)
-  claim named.get(place) == event
-    and named.without(place) == named_events(town, entries.without(at))
-
-  if at < entries.size - 1 {
-    earlier = entries[..entries.size - 1]
-    one_more_event(town, earlier, at, event)
-  } else {
-    never_named(town, entries[..at], event)
-  }
-}
-
-proof fn never_named(town: Town, entries: [Entry], event: EventId) {
-  require every entry in entries { not names(town, entry, event) }
-
-  claim not named_events(town, entries).has(event)
-}
-
-spec fn are_fair_outcomes(town: Town, entries: [Entry], outcomes: [Outcome]) -> Bool {
-  outcomes.size == entries.size
-    and every at, entry in entries { is_fair_outcome(town, entries[..at], entry, outcomes[at]) }
-}
-
-proof fn one_more_outcome(
-  town: Town,
-  entries: [Entry],
-  at: Int,
-  event: EventId,
-  before: [Outcome],
-  after: [Outcome],
-) {
-  require names_alone(town, entries, at, event)
-  require are_fair_outcomes(town, entries.without(at), before),
-    are_fair_outcomes(town, entries, after)
-
-  claim after.sum(outcome => exact_points(outcome))
-    >= before.sum(outcome => exact_points(outcome)) + 7
-
-  // The new entry earns 10 less at most 3, and those before and after it earn what they did.
-  never_named(town, entries[..at], event)
-  prove exact_points(after[at]) >= 7
-  prove every index in 0..at { exact_points(after[index]) == exact_points(before[index]) }
-
-  prove every index in at..before.size {
-    exact_points(after[index + 1]) == exact_points(before[index])
-  } by {
-    one_more_event(town, entries[..index + 1], at, event)
-  }
-
-  sum_without(after, at, outcome => exact_points(outcome))
-}
-
-// Each of n shares loses at most 10 / n to its new pair, and as much again to the larger divisor.
-proof fn one_more_in_order(facts: [Fact], at: Int) {
-  require 0 <= at < facts.size
-
-  claim exact_order(facts) >= exact_order(facts.without(at)) - 20
-
-  each_lead_drops_by_one_at_most(facts, at, facts.size - 1)
-}
-
-proof fn each_lead_drops_by_one_at_most(facts: [Fact], at: Int, count: Int) {
-  require 0 <= at < facts.size, 0 <= count < facts.size
-
-  spec others = facts.without(at)
-  claim total_lead(facts, if count < at { count } else { count + 1 })
-    >= total_lead(others, count) - count
-
-  if count > 0 {
-    each_lead_drops_by_one_at_most(facts, at, count - 1)
-    if count <= at {
-      prove others[..count - 1] == facts[..count - 1]
-      prove others[count..] == facts[count..].without(at - count)
-    } else {
-      prove others[..count - 1] == facts[..count].without(at)
-      prove others[count..] == facts[count + 1..]
-      prove others[count - 1] == facts[count]
-      sum_without(facts[..count], at, fact => if fact.year < facts[count].year { 1 } else { -1 })
-      prove lead(facts[..count], facts[count].year, facts[count + 1..])
-        >= lead(others[..count - 1], others[count - 1].year, others[count..]) - 1
-    }
-  }
 }
