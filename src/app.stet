@@ -3,6 +3,7 @@
 part timeline_editor, match_editor, review
 
 import bytes { Bytes }
+import ./chronology { Chronology }
 import ./culture
 import ./dig { Context, Dig, Refusal, TrenchId }
 import ./ground { FindId, Spot }
@@ -13,7 +14,6 @@ import ./site { Area, Square }
 import ./strata { Strata }
 import ./timeline { Date, GuessedYear, Margin, Timeline }
 import ./town { EventId, Kind }
-import ./years { LayerYears }
 
 pub table Page | title: Str {
   keys         | "Keys"
@@ -75,6 +75,11 @@ pub fn App.new(seed: Int) -> App {
   cursor = town.ground.surface(Square { x: site.width / 2, y: site.height / 2 })
   App { dig: Dig.new(seed, town), cursor }
 }
+
+pub fn App.chronology(self) -> Chronology { Chronology.new(@dig, @matches) }
+
+// This is the quicker part of that, for what needs no years.
+pub fn App.strata(self) -> Strata { Strata.new(@dig, @matches) }
 
 fn App.refuse(edit self, refusal: Refusal) { @notice = refusal.message }
 

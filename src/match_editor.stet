@@ -1,10 +1,6 @@
 // What the player can do in the list of layers that look like the one under the cursor.
 part of app
 
-pub fn App.strata(self) -> Strata { Strata.new(@dig, @matches) }
-
-pub fn App.dating(self) -> LayerYears { LayerYears.new(@dig, @strata()) }
-
 pub fn App.open_matches(edit self) {
   context = @context() else return @refuse(:not_dug)
   if @dig.look_alikes(context).is_empty() {

@@ -218,10 +218,9 @@ fn random_timeline(seed: Int) -> App {
 
 test "the marks agree with the model" {
   app = random_timeline(each(0..20))
-  (strata, dating, expected) = (app.strata(), app.dating(), Model.new(app))
+  (chronology, expected) = (app.chronology(), Model.new(app))
   for index in 0..app.timeline.entries.size {
-    expect app.timeline.overtaken_by(index, app.dig, strata, dating)
-      == expected.overtaken_by(app, index)
+    expect app.timeline.overtaken_by(index, chronology) == expected.overtaken_by(app, index)
   }
 }
 
@@ -272,13 +271,13 @@ test "w finds an order, even where the dates contradict the matches" {
     model.match_carelessly(edit app, edit rng, mistakes: 1 + seed % 3)
     rng.shuffle(edit contexts)
     for context in contexts { app.name_event(context, :flood) }
-    (strata, dating) = (app.strata(), app.dating())
-    if contexts.any(context => dating.of_layer(context)?.is_contradictory() == true) {
+    chronology = app.chronology()
+    if contexts.any(context => chronology.years.of_layer(context)?.is_contradictory() == true) {
       contradictions += 1
     }
 
     app.reorder_timeline(0)
-    expect not app.timeline.has_marks(app.dig, strata, dating)
+    expect not app.timeline.has_marks(chronology)
   }
 
   expect contradictions >= 10
@@ -301,9 +300,9 @@ test "the entries' dates have no say in the marks, or in what w does" {
 
 // For each entry, the layers of those that it must follow and is listed before.
 fn marks(app: App) -> List<List<Context>> {
-  (strata, dating) = (app.strata(), app.dating())
+  chronology = app.chronology()
   List.filled_by(app.timeline.entries.size, index => {
-    app.timeline.overtaken_by(index, app.dig, strata, dating).map(entry => entry.context)
+    app.timeline.overtaken_by(index, chronology).map(entry => entry.context)
   })
 }
 
@@ -321,16 +320,18 @@ test "if the matches are right, rightly named events in their true order are nev
       _ = app.timeline.name(entry.context, entry.kind)
     }
 
-    (strata, dating) = (app.strata(), app.dating())
-    expect strata.looped is none and app.timeline.entries.size > 0
+    chronology = app.chronology()
+    expect chronology.strata.looped is none and app.timeline.entries.size > 0
     for index, entry in app.timeline.entries {
-      expect app.timeline.overtaken_by(index, app.dig, strata, dating) == []
+      expect app.timeline.overtaken_by(index, chronology) == []
       if app.dig.layer(entry.context).material == :rubble {
         year = score.shown_by(app.dig.town, entry.context)?.year
         later = app.timeline.entries[index..].filter(
           other => score.shown_by(app.dig.town, other.context)?.year != year
         )
-        late_rubble += later.count(other => dating.is_before(other.context, entry.context))
+        late_rubble += later.count(
+          other => chronology.years.is_before(other.context, entry.context)
+        )
       }
     }
   }

@@ -3,12 +3,11 @@
 part order
 
 import bytes { Bytes }
+import ./chronology { Chronology }
 import ./culture { Year }
-import ./dig { Context, Dig }
+import ./dig { Context }
 import ./score
-import ./strata { Strata }
-import ./town { EventId, Kind }
-import ./years { LayerYears }
+import ./town { EventId, Kind, Town }
 
 // How far out a date may be. A bolder one earns more if it's right.
 pub table Margin | years: Int | points: Int {

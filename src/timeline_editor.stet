@@ -59,8 +59,7 @@ pub fn App.sort_timeline(edit self, index: Size) {
 
 pub fn App.reorder_timeline(edit self, index: Size) {
   context = @timeline.entries[index].context
-  strata = @strata()
-  @timeline.reorder(@dig, strata, LayerYears.new(@dig, strata))
+  @timeline.reorder(@chronology())
   @screen = :timeline(@timeline.position(context) else panic("reordering loses nothing"))
 }
 
@@ -76,7 +75,7 @@ fn App.suggested_date(self, context: Context) -> Date {
   }
 
   var start = on_scale(year / 5 * 5)
-  if @dating().of_layer(context) is some(span) and not span.is_contradictory() {
+  if @chronology().years.of_layer(context) is some(span) and not span.is_contradictory() {
     start = span.nearest(start)
   }
 

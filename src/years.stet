@@ -19,7 +19,7 @@ pub fn Years.nearest(self, year: Year) -> Year {
 
 // Whether the finds and the lab are as the handbook says: only a burrow holds a find that's younger
 // than its layer, and a sample is within 30 years of its layer, or for ash, may be older still.
-spec fn has_honest_clues(dig: Dig) -> Bool {
+pub spec fn has_honest_clues(dig: Dig) -> Bool {
   town = dig.town
   (every square: Square {
     every spit in town.ground.spits(square) {

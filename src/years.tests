@@ -113,9 +113,9 @@ test "the years agree with the model, with right matches, wrong ones and loops" 
   for seed in 0..40 {
     var app = model.random_dig(seed), rng = random.new(seed)
     model.match_carelessly(edit app, edit rng, mistakes: seed % 4)
-    (dating, expected) = (app.dating(), Model.new(app))
+    (layer_years, expected) = (app.chronology().years, Model.new(app))
     for context in app.dig.contexts() {
-      years = dating.of_layer(context)
+      years = layer_years.of_layer(context)
       expect years.map(span => (span.first, span.last)) == expected.years(app.dig, context)
       if years is some(span) and span.is_contradictory() { contradictions += 1 }
     }
@@ -129,9 +129,9 @@ test "if the matches are right, every layer was laid within its years" {
   for seed in 0..200 {
     var app = model.random_dig(seed), rng = random.new(seed)
     model.match_rightly(edit app, edit rng, odds: 1 + seed % 4)
-    dating = app.dating()
+    layer_years = app.chronology().years
     for context in app.dig.contexts() {
-      years = dating.of_layer(context) else continue
+      years = layer_years.of_layer(context) else continue
       expect years.first <= app.dig.town.events[app.dig.layer(context).laid_by].year <= years.last
     }
   }

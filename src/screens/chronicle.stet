@@ -4,7 +4,6 @@ import /src/app { App }
 import /src/dig { Context }
 import /src/timeline { date_text }
 import /src/town { Kind }
-import /src/years { LayerYears }
 import ./look
 import ./notebook
 
@@ -28,7 +27,7 @@ pub table sign_of(kind: Kind) -> Str {
 
 pub fn draw_naming(edit frame: Frame, app: App, context: Context) {
   frame.put(0, 1, "WHAT IS {app.dig.label(context)} EVIDENCE OF?", look.heading)
-  notebook.draw_evidence(edit frame, list_top, app, app.dating(), context)
+  notebook.draw_evidence(edit frame, list_top, app, app.chronology().years, context)
   for index, kind in Kind.all {
     frame.put(2, menu_top + index, "{index + 1}  ", look.heading)
     frame.append(kind.label.pad_end(19), Style { bold: true })
@@ -42,25 +41,25 @@ pub fn draw_naming(edit frame: Frame, app: App, context: Context) {
 pub fn draw(edit frame: Frame, app: App, selected: Size) {
   frame.put(0, 1, "YOUR TIMELINE", look.heading)
   frame.append("  oldest first", look.faint)
-  strata = app.strata()
-  notebook.append_loop_warning(edit frame, app.dig, strata)
   entries = app.timeline.entries
   if entries.is_empty() {
+    notebook.append_loop_warning(edit frame, app.dig, app.strata())
     advice = "It's empty. Put the cursor on a layer in a trench wall, and press a to say what happened there."
     _ = look.paragraph(edit frame, 0, list_top, frame.columns, advice)
     return
   }
 
-  dating = LayerYears.new(app.dig, strata)
-  if app.timeline.has_marks(app.dig, strata, dating) {
+  chronology = app.chronology()
+  notebook.append_loop_warning(edit frame, app.dig, chronology.strata)
+  if app.timeline.has_marks(chronology) {
     frame.put(0, 2, "! is out of order. Press w to mend that.", look.faint)
   }
 
   look.year_scale(edit frame, scale_left, 2)
   context = entries[selected].context
-  labels = app.timeline.overtaken_by(selected, app.dig, strata, dating).map(entry => {
+  labels = app.timeline.overtaken_by(selected, chronology).map(entry => {
     label = app.dig.label(entry.context)
-    if strata.is_under(entry.context, context) { label } else { "{label} (years)" }
+    if chronology.why_older(entry.context, context) == :walls { label } else { "{label} (years)" }
   })
 
   // A long note takes its rows from the list.
@@ -79,7 +78,7 @@ pub fn draw(edit frame: Frame, app: App, selected: Size) {
       "{number} {entry.kind.label.pad_end(17)}{date_text(entry.date).pad_end(10)}{label}",
       style,
     )
-    is_marked = not app.timeline.overtaken_by(index, app.dig, strata, dating).is_empty()
+    is_marked = not app.timeline.overtaken_by(index, chronology).is_empty()
     if is_marked { frame.append("!", look.alarm) } else { frame.append(" ", style) }
     frame.append(" ", look.plain)
     frame.append(look.pattern(layer.material, 0, 0, 6), look.earth(layer))
@@ -91,7 +90,7 @@ pub fn draw(edit frame: Frame, app: App, selected: Size) {
 
   frame.put(0, detail_top, "─".repeat(frame.columns), look.faint)
   frame.put(2, detail_top, " {selected + 1} of {entries.size} ", look.faint)
-  notebook.draw_evidence(edit frame, detail_top + 1, app, dating, context)
+  notebook.draw_evidence(edit frame, detail_top + 1, app, chronology.years, context)
   for row, line in note { frame.put(note_left, note_top + row, line, look.bad) }
 }
 

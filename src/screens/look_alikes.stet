@@ -3,7 +3,6 @@ import extra/tui { Frame, Style }
 import /src/app { App }
 import /src/dig { Context }
 import /src/score
-import /src/years { LayerYears }
 import ./look
 import ./notebook
 
@@ -13,9 +12,9 @@ const list_top = notes_top + notebook.evidence_rows + 1
 pub fn draw(edit frame: Frame, app: App, selected: Size) {
   context = app.context() else panic("the list opens only on a layer that has been dug")
   frame.put(0, 1, "LAYERS LIKE {app.dig.label(context)}", look.heading)
-  strata = app.strata()
-  notebook.append_loop_warning(edit frame, app.dig, strata)
-  notebook.draw_evidence(edit frame, notes_top, app, LayerYears.new(app.dig, strata), context)
+  chronology = app.chronology()
+  notebook.append_loop_warning(edit frame, app.dig, chronology.strata)
+  notebook.draw_evidence(edit frame, notes_top, app, chronology.years, context)
 
   layers = app.dig.look_alikes(context)
   frame.put(0, list_top - 1, "─".repeat(frame.columns), look.faint)

@@ -30,7 +30,7 @@ fn site_notes(app: App, context: Context, width: Size) -> List<(Text, Style)> {
 
   notes.push((finds_note(app.dig, context), look.evidence))
   notes.push((lab_note(app.dig, context), look.evidence))
-  if years_note(app.dating(), context) is some(note) { notes.push(note) }
+  if years_note(app.chronology().years, context) is some(note) { notes.push(note) }
   if matches_note(app, context) is some(note) {
     notes.push((tui.truncate(note, width), look.plain))
   }
@@ -46,12 +46,12 @@ fn site_notes(app: App, context: Context, width: Size) -> List<(Text, Style)> {
 pub const evidence_rows = 4
 
 // The same notes, laid out across the whole screen.
-pub fn draw_evidence(edit frame: Frame, row: Int, app: App, dating: LayerYears, context: Context) {
+pub fn draw_evidence(edit frame: Frame, row: Int, app: App, years: LayerYears, context: Context) {
   width = frame.columns - 5
   draw_name(edit frame, row, app.dig, context)
   frame.append("  {finds_note(app.dig, context)}", look.evidence)
   frame.put(5, row + 1, lab_note(app.dig, context), look.evidence)
-  if years_note(dating, context) is some((note, style)) { frame.append("  {note}", style) }
+  if years_note(years, context) is some((note, style)) { frame.append("  {note}", style) }
   frame.put(5, row + 2, tui.truncate(neighbors_note(app.dig, context), width), look.plain)
   if matches_note(app, context) is some(note) {
     frame.put(5, row + 3, tui.truncate(note, width), look.plain)
@@ -71,8 +71,8 @@ fn draw_name(edit frame: Frame, row: Int, dig: Dig, context: Context) {
   frame.append(layer.name(), Style { bold: true })
 }
 
-fn years_note(dating: LayerYears, context: Context) -> (Text, Style)? {
-  span = try dating.of_layer(context)
+fn years_note(years: LayerYears, context: Context) -> (Text, Style)? {
+  span = try years.of_layer(context)
   if span.is_contradictory() { return ("The dates contradict your matches.", look.bad) }
   ("Laid between {span.first} and {span.last}.", look.evidence)
 }
