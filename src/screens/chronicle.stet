@@ -4,6 +4,7 @@ import /src/app { App }
 import /src/dig { Context }
 import /src/timeline { date_text }
 import /src/town { Kind }
+import ./listing { Line, Listing }
 import ./look
 import ./notebook
 
@@ -64,17 +65,17 @@ pub fn draw(edit frame: Frame, app: App, selected: Size) {
 
   // A long note takes its rows from the list.
   note = must_follow_note(labels, frame.columns - note_left)
-  note_top = frame.rows - 2 - max(note.size, 1)
+  note_top = look.footer_top(frame) - max(note.size, 1)
   detail_top = note_top - notebook.evidence_rows - 1
-  for row, index in look.window(entries.size, selected, detail_top - list_top) {
+  list = Listing { count: entries.size, selected }
+  for Line { index, row, style } in list.lines(list_top, detail_top) {
     entry = entries[index]
     layer = app.dig.layer(entry.context)
     number = "{index + 1}".pad_start(2)
     label = app.dig.label(entry.context).pad_end(4)
-    style = if index == selected { look.selected } else { look.plain }
     frame.put(
       0,
-      list_top + row,
+      row,
       "{number} {entry.kind.label.pad_end(17)}{date_text(entry.date).pad_end(10)}{label}",
       style,
     )
@@ -84,12 +85,11 @@ pub fn draw(edit frame: Frame, app: App, selected: Size) {
     frame.append(look.pattern(layer.material, 0, 0, 6), look.earth(layer))
     if entry.date is some(date) {
       (from, to) = (date.year - date.margin.years, date.year + date.margin.years)
-      look.year_bar(edit frame, scale_left, list_top + row, from, to, look.heading)
+      look.year_bar(edit frame, scale_left, row, from, to, look.heading)
     }
   }
 
-  frame.put(0, detail_top, "─".repeat(frame.columns), look.faint)
-  frame.put(2, detail_top, " {selected + 1} of {entries.size} ", look.faint)
+  list.draw_rule(edit frame, detail_top)
   notebook.draw_evidence(edit frame, detail_top + 1, app, chronology.years, context)
   for row, line in note { frame.put(note_left, note_top + row, line, look.bad) }
 }

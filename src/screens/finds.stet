@@ -5,6 +5,7 @@ import /src/culture { Form, Thing }
 import /src/dig { Dig, lab_margin }
 import /src/ground { FindId, Spot }
 import /src/town { Town }
+import ./listing { Line, Listing }
 import ./look
 import ./notebook
 
@@ -60,23 +61,22 @@ pub fn draw(edit frame: Frame, app: App, selected: Size) {
   // A long story takes rows from the list, which keeps at least one.
   notes_width = frame.columns - notes_left
   detail_rows = max(min_detail_rows, 2 + look.wrap(notes, notes_width).size)
-  detail_top = max(frame.rows - 2 - detail_rows, list_top + 1)
-  for row, index in look.window(finds.size, selected, detail_top - list_top) {
+  detail_top = max(look.footer_top(frame) - detail_rows, list_top + 1)
+  list = Listing { count: finds.size, selected }
+  for Line { index, row, style } in list.lines(list_top, detail_top) {
     thing = app.dig.town.finds[finds[index].0]
-    style = if index == selected { look.selected } else { look.plain }
     frame.put(
       0,
-      list_top + row,
+      row,
       "{look.find_mark(thing.form)} {thing.name().pad_end(27)}{years(thing).pad_start(8)} ",
       style,
     )
     if thing.style is some(period) {
-      look.year_bar(edit frame, scale_left, list_top + row, period.from, period.to, look.heading)
+      look.year_bar(edit frame, scale_left, row, period.from, period.to, look.heading)
     }
   }
 
-  frame.put(0, detail_top, "─".repeat(frame.columns), look.faint)
-  frame.put(2, detail_top, " {selected + 1} of {finds.size} ", look.faint)
+  list.draw_rule(edit frame, detail_top)
   for row, line in portrait(chosen.form) { frame.put(0, detail_top + 1 + row, line, look.heading) }
   frame.put(notes_left, detail_top + 1, chosen.name(), Style { bold: true })
   _ = look.paragraph(edit frame, notes_left, detail_top + 2, notes_width, notes)

@@ -16,6 +16,9 @@ pub const alarm = Style { ..bar, background: :rgb(190, 24, 24) }
 pub const pointer = Style { color: :rgb(0, 0, 0), background: :rgb(255, 225, 70), bold: true }
 pub const water = Style { color: :rgb(150, 200, 235), background: :rgb(36, 84, 134) }
 
+// The last two rows are kept for a message and the keys, and every screen stops above them.
+pub fn footer_top(frame: Frame) -> Int { frame.rows - 2 }
+
 // How many rows a square of the plan or a spit of the wall takes up.
 pub fn zoom(frame: Frame) -> Size {
   if frame.rows >= 40 { 2 } else { 1 }
@@ -105,12 +108,6 @@ pub fn paragraph(
   rows = wrap(text, width, style)
   for index, runs in rows { frame.put_row(column, row + index, runs) }
   row + rows.size
-}
-
-// Lists the positions to show of a list that may not fit, keeping the selected one near the middle.
-pub fn window(count: Size, chosen: Size, rows: Int) -> List<Size> {
-  first = max(min(chosen - rows / 2, count - rows), 0)
-  List.filled_by(min(rows, count), offset => first + offset)
 }
 
 // The scale of years runs from `left` to the edge of the screen. Years off the scale go at its

@@ -3,6 +3,7 @@ import extra/tui { Frame, Style }
 import /src/app { App }
 import /src/dig { Context }
 import /src/score
+import ./listing { Line, Listing }
 import ./look
 import ./notebook
 
@@ -17,23 +18,19 @@ pub fn draw(edit frame: Frame, app: App, selected: Size) {
   notebook.draw_evidence(edit frame, notes_top, app, chronology.years, context)
 
   layers = app.dig.look_alikes(context)
-  frame.put(0, list_top - 1, "─".repeat(frame.columns), look.faint)
-  frame.put(2, list_top - 1, " {selected + 1} of {layers.size} ", look.faint)
+  list = Listing { count: layers.size, selected }
+  list.draw_rule(edit frame, list_top - 1)
   group = app.matches.group(context)
-  for row, index in look.window(layers.size, selected, frame.rows - 2 - list_top) {
+  for Line { index, row, style } in list.lines(list_top, look.footer_top(frame)) {
     other = layers[index]
     if group.has(other) {
-      (sign, style) = match_sign(app, context, other)
-      frame.put(0, list_top + row, sign, style)
+      (sign, color) = match_sign(app, context, other)
+      frame.put(0, row, sign, color)
     }
 
     finds = notebook.finds_note(app.dig, other)
-    frame.put(
-      2,
-      list_top + row,
-      "{app.dig.label(other).pad_end(6)}{finds.pad_end(37)}{notebook.lab_note(app.dig, other)}",
-      if index == selected { look.selected } else { look.plain },
-    )
+    lab = notebook.lab_note(app.dig, other)
+    frame.put(2, row, "{app.dig.label(other).pad_end(6)}{finds.pad_end(37)}{lab}", style)
   }
 }
 

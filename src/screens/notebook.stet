@@ -17,7 +17,7 @@ pub fn draw(edit frame: Frame, app: App) {
 
   // In a small window, the longest notes need the blank row above them too.
   rows = site_notes(app, context, width).flat_map(((note, style)) => look.wrap(note, width, style))
-  name_row = min(top, frame.rows - 3 - rows.size)
+  name_row = min(top, look.footer_top(frame) - rows.size - 1)
   draw_name(edit frame, name_row, app.dig, context)
   for index, runs in rows { frame.put_row(0, name_row + 1 + index, runs) }
 }

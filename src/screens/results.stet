@@ -4,6 +4,7 @@ import /src/app { App }
 import /src/score { Outcome, Score }
 import /src/timeline { date_text }
 import /src/town { Town }
+import ./listing { Line, Listing }
 import ./look
 
 const list_top = 6
@@ -56,14 +57,13 @@ pub fn draw(edit frame: Frame, app: App, selected: Size) {
   result = app.score()
   draw_totals(edit frame, app.dig.town, result)
 
-  count = result.outcomes.size + result.missed.size
-  detail_top = frame.rows - 2 - detail_rows
-  for row, index in look.window(count, selected, detail_top - list_top) {
-    style = if index == selected { look.selected } else { look.plain }
+  list = Listing { count: result.outcomes.size + result.missed.size, selected }
+  detail_top = look.footer_top(frame) - detail_rows
+  for Line { index, row, style } in list.lines(list_top, detail_top) {
     if result.outcomes.get(index) is some(outcome) {
       entry = app.timeline.entries[index]
       (sign, color, truth) = describe(outcome)
-      frame.put(0, list_top + row, "{sign} ", color)
+      frame.put(0, row, "{sign} ", color)
       frame.append(
         "{entry.kind.label.pad_end(17)}{date_text(entry.date).pad_end(10)}{app.dig.label(entry.context).pad_end(5)}",
         style,
@@ -71,13 +71,12 @@ pub fn draw(edit frame: Frame, app: App, selected: Size) {
       frame.append("{signed(outcome.points()).pad_start(5)}  {truth}", color)
     } else {
       fact = result.missed[index - result.outcomes.size]
-      frame.put(2, list_top + row, fact.kind.label.pad_end(32), Style { ..style, dim: true })
+      frame.put(2, row, fact.kind.label.pad_end(32), Style { ..style, dim: true })
       frame.append("       Missed. It was in {fact.year}.", look.faint)
     }
   }
 
-  frame.put(0, detail_top, "─".repeat(frame.columns), look.faint)
-  frame.put(2, detail_top, " {selected + 1} of {count} ", look.faint)
+  list.draw_rule(edit frame, detail_top)
   story = app.dig.town.events[app.result_event(selected)].story
   _ = look.paragraph(edit frame, 0, detail_top + 1, frame.columns, story)
 }

@@ -37,12 +37,7 @@ pub fn draw(edit frame: Frame, app: App, warning: Text?) {
   }
 
   draw_title(edit frame, app, warning)
-  frame.put(0, frame.rows - 2, tui.truncate(message(app), frame.columns), Style { bold: true })
-  frame.put(0, frame.rows - 1, "", look.plain)
-  for (key, action) in controls.hints(app) {
-    frame.append(key, look.heading)
-    frame.append(" {action}  ", look.faint)
-  }
+  draw_footer(edit frame, app)
 }
 
 fn draw_screen(edit frame: Frame, app: App) {
@@ -82,6 +77,16 @@ fn draw_title(edit frame: Frame, app: App, warning: Text?) {
   frame.put(0, 0, " ".repeat(frame.columns), style)
   frame.put(1, 0, tui.truncate(title, status_left - 3), style)
   frame.put(status_left, 0, status, style)
+}
+
+fn draw_footer(edit frame: Frame, app: App) {
+  top = look.footer_top(frame)
+  frame.put(0, top, tui.truncate(message(app), frame.columns), Style { bold: true })
+  frame.put(0, top + 1, "", look.plain)
+  for (key, action) in controls.hints(app) {
+    frame.append(key, look.heading)
+    frame.append(" {action}  ", look.faint)
+  }
 }
 
 fn message(app: App) -> Text {

@@ -30,7 +30,7 @@ pub data Layout {
 // Starts at the grass, unless the wall has to scroll to show the level `showing`.
 pub fn Layout.new(frame: Frame, left: Size, town: Town, line: Area, showing: Int) -> Layout {
   squares = line.squares()
-  levels = (frame.rows - top - 2) / look.zoom(frame)
+  levels = (look.footer_top(frame) - top) / look.zoom(frame)
   Layout {
     left: left + scale_width,
     cell_width: min((frame.columns - left - scale_width) / squares.size, 12),
