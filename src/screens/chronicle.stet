@@ -1,17 +1,18 @@
 // The timeline editor, and the menu that names an event.
 import extra/tui { Frame, Style }
 import /src/app { App }
+import /src/chronology { Chronology }
 import /src/dig { Context }
 import /src/timeline { date_text }
 import /src/town { Kind }
 import ./listing { Line, Listing }
 import ./look
+import ./must_follow
 import ./notebook
 
 const list_top = 3
 const menu_top = list_top + notebook.evidence_rows + 1
 const note_left = 5
-const max_note_rows = 3
 const scale_left = 44
 
 pub table sign_of(kind: Kind) -> Str {
@@ -42,8 +43,7 @@ pub fn draw_naming(edit frame: Frame, app: App, context: Context) {
 pub fn draw(edit frame: Frame, app: App, selected: Size) {
   frame.put(0, 1, "YOUR TIMELINE", look.heading)
   frame.append("  oldest first", look.faint)
-  entries = app.timeline.entries
-  if entries.is_empty() {
+  if app.timeline.entries.is_empty() {
     notebook.append_loop_warning(edit frame, app.dig, app.strata())
     advice = "It's empty. Put the cursor on a layer in a trench wall, and press a to say what happened there."
     _ = look.paragraph(edit frame, 0, list_top, frame.columns, advice)
@@ -56,73 +56,36 @@ pub fn draw(edit frame: Frame, app: App, selected: Size) {
     frame.put(0, 2, "! is out of order. Press w to mend that.", look.faint)
   }
 
-  look.year_scale(edit frame, scale_left, 2)
-  context = entries[selected].context
-  labels = app.timeline.overtaken_by(selected, chronology).map(entry => {
-    label = app.dig.label(entry.context)
-    if chronology.why_older(entry.context, context) == :walls { label } else { "{label} (years)" }
-  })
-
   // A long note takes its rows from the list.
-  note = must_follow_note(labels, frame.columns - note_left)
+  note = must_follow.note(app, chronology, selected, frame.columns - note_left)
   note_top = look.footer_top(frame) - max(note.size, 1)
-  detail_top = note_top - notebook.evidence_rows - 1
-  list = Listing { count: entries.size, selected }
-  for Line { index, row, style } in list.lines(list_top, detail_top) {
-    entry = entries[index]
-    layer = app.dig.layer(entry.context)
-    number = "{index + 1}".pad_start(2)
-    label = app.dig.label(entry.context).pad_end(4)
-    frame.put(
-      0,
-      row,
-      "{number} {entry.kind.label.pad_end(17)}{date_text(entry.date).pad_end(10)}{label}",
-      style,
-    )
-    is_marked = not app.timeline.overtaken_by(index, chronology).is_empty()
-    if is_marked { frame.append("!", look.alarm) } else { frame.append(" ", style) }
-    frame.append(" ", look.plain)
-    frame.append(look.pattern(layer.material, 0, 0, 6), look.earth(layer))
-    if entry.date is some(date) {
-      (from, to) = (date.year - date.margin.years, date.year + date.margin.years)
-      look.year_bar(edit frame, scale_left, row, from, to, look.heading)
-    }
-  }
+  rule_row = note_top - notebook.evidence_rows - 1
 
-  list.draw_rule(edit frame, detail_top)
-  notebook.draw_evidence(edit frame, detail_top + 1, app, chronology.years, context)
-  for row, line in note { frame.put(note_left, note_top + row, line, look.bad) }
+  look.year_scale(edit frame, scale_left, 2)
+  list = Listing { count: app.timeline.entries.size, selected }
+  for line in list.lines(list_top, rule_row) { draw_entry(edit frame, app, chronology, line) }
+  list.draw_rule(edit frame, rule_row)
+
+  context = app.timeline.entries[selected].context
+  notebook.draw_evidence(edit frame, rule_row + 1, app, chronology.years, context)
+  for row, text in note { frame.put(note_left, note_top + row, text, look.bad) }
 }
 
-// Returns the note's lines, which break only between labels. It counts those that don't fit.
-fn must_follow_note(labels: [Text], width: Size) -> List<Text> {
-  if labels.is_empty() { return [] }
-  var lines = List<Text>(), line = "Must follow"
-  for index, label in labels {
-    if line.size + " {label},".size > width {
-      if lines.size + 1 == max_note_rows {
-        lines.push(with_count(line, labels.size - index, width))
-        return lines
-      }
+fn draw_entry(edit frame: Frame, app: App, chronology: Chronology, line: Line) {
+  entry = app.timeline.entries[line.index]
+  number = "{line.index + 1}".pad_start(2)
+  label = app.dig.label(entry.context).pad_end(4)
+  text = "{number} {entry.kind.label.pad_end(17)}{date_text(entry.date).pad_end(10)}{label}"
+  frame.put(0, line.row, text, line.style)
 
-      lines.push(replace(edit line, ""))
-    }
+  is_marked = not app.timeline.overtaken_by(line.index, chronology).is_empty()
+  if is_marked { frame.append("!", look.alarm) } else { frame.append(" ", line.style) }
 
-    if not line.is_empty() { line.add(" ") }
-    line.add(if index + 1 < labels.size { "{label}," } else { "{label}." })
+  layer = app.dig.layer(entry.context)
+  frame.append(" ", look.plain)
+  frame.append(look.pattern(layer.material, 0, 0, 6), look.earth(layer))
+  if entry.date is some(date) {
+    (from, to) = (date.year - date.margin.years, date.year + date.margin.years)
+    look.year_bar(edit frame, scale_left, line.row, from, to, look.heading)
   }
-
-  lines.push(line)
-  lines
-}
-
-// Ends a full line with the number of labels that are left out, dropping more to make room for it.
-fn with_count(line: Str, left_out: Size, width: Size) -> Text {
-  var named = line.trim_suffix(","), count = left_out
-  while named.size + " and {count} more.".size > width {
-    named = named.cut_last(',').0
-    count += 1
-  }
-
-  "{named} and {count} more."
 }
