@@ -6,7 +6,7 @@ import /src/app { App }
 import /src/dig { Context, Dig, TrenchId }
 import /src/ground { LayerId, Spit, Spot }
 import /src/site { Area, Square }
-import /src/town { Town }
+import /src/town { Layer, Town }
 import ./look
 
 const top = 2
@@ -58,10 +58,45 @@ pub fn Layout.cells(self) -> List<(Spot, Int, Int)> {
   cells
 }
 
-// A spit is at least 4 columns wide, so the cursor, a burrow and the marks for finds never overlap.
-fn Layout.burrow_offset(self) -> Int { @cell_width / 2 - 1 }
+// What a character of the wall shows. A spit's `margin` is its first column, where the cursor goes.
+type Sight = earth | margin | find | cursor | burrow | number
 
-fn Layout.max_marks(self) -> Int { max((@cell_width - 2) / 2, 1) }
+// Something that's drawn over the earth.
+data Sign { sight: Sight, text: Text, style: Style, column: Int, row: Int }
+
+fn Sign.end(self) -> Int { @column + @text.char_count() }
+
+fn Sign.draw(self, edit frame: Frame) { frame.put(@column, @row, @text, @style) }
+
+fn burrow_at(column: Int, row: Int) -> Sign {
+  Sign { sight: :burrow, text: burrow, style: undug, column, row }
+}
+
+// The style of a find or a number that's on this layer.
+fn ink(layer: Layer) -> Style { Style { ..look.earth(layer, 200), bold: true } }
+
+// Places any burrow in the middle of a spit, and its finds at the right-hand end. A spit is at
+// least 4 columns wide, so they never overlap each other or the cursor.
+fn Layout.signs_of(self, town: Town, spit: Spit, column: Int, row: Int) -> List<Sign> {
+  var signs = List<Sign>()
+  if spit.is_burrowed {
+    middle = column + @cell_width / 2 - 1
+    for line in row..row + @cell_height { signs.push(burrow_at(middle, line)) }
+  }
+
+  max_finds = max((@cell_width - 2) / 2, 1)
+  for index, find in town.listed(spit.finds).first_items(max_finds) {
+    signs.push(Sign {
+      sight: :find,
+      text: look.find_mark(town.finds[find].form),
+      style: ink(town.layers[spit.layer]),
+      column: column + @cell_width - 1 - index,
+      row,
+    })
+  }
+
+  signs
+}
 
 pub fn draw_heading(edit frame: Frame, layout: Layout, town: Town, title: Str) {
   is_east_west = layout.squares.all(square => square.y == layout.squares[0].y)
@@ -78,30 +113,17 @@ pub fn draw_heading(edit frame: Frame, layout: Layout, town: Town, title: Str) {
   }
 }
 
-// Draws a spit's earth, with a mark for each find at its right-hand end.
-pub fn draw_spit(
-  edit frame: Frame,
-  column: Int,
-  row: Int,
-  layout: Layout,
-  town: Town,
-  spit: Spit,
-  contrast: Int = 45,
-) {
-  layer = town.layers[spit.layer]
-  style = look.earth(layer, contrast)
-  width = layout.cell_width
-  for line in row..row + layout.cell_height {
-    frame.put(column, line, look.pattern(layer.material, column, line, width), style)
-    if spit.is_burrowed {
-      frame.put(column + layout.burrow_offset(), line, burrow, undug)
-    }
+fn Layout.draw_earth(self, edit frame: Frame, layer: Layer, style: Style, column: Int, row: Int) {
+  for line in row..row + @cell_height {
+    frame.put(column, line, look.pattern(layer.material, column, line, @cell_width), style)
   }
+}
 
-  for index, find in town.listed(spit.finds).first_items(layout.max_marks()) {
-    mark = look.find_mark(town.finds[find].form)
-    frame.put(column + width - 1 - index, row, mark, Style { ..look.earth(layer, 200), bold: true })
-  }
+// Draws a spit as the replay shows it, with no cursor and no number.
+pub fn draw_spit(edit frame: Frame, column: Int, row: Int, layout: Layout, town: Town, spit: Spit) {
+  layer = town.layers[spit.layer]
+  layout.draw_earth(edit frame, layer, look.earth(layer), column, row)
+  for sign in layout.signs_of(town, spit, column, row) { sign.draw(edit frame) }
 }
 
 pub fn draw(edit frame: Frame, left: Size, app: App, id: TrenchId) {
@@ -123,19 +145,25 @@ pub fn draw(edit frame: Frame, left: Size, app: App, id: TrenchId) {
   )
 
   selected = app.context()
+  var signs = List<Sign>()
   for (spot, column, row) in layout.cells() {
     if app.dig.seen(spot) is some(spit) {
-      context = Context { trench: id, layer: spit.layer }
-      contrast = if context == selected { 130 } else { 45 }
-      draw_spit(edit frame, column, row, layout, town, spit, contrast)
+      layer = town.layers[spit.layer]
+      is_selected = Context { trench: id, layer: spit.layer } == selected
+      style = if is_selected { look.earth(layer, 130) } else { look.earth(layer) }
+      layout.draw_earth(edit frame, layer, style, column, row)
+      signs.append(layout.signs_of(town, spit, column, row))
     } else if spot.level < town.ground.height(spot.square) {
       for line in row..row + layout.cell_height {
         frame.put(column, line, hatching.repeat(layout.cell_width), undug)
       }
     }
 
-    if spot == app.cursor { frame.put(column, row, "▶", look.pointer) }
+    if spot == app.cursor {
+      signs.push(Sign { sight: :cursor, text: "▶", style: look.pointer, column, row })
+    }
   }
 
-  draw_numbers(edit frame, layout, app)
+  for sign in signs { sign.draw(edit frame) }
+  for sign in place_numbers(layout, app.dig, signs) { sign.draw(edit frame) }
 }
