@@ -8,7 +8,7 @@ import terminal
 import extra/term_ui as ui
 import ./app { App }
 import ./dig_file { DigFile }
-import ./home { HeldLock, Home }
+import ./home { Home }
 import ./view
 
 // Digs up a lost town. The dig is kept in FOLDER, which is ./lost-town unless you name another. To
@@ -93,9 +93,9 @@ fn autosave(folder: Path, edit state: State) {
   }
 }
 
-fn play(folder: Path, seed: Int?) -> ui.Ending {
-  // Two copies of the game would each save over the other's work.
-  home.open(folder) catch e {
+// Two copies of the game would each save over the other's work.
+fn lock_and_play(folder: Path, seed: Int?) -> ui.Ending {
+  lock = home.open(folder) catch e {
     if e.reason is :busy {
       fail Failure { message: "that dig is already open in another window" }
     }
@@ -103,6 +103,10 @@ fn play(folder: Path, seed: Int?) -> ui.Ending {
     fail Failure { message: "can't use the folder: {e}" }
   }
 
+  with Home = take lock { play(folder, seed) }
+}
+
+fn play(folder: Path, seed: Int?) -> ui.Ending {
   var state = open_game(folder, seed)
   options = ui.Options { uses_mouse: false, uses_alt: false }
   outcome = terminal.full_screen(time_to_stop, screen => with ScreenIo = screen.io() {
@@ -137,8 +141,8 @@ fn save_last_changes(folder: Path, edit state: State) {
 fn main() -> u8 {
   options = cli.read<Options>("losttown") catch e { return cli.report(e) }
   folder: Path = options.folder?.path() else "lost-town"
-  ending = with Home = HeldLock.new() {
-    play(folder, options.seed) catch e { return io.report(1, "losttown: {e.message}") }
+  ending = lock_and_play(folder, options.seed) catch e {
+    return io.report(1, "losttown: {e.message}")
   }
 
   match ending {

@@ -11,9 +11,6 @@ import ./machine {
 import ./sample_dig
 import ./save
 
-// This is for the tests that save without running main.
-with Home = HeldLock.new()
-
 type Exit = quit | control_c | terminated | killed | power_cut
 
 test "however the game ends, it reopens on the same screen" with scenarios {
@@ -172,27 +169,29 @@ test "a file that isn't a dig is left alone" with scenarios {
 
 test "a dig that can't be read just now isn't replaced"
     with Fs, Disk, FileInfo, FileControl = FakeDisk.new() {
-  io.make_folders("site")
-  app = open_game("site", 5).app
-  Fs.read.answer_next(:failed(:denied))
-  expect open_game("site", none) fails Failure { .. }
-  expect open_game("site", none).app == app
+  with Home = home.open("site") {
+    app = open_game("site", 5).app
+    Fs.read.answer_next(:failed(:denied))
+    expect open_game("site", none) fails Failure { .. }
+    expect open_game("site", none).app == app
+  }
 }
 
 test "a power cut in the middle of a save leaves the old dig or the new one"
     with Fs, Disk, FileInfo, FileControl = FakeDisk.new() {
-  io.make_folders("site")
-  var state = open_game("site", 5)
-  before = state.app
-  var after = copy before
-  after.end_season()
+  with Home = home.open("site") {
+    var state = open_game("site", 5)
+    before = state.app
+    var after = copy before
+    after.end_season()
 
-  Disk.power_loss_after = each(0..8)
-  var is_saved = true
-  state.file.write("site", after) catch _ { is_saved = false }
-  Disk.restart(each(0..4))
-  reopened = open_game("site", none).app
-  expect reopened == after or (reopened == before and not is_saved)
+    Disk.power_loss_after = each(0..8)
+    var is_saved = true
+    state.file.write("site", after) catch _ { is_saved = false }
+    Disk.restart(each(0..4))
+    reopened = open_game("site", none).app
+    expect reopened == after or (reopened == before and not is_saved)
+  }
 }
 
 test "asking for another town doesn't replace the saved one" with scenarios {
@@ -254,17 +253,18 @@ test "it says so if there's no terminal" with scenarios {
 
 test "whichever steps of two saves fail, the next one goes ahead"
     with Fs, Disk, FileInfo, FileControl = FakeDisk.new() {
-  io.make_folders("site")
-  var state = open_game("site", 5)
-  for step in [each(0..6), each(0..6)] {
-    state.app.end_season()
-    Fs.failing_changes = [step]
-    state.file.write("site", state.app) catch _ {}
-  }
+  with Home = home.open("site") {
+    var state = open_game("site", 5)
+    for step in [each(0..6), each(0..6)] {
+      state.app.end_season()
+      Fs.failing_changes = [step]
+      state.file.write("site", state.app) catch _ {}
+    }
 
-  Fs.failing_changes = []
-  state.file.write("site", state.app)
-  expect save.decode(io.read("site/dig")) == state.app and io.list_names("site") == ["dig"]
+    Fs.failing_changes = []
+    state.file.write("site", state.app)
+    expect save.decode(io.read("site/dig")) == state.app and io.list_names("site") == ["dig"]
+  }
 }
 
 test "a dig that's put there during a slow save is left alone" with scenarios {
@@ -282,21 +282,23 @@ test "a dig that's put there during a slow save is left alone" with scenarios {
 
 test "a save that's a link stays one, even if what it leads to is deleted"
     with Fs, Disk, FileInfo, FileControl = FakeDisk.new() {
-  io.make_folders("site")
-  io.save("site/first", save.encode(App.new(5)))
-  file_details.make_symlink("first", "site/dig")
-  var state = open_game("site", none)
-  if each(false, true) { io.remove("site/first") }
-  state.app.end_season()
-  state.file.write("site", state.app)
-  expect file_details.link_target("site/dig") == "first".bytes
-  expect save.decode(io.read("site/first")) == state.app
+  with Home = home.open("site") {
+    io.save("site/first", save.encode(App.new(5)))
+    file_details.make_symlink("first", "site/dig")
+    var state = open_game("site", none)
+    if each(false, true) { io.remove("site/first") }
+    state.app.end_season()
+    state.file.write("site", state.app)
+    expect file_details.link_target("site/dig") == "first".bytes
+    expect save.decode(io.read("site/first")) == state.app
+  }
 }
 
 test "a dig is saved on a disk that can't sync a folder"
     with Fs, Disk, FileInfo, FileControl = FakeDisk.new() {
   Fs.can_sync_folders = false
-  io.make_folders("site")
-  app = open_game("site", 5).app
-  expect save.decode(io.read("site/dig")) == app
+  with Home = home.open("site") {
+    app = open_game("site", 5).app
+    expect save.decode(io.read("site/dig")) == app
+  }
 }
