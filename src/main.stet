@@ -68,21 +68,25 @@ fn open_game(folder: Path, seed: Int?) -> State {
   State { app, file }
 }
 
+// Whether Ctrl-Z has just been pressed. The key is passed on, so it still suspends the game.
+fn is_about_to_suspend() -> Bool {
+  var is_pressed = false
+  ui.intercept_keys(event => {
+    if event is :key(:char('z'), :ctrl) { is_pressed = true }
+    false
+  })
+
+  is_pressed
+}
+
 // Play goes on if a save fails, with a warning, and it's tried again.
-fn autosave(folder: Path, edit state: State) {
+fn autosave(folder: Path, edit state: State, at_once: Bool) {
   claim identical(state.app, old state.app)
   claim if state.is_saved and not old state.is_saved {
     any DigFile.write(_, _, saved) returned _ { identical(saved, state.app) }
   }
 
-  // No timer runs while the game is suspended, so it saves at Ctrl-Z, and then passes that key on.
-  var is_suspending = false
-  ui.intercept_keys(event => {
-    if event is :key(:char('z'), :ctrl) { is_suspending = true }
-    false
-  })
-
-  if not state.is_saved and (is_suspending or ui.every("save", save_interval)) {
+  if not state.is_saved and (at_once or ui.every("save", save_interval)) {
     state.file.write(folder, state.app) catch e {
       reason = if e.reason is :busy { "another window has the folder open" } else { "{e.reason}" }
       state.save_problem = "Not saved: {reason}"
@@ -112,7 +116,9 @@ fn play(folder: Path, seed: Int?) -> ui.Ending {
   outcome = terminal.full_screen(time_to_stop, screen => with ScreenIo = screen.io() {
     ui.run(edit state, options, (edit draft, edit provider) => with ui.View = edit provider {
       if view.show(edit draft.app, draft.save_problem) { draft.is_saved = false }
-      autosave(folder, edit draft)
+
+      // No timer runs while the game is suspended, so that save can't wait.
+      autosave(folder, edit draft, at_once: is_about_to_suspend())
     })
   }) catch e {
     save_last_changes(folder, edit state)
