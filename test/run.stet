@@ -64,7 +64,31 @@ fn suspend_under_a_shell() {
   )
 }
 
+// README.md shows this game, a row for each step.
+fn play_the_short_game() {
+  shell: exec.Command = "bash --norc +o history -i"
+  play(
+    shell,
+    [
+      ("\"$PROGRAM\" first --seed 206; exit\r", "The lost town of"),
+      ("t\r", "Trench A is laid out."),
+      ("d".repeat(13), "New: A11, natural gravel."),
+      ("kk", "A9 dark silt"),
+      ("s", "A sample is off to the lab."),
+      ("ey", "From the lab: A9 c. 167."),
+      ("a4", "1 Flood"),
+      ("l-", "165 ±25"),
+      ("vkkkkk", "A6 pale silt"),
+      ("a4", "2 Flood"),
+      ("Sy", "47 POINTS OUT OF 660"),
+      ("", "Events +20   Order +20   Dates +7"),
+    ],
+    "q",
+  )
+}
+
 fn main() {
+  play_the_short_game()
   suspend_under_a_shell()
 
   sitting("tlll\rDDDDeyd", "149 crowns")
